@@ -1,8 +1,27 @@
 // Helpers for the tests that run the real server on a simulated network, disk and clock.
-import server/scenarios { anonymous }
+import json
+import server/scenarios { Reply, TestClient, anonymous, as_user }
 import ./main
 
-pub fn with_server(scene: fn()) { scenarios.run(main.main, scene) }
+pub fn with_server(scene: fn()) {
+  scenarios.run(main.main, settings: ["ADMIN_NAME=root", "ADMIN_PASSWORD=root password"], scene)
+}
+
+pub fn log_in(name: Str) -> TestClient {
+  as_user(name)
+    .with_login(anonymous().post("/login", "name={name}&password={name}+password", :form))
+}
+
+pub fn try_to_hire(by: TestClient, name: Str, role: Str) -> Reply {
+  member = json.object().put("name", name).put("password", "{name} password").put("role", role)
+  by.post("/members", member.finish())
+}
+
+// Adds a member, and logs them in.
+pub fn hire(name: Str, role: Str) -> TestClient {
+  expect try_to_hire(log_in("root"), name, role).status() == 201
+  log_in(name)
+}
 
 // Sends a file as a member of the public, and returns its id.
 pub fn send(name: Str, contents: [u8]) -> Text {
