@@ -29,3 +29,18 @@ pub fn send(name: Str, contents: [u8]) -> Text {
   expect reply.status() == 202
   reply.text_at("id")
 }
+
+data TextPattern is json.Json { text: Text }
+
+pub fn try_to_forbid(by: TestClient, texts: [Str]) -> Reply {
+  patterns = texts.map(text => TextPattern { text })
+  looks_for = json.object().put("forbidden", patterns)
+  by.post("/rules", json.object().put("name", "a rule").object("looks_for", looks_for).finish())
+}
+
+// Adds a rule against files that have all of the texts, and returns its id.
+pub fn forbid(officer: TestClient, texts: [Str]) -> Text {
+  reply = try_to_forbid(officer, texts)
+  expect reply.status() == 201
+  reply.text_at("id")
+}

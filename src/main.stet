@@ -11,11 +11,13 @@ import server/members
 import server/saved_state
 import ./accounts
 import ./roles { Role }
+import ./rulebook
 import ./state { database }
 import ./uploads
 
 fn add_routes(edit router: http.Router<Text>) {
   accounts.add_routes(edit router)
+  rulebook.add_routes(edit router)
   uploads.add_routes(edit router)
   router.health("/healthz", () => true)
 }

@@ -1,0 +1,54 @@
+// These tests break each rule in `State.rules` on purpose. The routes never do, so nothing else
+// would notice if a rule were weakened or removed.
+
+fn file(name: FileName, contents: Str) -> File {
+  File { name, content: [attachments.fake_file(contents)], received_at: Moment.epoch() }
+}
+
+fn forbid(text: Str) -> Rule {
+  Rule {
+    name: "rule",
+    looks_for: :forbidden([:text(text)]),
+    added_by: "olga",
+    added_at: Moment.epoch(),
+  }
+}
+
+fn sample() -> State {
+  var state = State { rules_version: 1 }
+  state.rulebook.insert("evil", forbid("EVIL"))
+  state.files.insert("clean", file("a.txt", "hello"))
+  state
+}
+
+// Returns whether the rules let someone in this role make this edit to the sample.
+fn is_allowed(role: Role, make_edit: fn(edit State)) -> Bool {
+  before = sample()
+  var after = copy before, tx = saved_state.fake_tx("sam", Moment.epoch(), role: role.rank)
+  make_edit(edit after)
+  saved_state.run_rules(before, after, edit tx)
+  tx.broken_rule is none
+}
+
+fn put_rule(edit state: State, id: Str) {
+  state.rulebook.put(id, forbid("WORM"))
+  state.rules_version += 1
+}
+
+test "a file's name and bytes never change" {
+  expect is_allowed(:staff, state => state.files.put("other", file("a.exe", "bye")))
+  expect not is_allowed(:admin, state => state.files.put("clean", file("a.exe", "hello")))
+  expect not is_allowed(:admin, state => state.files.put("clean", file("a.txt", "bye")))
+}
+
+test "only officers change the rules, and a rule is never edited" {
+  expect is_allowed(:officer, state => put_rule(edit state, "worm"))
+  expect not is_allowed(:staff, state => put_rule(edit state, "worm"))
+  expect not is_allowed(:officer, state => put_rule(edit state, "evil"))
+}
+
+test "changed rules get a new version" {
+  expect not is_allowed(:officer, state => state.rulebook.put("worm", forbid("WORM")))
+  expect not is_allowed(:officer, state => state.rulebook.remove("evil"))
+  expect not is_allowed(:officer, state => state.rules_version = 0)
+}
