@@ -1,6 +1,6 @@
 // Helpers for the tests that run the real server on a simulated network, disk and clock.
 import json
-import server/scenarios { Reply, TestClient, anonymous, as_user }
+import server/scenarios { Reply, TestClient, anonymous, as_user, becomes_true }
 import ./main
 
 pub fn with_server(scene: fn()) {
@@ -43,4 +43,12 @@ pub fn forbid(officer: TestClient, texts: [Str]) -> Text {
   reply = try_to_forbid(officer, texts)
   expect reply.status() == 201
   reply.text_at("id")
+}
+
+pub fn status(member: TestClient, id: Str) -> Text { member.get("/files/{id}").text_at("status") }
+
+// Waits for a file to be screened.
+pub fn settled_status(member: TestClient, id: Str) -> Text {
+  expect becomes_true(2m, () => status(member, id) != "pending")
+  status(member, id)
 }

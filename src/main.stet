@@ -10,15 +10,19 @@ import server/http
 import server/members
 import server/saved_state
 import ./accounts
+import ./files
 import ./roles { Role }
 import ./rulebook
+import ./screening
 import ./state { database }
 import ./uploads
 
 fn add_routes(edit router: http.Router<Text>) {
   accounts.add_routes(edit router)
+  files.add_routes(edit router)
   rulebook.add_routes(edit router)
   uploads.add_routes(edit router)
+  screening.add_jobs(edit router)
   router.health("/healthz", () => true)
 }
 

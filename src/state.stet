@@ -5,9 +5,18 @@ import server/store
 import ./checks { Check }
 import ./file_name { FileName }
 import ./roles { Role }
+import ./screener { Report }
 
 // A file that has arrived in full. `content` has its pieces, in order.
-pub data File { name: FileName, content: List<attachments.File>, received_at: Moment }
+pub data File {
+  name: FileName,
+  content: List<attachments.File>,
+  received_at: Moment,
+  screening: Screening? = none,  // the latest, which may be out of date
+  is_queued: Bool = false,       // whether there's a job to screen it
+}
+
+pub data Screening { rules_version: Int, report: Report }
 
 pub fn File.size(self) -> Int { @content.sum(piece => piece.blob.size) }
 
@@ -25,6 +34,15 @@ pub State is store.Tables
 
 pub const database = saved_state.Database<State>.new()
 
+pub type Status = pending | quarantined | released
+
+// A status is worked out on every use and never stored, so it can't lag behind the rules.
+pub fn State.status(self, file: File) -> Status {
+  screening = file.screening else return :pending
+  if screening.rules_version != @rules_version { return :pending }
+  if screening.report.findings.is_empty() { :released } else { :quarantined }
+}
+
 // The name of the member who is making a change. Rows keep it, since accounts can be removed.
 pub fn author_name(tx: Tx) -> Text {
   tx.members.get(tx.user_id)?.name else panic("the store checks that the caller is still a member")
@@ -32,6 +50,7 @@ pub fn author_name(tx: Tx) -> Text {
 
 pub State is saved_state.Stored {
   keeps_members = true
+  keeps_jobs = true
   keeps_files = true
 
   fn rules(before: State, after: State, edit tx: Tx) {
@@ -39,8 +58,19 @@ pub State is saved_state.Stored {
     State { files, rulebook, rules_version } = after
     is_officer = tx.role >= Role.officer.rank
 
-    files_are_fixed = files.all_changes(before.files, (_, was, now) => was is none or now is none)
+    files_are_fixed = files.all_changes(before.files, (_, was, now) => match (was, now) {
+      (some(a), some(b)) => a.name == b.name and a.content == b.content
+      else => true
+    })
+
     tx.guard_rule("a file's name and bytes never change", files_are_fixed)
+
+    screened_now = files.all_changes(before.files, (_, was, now) => {
+      screening = now?.screening else return true
+      was?.screening == some(screening) or screening.rules_version == rules_version
+    })
+
+    tx.guard_rule("a screening is saved only for the current rules", screened_now)
 
     // Otherwise an exception to a rule could come to cover something else.
     rules_are_fixed =

@@ -52,3 +52,16 @@ test "changed rules get a new version" {
   expect not is_allowed(:officer, state => state.rulebook.remove("evil"))
   expect not is_allowed(:officer, state => state.rules_version = 0)
 }
+
+fn screen(edit state: State, id: Str, rules_version: Int, caught_by: [Str]) {
+  findings = caught_by.map(rule => screener.Finding { rule, reason: :forbidden, matches: [] })
+  expect state.files.update(id, stored => {
+    report = Report { sha256: stored.content[0].sha256, leading_bytes: "", findings }
+    stored.screening = Screening { rules_version, report }
+  })
+}
+
+test "a screening is saved only for the current rules" {
+  version = each(0..=2)
+  expect is_allowed(:staff, state => screen(edit state, "clean", version, [])) == (version == 1)
+}

@@ -7,6 +7,7 @@ import server/rules
 import server/saved_state { Tx }
 import server/verbs { Verbs }
 import ./file_name { FileName }
+import ./screening
 import ./state { File, State, database }
 
 const max_file_bytes = 256 << 20
@@ -46,7 +47,8 @@ fn send_whole(_: Anyone<NewFiles>, edit out: http.Stream, request: Request, name
 // Whose quota an upload counts against. The public have no accounts, so it goes by their address.
 fn sender_of(request: Request) -> Text { "sender {request.stable_source()}" }
 
-fn accept(edit state: State, edit _tx: Tx, id: Str, file: File) -> Response {
+fn accept(edit state: State, edit tx: Tx, id: Str, file: File) -> Response {
   state.files.insert(id, file)
+  screening.queue(edit state, edit tx, id, :new_files)
   Accepted(Receipt { id, size: file.size() }).respond()
 }

@@ -1,0 +1,59 @@
+// The routes that show stored files. Staff see a file's status, and only officers see why.
+import error
+import json { Json }
+import server/http { Request, SignedIn }
+import server/verbs { Verbs }
+import ./roles { Officer }
+import ./screener { Finding }
+import ./state { File, State, Status, database }
+
+pub fn add_routes(edit router: http.Router<Text>) {
+  router.read("GET /files/:id", show)
+  router.read("GET /files/:id/evidence", show_evidence)
+}
+
+// `sha256` is none until the file is first screened.
+pub data FileView {
+  id: Text,
+  name: Text,
+  size: Int,
+  sha256: Text?,
+  received_at: Moment,
+  status: Status,
+}
+
+pub FileView is Json { writes_null = true }
+
+pub fn view(state: State, id: Str, file: File) -> FileView {
+  FileView {
+    id,
+    name: file.name,
+    size: file.size(),
+    sha256: file.screening?.report.sha256,
+    received_at: file.received_at,
+    status: state.status(file),
+  }
+}
+
+fn show(_: SignedIn<Text>, request: Request, id: Str) -> FileView {
+  database.read(request, state => view(state, id, error.found(state.files.get(id))))
+}
+
+data Evidence is Json { file: FileView, leading_bytes: Text, findings: List<Finding> }
+
+// Shows the latest screening, which for a pending file was under earlier rules.
+fn show_evidence(_: Officer, request: Request, id: Str) -> Evidence {
+  database.read(request, state => {
+    file = error.found(state.files.get(id))
+    report = file.screening?.report else fail still_pending()
+    Evidence {
+      file: view(state, id, file),
+      leading_bytes: report.leading_bytes,
+      findings: report.findings,
+    }
+  })
+}
+
+pub fn still_pending() -> error.Error {
+  error.conflict("This file hasn't been checked against the current rules yet.", code: "pending")
+}

@@ -1,0 +1,97 @@
+// Screens stored files in the background. Until a file's turn comes it's pending, so nothing that
+// goes wrong here can let it out.
+import cores
+import error
+import tasks
+import server/blobs
+import server/http
+import server/jobs
+import server/saved_state { Tx }
+import ./screener { Progress, Report, Screener }
+import ./state { File, Screening, State, database }
+
+// Each job holds a file's id.
+data Scans {}
+Scans is jobs.Queue { name = "scans" }
+
+// Lanes take turns, so that new files don't wait for all the old ones, nor the other way round.
+pub type Lane = new_files | old_files
+
+// Queues a file to be screened. It mustn't already have a job.
+pub fn queue(edit state: State, edit tx: Tx, id: Str, lane: Lane) {
+  if state.files.update(id, file => { file.is_queued = true }) {
+    Scans {}.add(edit tx, lane.name, id)
+  }
+}
+
+pub fn add_jobs(edit router: http.Router<Text>) {
+  router.background(() => {
+    // A file that can't be read is tried for ever, since nothing else would queue it again.
+    options = jobs.Options {
+      give_up: :not_ever,
+      max_concurrent: 8,
+      try_timeout: 30m,
+      limits: tasks.Limits { cpu: :total(3m) },
+    }
+
+    with Compiled = Cache {} { Scans {}.run(database, :exact, screen, save, options) }
+  })
+}
+
+// The screener for the latest version of the rules that was asked for.
+port type Cache { latest: (Int, Frozen<Screener>)? = none }
+shared port Compiled = Cache
+
+pub fn Cache.get(self, rules_version: Int) -> Frozen<Screener>? {
+  (version, screener) = try @latest
+  if version == rules_version { screener } else { none }
+}
+
+pub fn Cache.put(edit self, rules_version: Int, screener: Frozen<Screener>) {
+  @latest = (rules_version, screener)
+}
+
+fn screener_for(state: State) -> Frozen<Screener> {
+  if Compiled.get(state.rules_version) is some(cached) { return cached }
+  rules = state.rulebook.all().to_list().map(((id, rule)) => (id, rule.looks_for))
+  screener = cores.compute(() => Frozen.of(Screener(rules))) else fail interrupted()
+  Compiled.put(state.rules_version, screener)
+  screener
+}
+
+// Returns none if the file has been deleted.
+fn screen(job: jobs.Job<Text>) -> Screening? {
+  // The rules and their version have to come from one snapshot, which isn't held during the scan.
+  (file, rules_version, screener) = {
+    state = database.state()
+    (try state.files.get(job.value), copy state.rules_version, screener_for(state.value))
+  }
+
+  Screening { rules_version, report: read_through(screener.value, file) }
+}
+
+fn read_through(screener: Screener, file: File) -> Report {
+  var progress = Progress()
+  for piece in file.content {
+    blobs.read(database.upload_folder(), piece.blob, 0, piece.blob.size, chunk => {
+      screener.feed(edit progress, chunk)
+      if not tasks.yield_now() { fail interrupted() }
+    })
+  }
+
+  screener.report(progress, file.name)
+}
+
+fn interrupted() -> error.Error { error.other("the screening was interrupted") }
+
+fn save(edit state: State, edit tx: Tx, id: Text, outcome: Screening?) {
+  screening = outcome else return
+  if screening.rules_version != state.rules_version {
+    return queue(edit state, edit tx, id, :old_files)  // The rules changed during the scan.
+  }
+
+  _ = state.files.update(id, file => {
+    file.screening = screening
+    file.is_queued = false
+  })
+}

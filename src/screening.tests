@@ -1,0 +1,42 @@
+import server/scenarios
+import ./desk { forbid, hire, send, settled_status, with_server }
+
+test "an upload that hits a rule is quarantined, and only officers see the offsets" with scenarios {
+  with_server(() => {
+    (olga, sam) = (hire("olga", "officer"), hire("sam", "staff"))
+    rule = forbid(olga, ["EVIL"])
+    expect settled_status(sam, send("good.txt", "hello")) == "released"
+    expect settled_status(sam, send("empty.txt", "")) == "released"
+
+    bad = send("bad.txt", "an EVIL, EVIL file")
+    expect settled_status(sam, bad) == "quarantined"
+    evidence = olga.get("/files/{bad}/evidence")
+    expect evidence.text_at("findings.0.rule") == rule
+    expect evidence.json_at("findings.0.matches") == `[{"pattern":0,"count":2,"offsets":[3,9]}]`
+    expect sam.get("/files/{bad}/evidence").status() == 403
+  })
+}
+
+test "a disguised upload is quarantined" with scenarios {
+  with_server(() => {
+    olga = hire("olga", "officer")
+    rule = `{"name":"exe","looks_for":{"file_type":{"starts_with":["4d5a"],"extensions":["exe"]}}}`
+    expect olga.post("/rules", rule).status() == 201
+    expect settled_status(olga, send("setup.exe", "MZ!")) == "released"
+
+    id = send("photo.jpg", "MZ!")
+    expect settled_status(olga, id) == "quarantined"
+    evidence = olga.get("/files/{id}/evidence")
+    expect evidence.text_at("findings.0.reason") == "disguised"
+    expect evidence.text_at("leading_bytes") == "4d5a21"
+  })
+}
+
+test "a scan that the rules have overtaken is dropped, and the file is queued again" {
+  var state = State { rules_version: 2 }, tx = saved_state.fake_tx("", Moment.epoch())
+  state.files.insert("a", File { name: "a.txt", content: [], received_at: tx.now, is_queued: true })
+  report = Report { sha256: "", leading_bytes: "", findings: [] }
+  save(edit state, edit tx, "a", Screening { rules_version: 1, report })
+  expect state.files.get("a") is some(file) and file.screening is none and file.is_queued
+  expect Scans {}.count_for(tx, "old_files") == 1
+}
