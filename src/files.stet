@@ -3,11 +3,13 @@ import error
 import json { Json }
 import server/http { Request, SignedIn }
 import server/verbs { Verbs }
+import ./paging { Page, PageSize }
 import ./roles { Officer }
 import ./screener { Finding }
 import ./state { File, State, Status, database }
 
 pub fn add_routes(edit router: http.Router<Text>) {
+  router.read("GET /files", list)
   router.read("GET /files/:id", show)
   router.read("GET /files/:id/evidence", show_evidence)
 }
@@ -33,6 +35,29 @@ pub fn view(state: State, id: Str, file: File) -> FileView {
     received_at: file.received_at,
     status: state.status(file),
   }
+}
+
+data Wanted is http.Query { status: Status?, from: Text = "", limit: PageSize = 50 }
+
+fn list(_: SignedIn<Text>, request: Request, wanted: Wanted) -> Page<FileView> {
+  Wanted { status, from, limit } = wanted
+  database.read(request, state => {
+    page = match status {
+      none => state.files.all().page(from, limit, (id, file) => view(state, id, file))
+      some(:pending) => {
+        stale = state.files.all_by(it => it.screened).before(state.rules_version)
+        stale.page(from, limit, (id, file) => view(state, id, file))
+      }
+      some(verdict) => {
+        current = state.files.all_with_key(it => it.screened, state.rules_version)
+        current.page(from, limit, (id, file) => {
+          if state.status(file) == verdict { view(state, id, file) } else { none }
+        })
+      }
+    }
+
+    Page { items: page.items, next: page.next }
+  })
 }
 
 fn show(_: SignedIn<Text>, request: Request, id: Str) -> FileView {

@@ -8,6 +8,7 @@ import ./checks { Check }
 import ./matcher
 import ./paging { Page, Paging }
 import ./roles { Officer }
+import ./screening
 import ./state { Rule, RuleName, State, author_name, database }
 
 const max_rules = 2_000
@@ -71,4 +72,7 @@ fn remove(officer: Officer, request: Request, id: Str) -> Response {
   })
 }
 
-fn note_change(edit state: State, edit _tx: Tx) { state.rules_version += 1 }
+fn note_change(edit state: State, edit tx: Tx) {
+  state.rules_version += 1
+  screening.start_sweep(edit tx)
+}

@@ -2,6 +2,7 @@
 // goes wrong here can let it out.
 import cores
 import error
+import system
 import tasks
 import server/blobs
 import server/http
@@ -12,7 +13,11 @@ import ./state { File, Screening, State, database }
 
 // Each job holds a file's id.
 data Scans {}
-Scans is jobs.Queue { name = "scans" }
+
+Scans is jobs.Queue {
+  name = "scans"
+  max_backlog_from_jobs = system.no_limit  // A file has at most one job, so they can't multiply.
+}
 
 // Lanes take turns, so that new files don't wait for all the old ones, nor the other way round.
 pub type Lane = new_files | old_files
@@ -24,7 +29,37 @@ pub fn queue(edit state: State, edit tx: Tx, id: Str, lane: Lane) {
   }
 }
 
+// A sweep queues every file whose screening is out of date, a batch at a time. It keeps no place
+// of its own, so one sweep does for any number of changes to the rules.
+data Sweeps {}
+Sweeps is jobs.Queue { name = "sweeps" }
+
+const sweep_owner = "rulebook"
+const sweep_batch = 100
+
+pub fn start_sweep(edit tx: Tx) {
+  if Sweeps {}.count_for(tx, sweep_owner) == 0 { Sweeps {}.add(edit tx, sweep_owner, "") }
+}
+
+fn sweep(edit state: State, edit tx: Tx) {
+  stale = state.files.all_by(it => it.idle).before(state.rules_version).limit(sweep_batch).keys()
+  for id in stale { queue(edit state, edit tx, id, :old_files) }
+
+  if stale.size == sweep_batch { Sweeps {}.add(edit tx, sweep_owner, "") }
+}
+
 pub fn add_jobs(edit router: http.Router<Text>) {
+  router.background(() => {
+    options = jobs.Options { give_up: :not_ever }
+    Sweeps {}.run(
+      database,
+      :exact,
+      _ => {},
+      (state, tx, _, _) => sweep(edit state, edit tx),
+      options,
+    )
+  })
+
   router.background(() => {
     // A file that can't be read is tried for ever, since nothing else would queue it again.
     options = jobs.Options {

@@ -1,5 +1,5 @@
-import server/scenarios
-import ./desk { forbid, hire, send, settled_status, with_server }
+import server/scenarios { TestClient, becomes_true, wait }
+import ./desk { forbid, hire, send, settled_status, try_to_forbid, with_server }
 
 test "an upload that hits a rule is quarantined, and only officers see the offsets" with scenarios {
   with_server(() => {
@@ -39,4 +39,45 @@ test "a scan that the rules have overtaken is dropped, and the file is queued ag
   save(edit state, edit tx, "a", Screening { rules_version: 1, report })
   expect state.files.get("a") is some(file) and file.screening is none and file.is_queued
   expect Scans {}.count_for(tx, "old_files") == 1
+}
+
+fn count(member: TestClient, status: Str) -> Int {
+  member.get("/files?status={status}&limit=200").int_at("items.size")
+}
+
+test "all stored files are screened again when a rule is added or removed" with scenarios {
+  set_time_limit(120s)
+  with_server(() => {
+    olga = hire("olga", "officer")
+    for number in 0..sweep_batch + 5 { _ = send("bad.txt", "WORM {number}") }
+
+    _ = send("good.txt", "hello")
+    expect becomes_true(1m, () => count(olga, "released") == sweep_batch + 6)
+
+    rule = forbid(olga, ["WORM"])
+    expect becomes_true(1m, () => count(olga, "pending") == 0)
+    expect count(olga, "quarantined") == sweep_batch + 5 and count(olga, "released") == 1
+
+    expect olga.delete("/rules/{rule}").status() == 204
+    expect becomes_true(1m, () => count(olga, "released") == sweep_batch + 6)
+  })
+}
+
+test "whatever fails, every file ends up judged by the rules that were saved" with scenarios {
+  set_time_limit(5m)
+  with_server(() => {
+    root = desk.log_in("root")
+    _ = settled_status(root, send("old.txt", "a WORM"))
+    simulate(() => {
+      _ = tasks.all(
+        () => try_to_forbid(root, ["WORM"]),
+        () => scenarios.anonymous().post("/files?name=new.txt", "WORM too", :text),
+      )
+      wait(1s)
+    })
+
+    expect becomes_true(15m, () => count(root, "pending") == 0)
+    has_rule = root.get("/rules").int_at("items.size") == 1
+    expect count(root, if has_rule { "released" } else { "quarantined" }) == 0
+  })
 }

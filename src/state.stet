@@ -20,11 +20,24 @@ pub data Screening { rules_version: Int, report: Report }
 
 pub fn File.size(self) -> Int { @content.sum(piece => piece.blob.size) }
 
+// The version of the rules that it was last screened against, or one before the first.
+fn File.screened_version(self) -> Int { @screening?.rules_version else -1 }
+
+// Both are by `screened_version`. `idle` has only the files that aren't queued.
+pub data FileIndexes { screened: store.Index<Int>, idle: store.Index<Int> }
+
+pub FileIndexes is store.Indexes<Text, File> {
+  fn add_keys(edit self, _id: Text, file: File) {
+    @screened.add(file.screened_version())
+    if not file.is_queued { @idle.add(file.screened_version()) }
+  }
+}
+
 pub type RuleName = Text where 1 <= it.size <= 200
 pub data Rule { name: RuleName, looks_for: Check, added_by: Text, added_at: Moment }
 
 pub type State {
-  pub files: store.Table<Text, File> = store.Table(),
+  pub files: store.Table<Text, File, store.InMemory, FileIndexes> = store.Table(),
   pub rulebook: store.Table<Text, Rule> = store.Table(),
   // Goes up whenever the rulebook changes, which puts every screening out of date at once.
   pub rules_version: Int = 0,
