@@ -52,3 +52,5 @@ pub fn settled_status(member: TestClient, id: Str) -> Text {
   expect becomes_true(2m, () => status(member, id) != "pending")
   status(member, id)
 }
+
+pub fn fetch(member: TestClient, id: Str) -> Reply { member.post("/files/{id}/download", "") }

@@ -64,7 +64,21 @@ fn show(_: SignedIn<Text>, request: Request, id: Str) -> FileView {
   database.read(request, state => view(state, id, error.found(state.files.get(id))))
 }
 
-data Evidence is Json { file: FileView, leading_bytes: Text, findings: List<Finding> }
+pub data DownloaderView { id: Text, name: Text, first_at: Moment, last_at: Moment }
+pub DownloaderView is Json
+
+pub fn downloaders(state: State, file_id: Str) -> List<DownloaderView> {
+  state.downloads.all().under(file_id).to_list().map((((_, id), row)) => {
+    DownloaderView { id, name: row.name, first_at: row.first_at, last_at: row.last_at }
+  })
+}
+
+data Evidence is Json {
+  file: FileView,
+  leading_bytes: Text,
+  findings: List<Finding>,
+  downloaded_by: List<DownloaderView>,
+}
 
 // Shows the latest screening, which for a pending file was under earlier rules.
 fn show_evidence(_: Officer, request: Request, id: Str) -> Evidence {
@@ -75,6 +89,7 @@ fn show_evidence(_: Officer, request: Request, id: Str) -> Evidence {
       file: view(state, id, file),
       leading_bytes: report.leading_bytes,
       findings: report.findings,
+      downloaded_by: downloaders(state, id),
     }
   })
 }

@@ -10,6 +10,8 @@ import server/http
 import server/members
 import server/saved_state
 import ./accounts
+import ./catches
+import ./downloads
 import ./files
 import ./roles { Role }
 import ./rulebook
@@ -19,6 +21,8 @@ import ./uploads
 
 fn add_routes(edit router: http.Router<Text>) {
   accounts.add_routes(edit router)
+  catches.add_routes(edit router)
+  downloads.add_routes(edit router)
   files.add_routes(edit router)
   rulebook.add_routes(edit router)
   uploads.add_routes(edit router)

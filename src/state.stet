@@ -5,7 +5,7 @@ import server/store
 import ./checks { Check }
 import ./file_name { FileName }
 import ./roles { Role }
-import ./screener { Report }
+import ./screener { Finding, Report }
 
 // A file that has arrived in full. `content` has its pieces, in order.
 pub data File {
@@ -20,24 +20,35 @@ pub data Screening { rules_version: Int, report: Report }
 
 pub fn File.size(self) -> Int { @content.sum(piece => piece.blob.size) }
 
+pub fn File.findings(self) -> [Finding] {
+  if @screening is some(screening) { screening.report.findings } else { [] }
+}
+
 // The version of the rules that it was last screened against, or one before the first.
 fn File.screened_version(self) -> Int { @screening?.rules_version else -1 }
 
-// Both are by `screened_version`. `idle` has only the files that aren't queued.
-pub data FileIndexes { screened: store.Index<Int>, idle: store.Index<Int> }
+pub data FileIndexes {
+  screened: store.Index<Int>,    // by `screened_version`
+  idle: store.Index<Int>,        // the same, for only the files that aren't queued
+  caught_by: store.Index<Text>,  // by rule
+}
 
 pub FileIndexes is store.Indexes<Text, File> {
   fn add_keys(edit self, _id: Text, file: File) {
     @screened.add(file.screened_version())
     if not file.is_queued { @idle.add(file.screened_version()) }
+    for finding in file.findings() { @caught_by.add(finding.rule) }
   }
 }
 
 pub type RuleName = Text where 1 <= it.size <= 200
 pub data Rule { name: RuleName, looks_for: Check, added_by: Text, added_at: Moment }
 
+pub data Downloader { name: Text, first_at: Moment, last_at: Moment }
+
 pub type State {
   pub files: store.Table<Text, File, store.InMemory, FileIndexes> = store.Table(),
+  pub downloads: store.Table<(Text, Text), Downloader> = store.Table(),  // by file and member
   pub rulebook: store.Table<Text, Rule> = store.Table(),
   // Goes up whenever the rulebook changes, which puts every screening out of date at once.
   pub rules_version: Int = 0,
@@ -68,7 +79,7 @@ pub State is saved_state.Stored {
 
   fn rules(before: State, after: State, edit tx: Tx) {
     // A new table won't compile until it's listed here.
-    State { files, rulebook, rules_version } = after
+    State { files, downloads, rulebook, rules_version } = after
     is_officer = tx.role >= Role.officer.rank
 
     files_are_fixed = files.all_changes(before.files, (_, was, now) => match (was, now) {
@@ -84,6 +95,15 @@ pub State is saved_state.Stored {
     })
 
     tx.guard_rule("a screening is saved only for the current rules", screened_now)
+
+    only_released = downloads.all_changes(before.downloads, ((id, _), _, _) => {
+      files.get(id) is some(file) and after.status(file) is :released
+    })
+
+    tx.guard_rule("only a released file is downloaded", only_released)
+
+    downloads_kept = downloads.all_changes(before.downloads, (_, _, now) => now is not none)
+    tx.guard_rule("a download is never forgotten", downloads_kept)
 
     // Otherwise an exception to a rule could come to cover something else.
     rules_are_fixed =

@@ -18,6 +18,11 @@ fn sample() -> State {
   var state = State { rules_version: 1 }
   state.rulebook.insert("evil", forbid("EVIL"))
   state.files.insert("clean", file("a.txt", "hello"))
+  state.files.insert("bad", file("b.txt", "EVIL"))
+  state.files.insert("new", file("c.txt", "hi"))
+  screen(edit state, "clean", 1, [])
+  screen(edit state, "bad", 1, ["evil"])
+  record_download(edit state, "clean", "ann")
   state
 }
 
@@ -63,5 +68,20 @@ fn screen(edit state: State, id: Str, rules_version: Int, caught_by: [Str]) {
 
 test "a screening is saved only for the current rules" {
   version = each(0..=2)
-  expect is_allowed(:staff, state => screen(edit state, "clean", version, [])) == (version == 1)
+  expect is_allowed(:staff, state => screen(edit state, "new", version, [])) == (version == 1)
+}
+
+fn record_download(edit state: State, id: Str, name: Str) {
+  state.downloads.put((id, name), Downloader {
+    name,
+    first_at: Moment.epoch(),
+    last_at: Moment.epoch(),
+  })
+}
+
+test "only a released file is downloaded, and that's never forgotten" {
+  expect is_allowed(:staff, state => record_download(edit state, "clean", "sam"))
+  id = each("bad", "new", "missing")
+  expect not is_allowed(:admin, state => record_download(edit state, id, "sam"))
+  expect not is_allowed(:admin, state => state.downloads.remove(("clean", "ann")))
 }

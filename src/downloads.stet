@@ -1,0 +1,38 @@
+// The only route that sends a file's bytes.
+import error
+import server/blobs
+import server/http { Request, SignedIn }
+import server/verbs { Verbs }
+import ./files
+import ./state { Downloader, File, State, author_name, database }
+
+// It's a POST because it saves who asked.
+pub fn add_routes(edit router: http.Router<Text>) {
+  router.write_stream("POST /files/:id/download", download)
+}
+
+// This ignores idempotency keys, so that a repeat is checked against the rules like any other.
+fn download(caller: SignedIn<Text>, edit out: http.Stream, request: Request, id: Str) {
+  file = database.change(caller, (state, tx) => {
+    hand_out(edit state, id, tx.user_id, author_name(tx), tx.now)
+  })
+
+  pieces = file.content.map(piece => piece.blob)
+  headers = http.download(file.name, []).header("cache-control", "no-store")
+  blobs.send_concatenated(request, database.upload_folder(), pieces, headers, edit out)
+}
+
+// Checks the file and records the download in one change, before any byte is sent. So a new rule
+// either comes first and stops the download, or comes second and finds it on record.
+fn hand_out(edit state: State, id: Str, member: Str, name: Str, now: Moment) -> File {
+  file = error.found(state.files.get(id))
+  match state.status(file) {
+    :pending => fail files.still_pending()
+    :quarantined => fail error.new(403, "This file is in quarantine.", code: "quarantined")
+    :released => {}
+  }
+
+  first_at = state.downloads.get((id, member))?.first_at else now
+  state.downloads.put((id, member), Downloader { name, first_at, last_at: now })
+  file
+}
