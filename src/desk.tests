@@ -54,3 +54,10 @@ pub fn settled_status(member: TestClient, id: Str) -> Text {
 }
 
 pub fn fetch(member: TestClient, id: Str) -> Reply { member.post("/files/{id}/download", "") }
+
+// Asks for an exception to a rule, for the bytes of a file that has been screened.
+pub fn excuse(by: TestClient, rule: Str, file: Str) -> Reply {
+  sha256 = by.get("/files/{file}").text_at("sha256")
+  exception = json.object().put("sha256", sha256).put("reason", "It's harmless.")
+  by.post("/rules/{rule}/exceptions", exception.finish())
+}

@@ -77,6 +77,7 @@ data Evidence is Json {
   file: FileView,
   leading_bytes: Text,
   findings: List<Finding>,
+  excepted_rules: List<Text>,
   downloaded_by: List<DownloaderView>,
 }
 
@@ -85,10 +86,12 @@ fn show_evidence(_: Officer, request: Request, id: Str) -> Evidence {
   database.read(request, state => {
     file = error.found(state.files.get(id))
     report = file.screening?.report else fail still_pending()
+    caught_by = report.findings.map(finding => finding.rule)
     Evidence {
       file: view(state, id, file),
       leading_bytes: report.leading_bytes,
       findings: report.findings,
+      excepted_rules: caught_by.filter(rule => state.exceptions.has((rule, report.sha256))),
       downloaded_by: downloaders(state, id),
     }
   })

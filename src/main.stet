@@ -12,6 +12,7 @@ import server/saved_state
 import ./accounts
 import ./catches
 import ./downloads
+import ./exceptions
 import ./files
 import ./roles { Role }
 import ./rulebook
@@ -23,6 +24,7 @@ fn add_routes(edit router: http.Router<Text>) {
   accounts.add_routes(edit router)
   catches.add_routes(edit router)
   downloads.add_routes(edit router)
+  exceptions.add_routes(edit router)
   files.add_routes(edit router)
   rulebook.add_routes(edit router)
   uploads.add_routes(edit router)

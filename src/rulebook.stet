@@ -67,6 +67,7 @@ fn remove(officer: Officer, request: Request, id: Str) -> Response {
   database.write(request, officer, (state, tx) => {
     if not state.rulebook.has(id) { fail error.not_found() }
     state.rulebook.remove(id)
+    _ = state.exceptions.remove_range(:under(id))
     note_change(edit state, edit tx)
     http.empty(204)
   })

@@ -44,12 +44,16 @@ pub FileIndexes is store.Indexes<Text, File> {
 pub type RuleName = Text where 1 <= it.size <= 200
 pub data Rule { name: RuleName, looks_for: Check, added_by: Text, added_at: Moment }
 
+pub type Justification = Text where 1 <= it.size <= 2_000
+pub data Exception { reason: Justification, granted_by: Text, granted_at: Moment }
+
 pub data Downloader { name: Text, first_at: Moment, last_at: Moment }
 
 pub type State {
   pub files: store.Table<Text, File, store.InMemory, FileIndexes> = store.Table(),
   pub downloads: store.Table<(Text, Text), Downloader> = store.Table(),  // by file and member
   pub rulebook: store.Table<Text, Rule> = store.Table(),
+  pub exceptions: store.Table<(Text, Text), Exception> = store.Table(),  // by rule and SHA-256
   // Goes up whenever the rulebook changes, which puts every screening out of date at once.
   pub rules_version: Int = 0,
 }
@@ -64,7 +68,9 @@ pub type Status = pending | quarantined | released
 pub fn State.status(self, file: File) -> Status {
   screening = file.screening else return :pending
   if screening.rules_version != @rules_version { return :pending }
-  if screening.report.findings.is_empty() { :released } else { :quarantined }
+  report = screening.report
+  is_clear = report.findings.all(finding => @exceptions.has((finding.rule, report.sha256)))
+  if is_clear { :released } else { :quarantined }
 }
 
 // The name of the member who is making a change. Rows keep it, since accounts can be removed.
@@ -79,7 +85,7 @@ pub State is saved_state.Stored {
 
   fn rules(before: State, after: State, edit tx: Tx) {
     // A new table won't compile until it's listed here.
-    State { files, downloads, rulebook, rules_version } = after
+    State { files, downloads, rulebook, exceptions, rules_version } = after
     is_officer = tx.role >= Role.officer.rank
 
     files_are_fixed = files.all_changes(before.files, (_, was, now) => match (was, now) {
@@ -112,6 +118,9 @@ pub State is saved_state.Stored {
 
     officers_rules = rulebook.all_changes(before.rulebook, (_, _, _) => is_officer)
     tx.guard_rule("only officers change the rules", officers_rules)
+
+    officers_exceptions = exceptions.all_changes(before.exceptions, (_, _, _) => is_officer)
+    tx.guard_rule("only officers change the exceptions", officers_exceptions)
 
     is_versioned = rules_version >= before.rules_version
       and rulebook.all_changes(before.rulebook, (_, _, _) => rules_version > before.rules_version)

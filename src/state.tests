@@ -85,3 +85,10 @@ test "only a released file is downloaded, and that's never forgotten" {
   expect not is_allowed(:admin, state => record_download(edit state, id, "sam"))
   expect not is_allowed(:admin, state => state.downloads.remove(("clean", "ann")))
 }
+
+test "only officers change the exceptions" {
+  role = each(Role.all)
+  exception = Exception { reason: "harmless", granted_by: "sam", granted_at: Moment.epoch() }
+  may_grant = is_allowed(role, state => state.exceptions.put(("evil", "hash"), exception))
+  expect may_grant == (role != :staff)
+}
