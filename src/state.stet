@@ -7,6 +7,25 @@ import ./file_name { FileName }
 import ./roles { Role }
 import ./screener { Finding, Report }
 
+// A file whose pieces are still arriving. Staff can't see it, and it's dropped at `expires_at`.
+pub data Upload {
+  name: FileName,
+  content: List<attachments.File> = [],
+  sender: Text,
+  expires_at: Moment,
+}
+
+pub fn Upload.size(self) -> Int { @content.sum(piece => piece.blob.size) }
+
+pub data UploadIndexes { sender: store.Index<Text>, expiry: store.Due }
+
+pub UploadIndexes is store.Indexes<Text, Upload> {
+  fn add_keys(edit self, _id: Text, upload: Upload) {
+    @sender.add(upload.sender)
+    @expiry.add(upload.expires_at)
+  }
+}
+
 // A file that has arrived in full. `content` has its pieces, in order.
 pub data File {
   name: FileName,
@@ -50,6 +69,7 @@ pub data Exception { reason: Justification, granted_by: Text, granted_at: Moment
 pub data Downloader { name: Text, first_at: Moment, last_at: Moment }
 
 pub type State {
+  pub uploads: store.Table<Text, Upload, store.InMemory, UploadIndexes> = store.Table(),
   pub files: store.Table<Text, File, store.InMemory, FileIndexes> = store.Table(),
   pub downloads: store.Table<(Text, Text), Downloader> = store.Table(),  // by file and member
   pub rulebook: store.Table<Text, Rule> = store.Table(),
@@ -85,7 +105,7 @@ pub State is saved_state.Stored {
 
   fn rules(before: State, after: State, edit tx: Tx) {
     // A new table won't compile until it's listed here.
-    State { files, downloads, rulebook, exceptions, rules_version } = after
+    State { uploads: _, files, downloads, rulebook, exceptions, rules_version } = after
     is_officer = tx.role >= Role.officer.rank
 
     files_are_fixed = files.all_changes(before.files, (_, was, now) => match (was, now) {

@@ -1,24 +1,46 @@
 // The public's routes. They never say how screening went, or a sender could probe the rules.
+import error
 import json { Json }
 import server/attachments
 import server/http { Accepted, Anyone, Reply, Request, Response }
+import server/jobs
 import server/rate
 import server/rules
 import server/saved_state { Tx }
 import server/verbs { Verbs }
 import ./file_name { FileName }
 import ./screening
-import ./state { File, State, database }
+import ./state { File, State, Upload, database }
 
 const max_file_bytes = 256 << 20
+const max_pieces = 1_000
+const max_unfinished_per_sender = 1_000
+const time_to_finish = 24h
 
 pub fn add_routes(edit router: http.Router<Text>) {
   streamed = http.Options { max_body: max_file_bytes, stream_body: true, time_limit: 1h }
-  router.with(streamed, group => group.write_stream("POST /files", send_whole))
+  router.with(streamed, group => {
+    group.write_stream("POST /files", send_whole)
+    group.write_stream("PUT /uploads/:upload/pieces/:number", send_piece)
+  })
+
+  // Whoever knows an unfinished upload's id can add to it, so it isn't called :id, which is logged.
+  router.write("POST /uploads", begin)
+  router.write("POST /uploads/:upload/finish", finish)
+  router.background(() => {
+    jobs.when_due(
+      database,
+      state => state.uploads.times(it => it.expiry),
+      (state, _, id) => state.uploads.remove(id),
+    )
+  })
 }
 
 type NewFiles {}
 NewFiles is http.Limit { rate = rate.Rate { name: "new_files", n: 600, per: 1m } }
+
+type Pieces {}
+Pieces is http.Limit { rate = rate.Rate { name: "pieces", n: 12_000, per: 1m } }
 
 data Named is http.Query { name: FileName }
 data Receipt is Json { id: Text, size: Int }
@@ -44,11 +66,97 @@ fn send_whole(_: Anyone<NewFiles>, edit out: http.Stream, request: Request, name
   )
 }
 
+data NewUpload is Json { name: FileName }
+
+fn begin(_: Anyone<NewFiles>, request: Request, new: NewUpload) -> Response {
+  sender = sender_of(request)
+  database.write(request, rules.no_caller(), (state, tx) => {
+    if state.uploads.count_by(it => it.sender, sender) >= max_unfinished_per_sender {
+      fail error.new(429, "You have too many unfinished uploads.", code: "too_many")
+    }
+
+    id = tx.new_id()
+    state.uploads.insert(id, Upload { name: new.name, sender, expires_at: tx.now + time_to_finish })
+    tx.mark_response_secret()
+    http.json_of(201, Receipt { id, size: 0 })
+  })
+}
+
+// Pieces are numbered from 0.
+type PieceNumber = Int where 0 <= it < max_pieces
+
+fn send_piece(
+  _: Anyone<Pieces>,
+  edit out: http.Stream,
+  request: Request,
+  upload: Str,
+  number: PieceNumber,
+) {
+  attachments.receive(
+    request,
+    rules.no_caller(),
+    database.upload_folder(),
+    max_file_bytes,
+    edit out,
+    database,
+    (state, _) => error.found(state.uploads.get(upload)).sender,
+    (state, _, piece) => {
+      var unfinished = error.found(state.uploads.get(upload))
+      add_piece(edit unfinished, number, piece, max_file_bytes)
+      state.uploads.put(upload, unfinished)
+      http.empty(204)
+    },
+  )
+}
+
+// A sender who got no reply may send the same piece again, which changes nothing.
+fn add_piece(edit upload: Upload, number: PieceNumber, piece: attachments.File, max_bytes: Int) {
+  if upload.content.get(number) is some(earlier) {
+    if earlier.sha256 == piece.sha256 { return }
+    fail error.conflict("That piece has already arrived, with other bytes.", code: "piece_differs")
+  }
+
+  if number != upload.content.size {
+    fail error.conflict("Piece {upload.content.size} comes next.", code: "out_of_order")
+  }
+
+  if upload.size() + piece.blob.size > max_bytes {
+    fail error.new(413, "A file may have {max_bytes} bytes.", code: "too_large")
+  }
+
+  upload.content.push(piece)
+}
+
+// The sender says how large the file is, so that one whose last piece was lost isn't accepted.
+data Finished is Json { size: Int }
+
+// The file keeps the upload's id, so a repeat of this request finds it and gets the same receipt.
+fn finish(_: Anyone<Pieces>, request: Request, upload: Str, finished: Finished) -> Response {
+  database.write(request, rules.no_caller(), (state, tx) => {
+    if state.files.get(upload) is some(file) and file.size() == finished.size {
+      return receipt(upload, file)
+    }
+
+    unfinished = error.found(state.uploads.get(upload))
+    if unfinished.size() != finished.size {
+      fail error.conflict("{unfinished.size()} bytes have arrived.", code: "wrong_size")
+    }
+
+    state.uploads.remove(upload)
+    file = File { name: unfinished.name, content: unfinished.content, received_at: tx.now }
+    accept(edit state, edit tx, upload, file)
+  })
+}
+
 // Whose quota an upload counts against. The public have no accounts, so it goes by their address.
 fn sender_of(request: Request) -> Text { "sender {request.stable_source()}" }
 
 fn accept(edit state: State, edit tx: Tx, id: Str, file: File) -> Response {
   state.files.insert(id, file)
   screening.queue(edit state, edit tx, id, :new_files)
+  receipt(id, file)
+}
+
+fn receipt(id: Str, file: File) -> Response {
   Accepted(Receipt { id, size: file.size() }).respond()
 }

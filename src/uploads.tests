@@ -1,5 +1,8 @@
-import server/scenarios { anonymous, count_files_containing, power_loss, start }
-import ./desk { send, with_server }
+import tasks
+import server/scenarios {
+  anonymous, becomes_true, checkpoint, count_files_containing, power_loss, start, wait,
+}
+import ./desk { fetch, forbid, log_in, send, settled_status, with_server }
 
 test "a file that was accepted survives a power loss" with scenarios {
   with_server(() => {
@@ -14,6 +17,99 @@ test "a file needs a plain name" with scenarios {
   with_server(() => {
     for query in ["", "?name=", "?name=..%2Fx", "?name=setup.exe."] {
       expect anonymous().post("/files{query}", "hello", :text).status() == 400
+    }
+  })
+}
+
+fn begin_upload() -> Text {
+  anonymous().post("/uploads", `{"name":"a.txt"}`).text_at("id")
+}
+
+fn put_piece(id: Str, number: Int, contents: Str) -> scenarios.Reply {
+  anonymous().put("/uploads/{id}/pieces/{number}", contents, :text)
+}
+
+fn finish_upload(id: Str, size: Int) -> scenarios.Reply {
+  anonymous().post("/uploads/{id}/finish", json.encode(Finished { size }))
+}
+
+test "a pattern is found across pieces, even with a power loss between them" with scenarios {
+  with_server(() => {
+    root = log_in("root")
+    rule = forbid(root, ["EVIL"])
+    id = begin_upload()
+    for number, piece in ["an EV", "", "I", "L file"] {
+      expect put_piece(id, number, piece).status() == 204
+      power_loss()
+      start([])
+    }
+
+    expect fetch(root, id).status() == 404
+    expect finish_upload(id, 12).status() == 202 and settled_status(root, id) == "quarantined"
+    expect root.get("/files/{id}/evidence").json_at("findings.0.matches.0.offsets") == "[3]"
+
+    // They're the same bytes as if they had come whole, so the same exception covers them.
+    whole = send("b.txt", "an EVIL file")
+    expect settled_status(root, whole) == "quarantined"
+    expect desk.excuse(root, rule, whole).status() == 201
+    expect fetch(root, id).body == "an EVIL file"
+  })
+}
+
+test "pieces come in order, may be repeated, and can't follow the finish" with scenarios {
+  with_server(() => {
+    since = checkpoint()
+    id = begin_upload()
+    expect put_piece(id, 1, "b").text_at("error") == "out_of_order"
+    for _ in 0..2 { expect put_piece(id, 0, "a").status() == 204 }
+
+    expect put_piece(id, 0, "b").text_at("error") == "piece_differs"
+    expect finish_upload(id, 2).text_at("error") == "wrong_size"
+    expect not since.was_logged(id)
+    for _ in 0..2 { expect finish_upload(id, 1).status() == 202 }
+
+    expect put_piece(id, 1, "EVIL").status() == 404
+  })
+}
+
+test "the limit on a file's size is on all of its pieces together" {
+  var upload = Upload { name: "a.txt", sender: "someone", expires_at: Moment.epoch() }
+  add_piece(edit upload, 0, attachments.fake_file("abc"), 5)
+  expect add_piece(edit upload, 1, attachments.fake_file("def"), 5) fails error.Error {
+    status: 413,
+    ..,
+  }
+
+  add_piece(edit upload, 1, attachments.fake_file("de"), 5)
+}
+
+test "an upload that isn't finished in a day is erased" with scenarios {
+  with_server(() => {
+    id = begin_upload()
+    wait(23h, jumps: 10)
+    expect put_piece(id, 0, "half a letter").status() == 204
+    expect count_files_containing("half a letter") == 1
+    wait(2h, jumps: 10)
+    expect finish_upload(id, 13).status() == 404
+    expect becomes_true(10m, () => count_files_containing("half a letter") == 0)
+  })
+}
+
+test "whatever fails, a piece that races the finish is either screened or left out" with scenarios {
+  set_time_limit(5m)
+  with_server(() => {
+    root = log_in("root")
+    _ = forbid(root, ["EVIL"])
+    id = begin_upload()
+    expect put_piece(id, 0, "EV").status() == 204
+    (late_piece, _) =
+      simulate(() => tasks.all(() => put_piece(id, 1, "IL"), () => finish_upload(id, 2)))
+
+    if finish_upload(id, 2).status() == 202 {
+      expect late_piece.end is not :status(204)
+      expect settled_status(root, id) == "released" and fetch(root, id).body == "EV"
+    } else {
+      expect finish_upload(id, 4).status() == 202 and settled_status(root, id) == "quarantined"
     }
   })
 }
