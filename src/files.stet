@@ -1,7 +1,7 @@
-// The routes that show stored files. Staff see a file's status, and only officers see why.
+// The routes for stored files. Staff see a file's status, and only officers see why.
 import error
 import json { Json }
-import server/http { Request, SignedIn }
+import server/http { Request, Response, SignedIn }
 import server/verbs { Verbs }
 import ./paging { Page, PageSize }
 import ./roles { Officer }
@@ -12,6 +12,7 @@ pub fn add_routes(edit router: http.Router<Text>) {
   router.read("GET /files", list)
   router.read("GET /files/:id", show)
   router.read("GET /files/:id/evidence", show_evidence)
+  router.write("DELETE /files/:id", delete)
 }
 
 // `sha256` is none until the file is first screened.
@@ -94,6 +95,19 @@ fn show_evidence(_: Officer, request: Request, id: Str) -> Evidence {
       excepted_rules: caught_by.filter(rule => state.exceptions.has((rule, report.sha256))),
       downloaded_by: downloaders(state, id),
     }
+  })
+}
+
+// A file that someone has downloaded has to stay, or a later rule couldn't catch it and list them.
+fn delete(officer: Officer, request: Request, id: Str) -> Response {
+  database.write(request, officer, (state, _) => {
+    if not state.files.has(id) { fail error.not_found() }
+    if state.downloads.count_under(id) > 0 {
+      fail error.conflict("Someone has downloaded this file, so it's kept.", code: "downloaded")
+    }
+
+    state.files.remove(id)
+    http.empty(204)
   })
 }
 

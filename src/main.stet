@@ -4,6 +4,7 @@
 import cores
 import settings
 import system
+import server/attachments
 import server/auth
 import server/config
 import server/http
@@ -40,6 +41,11 @@ fn main() {
   system.private_file_modes()  // so that this machine's other users can't read what it saves
   host = settings.host("HOST") else "127.0.0.1"
   port = settings.port("PORT") else 8080
+  sender_quota = settings.size("SENDER_QUOTA", :binary, 1, system.no_limit, unit: 1) else (16 << 30)
+  store_options = saved_state.Options {
+    files: attachments.Options { max_bytes_per_owner: sender_quota },
+  }
+
   http_config = http.Config {
     max_body: 65_536,
     staff_role: Role.officer.rank,
@@ -48,7 +54,7 @@ fn main() {
 
   // Check the settings first, since opening the data may upgrade it, and that can't be undone.
   http_config.validate(host)
-  with saved_state.Store = database.open() {
+  with saved_state.Store = database.open(store_options) {
     members.add_admin_from_env("ADMIN_NAME", "ADMIN_PASSWORD", database, role: Role.admin.rank)
     cores.each(config.core_count(port), _ => {
       http.serve(

@@ -131,6 +131,12 @@ pub State is saved_state.Stored {
     downloads_kept = downloads.all_changes(before.downloads, (_, _, now) => now is not none)
     tx.guard_rule("a download is never forgotten", downloads_kept)
 
+    safely_deleted = files.all_changes(before.files, (id, _, now) => {
+      now is not none or (is_officer and downloads.count_under(id) == 0)
+    })
+
+    tx.guard_rule("only officers delete files, and never one that was downloaded", safely_deleted)
+
     // Otherwise an exception to a rule could come to cover something else.
     rules_are_fixed =
       rulebook.all_changes(before.rulebook, (_, was, now) => was is none or now is none)

@@ -92,3 +92,9 @@ test "only officers change the exceptions" {
   may_grant = is_allowed(role, state => state.exceptions.put(("evil", "hash"), exception))
   expect may_grant == (role != :staff)
 }
+
+test "only officers delete files, and never one that was downloaded" {
+  expect is_allowed(:officer, state => state.files.remove("bad"))
+  expect not is_allowed(:staff, state => state.files.remove("bad"))
+  expect not is_allowed(:officer, state => state.files.remove("clean"))
+}
