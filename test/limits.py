@@ -1,0 +1,148 @@
+#!/usr/bin/env python3
+"""Tries the built server on what a simulation can't show: the largest rulebook and files, a real
+kill, a sender who hangs up, and a stored file that's damaged."""
+import hashlib
+import http.client
+import json
+import os
+import pathlib
+import random
+import socket
+import subprocess
+import time
+
+PORT = int(os.environ["PORT"])
+MAX_FILE = 256 << 20
+LOGIN = {"name": "root", "password": "a long password"}
+headers = {}
+
+
+def start():
+    settings = {"ADMIN_NAME": LOGIN["name"], "ADMIN_PASSWORD": LOGIN["password"], "DATA": "data"}
+    server = subprocess.Popen(
+        [os.environ["PROGRAM"]], env=os.environ | settings, stdout=subprocess.PIPE
+    )
+    assert server.stdout.readline(), "the server didn't start"
+    return server
+
+
+def call(method, path, body=None, status=200):
+    connection = http.client.HTTPConnection("127.0.0.1", PORT, timeout=120)
+    if isinstance(body, dict):
+        as_json = {"content-type": "application/json"}
+        connection.request(method, path, json.dumps(body), headers | as_json)
+    else:
+        connection.request(method, path, body, headers)
+    reply = connection.getresponse()
+    content = reply.read()
+    connection.close()
+    assert reply.status == status, (method, path, reply.status, content[:200])
+    return json.loads(content) if "json" in reply.getheader("content-type", "") else content
+
+
+def forbid(patterns, status=201):
+    looks_for = {"forbidden": [{"hex": pattern.hex()} for pattern in patterns]}
+    return call("POST", "/rules", {"name": "rule", "looks_for": looks_for}, status).get("id")
+
+
+def send(content):
+    return call("POST", "/files?name=a.bin", content, 202)["id"]
+
+
+def settled_status(file):
+    deadline = time.monotonic() + 240
+    while (status := call("GET", f"/files/{file}")["status"]) == "pending":
+        assert time.monotonic() < deadline, "the file was never screened"
+        time.sleep(0.05)
+    return status
+
+
+def try_hanging_up():
+    with socket.create_connection(("127.0.0.1", PORT)) as sender:
+        sender.sendall(b"POST /files?name=a HTTP/1.1\r\nhost: localhost\r\n")
+        sender.sendall(b"content-length: 100\r\n\r\nonly the start")
+        sender.shutdown(socket.SHUT_WR)
+        sender.recv(1000)
+    assert call("GET", "/files")["items"] == []
+
+
+def try_a_damaged_file():
+    """A file whose bytes have changed on disk stays pending, and holds up no other."""
+    content = b"this ends in a WORM"
+    damaged, other = send(content), send(b"hello")
+    assert settled_status(damaged) == "released"
+    stored = pathlib.Path("data/blobs").rglob("*")
+    [path] = [path for path in stored if path.is_file() and content in path.read_bytes()]
+    intact = path.read_bytes()
+    path.write_bytes(intact.replace(b"WORM", b"WARM"))
+    rule = forbid([b"WORM"])
+    assert settled_status(other) == "released"
+    time.sleep(0.5)
+    call("POST", f"/files/{damaged}/download", status=409)
+    assert call("GET", f"/rules/{rule}/catches")["pending"] == 1
+    path.write_bytes(intact)
+    assert settled_status(damaged) == "quarantined"
+    call("DELETE", f"/rules/{rule}", status=204)
+
+
+def fill_the_rulebook():
+    """Returns the long patterns. The short ones all end at each byte of a run of zeros."""
+    nested = [bytes(size) for size in range(1, 16)] + [bytes(391)]
+    patterns = [random.Random(seed).randbytes(512) for seed in range(127)]
+    forbid(nested)
+    for pattern in patterns:
+        forbid([pattern])
+    forbid([b"x"], status=409)
+    return patterns
+
+
+def try_a_match_at_every_byte():
+    file = send(bytes(MAX_FILE))
+    assert settled_status(file) == "quarantined"
+    [finding] = call("GET", f"/files/{file}/evidence")["findings"]
+    assert finding["matches"][0] == {"pattern": 0, "count": MAX_FILE, "offsets": list(range(10))}
+    assert finding["matches"][15]["count"] == MAX_FILE - 390
+
+
+def send_in_pieces(content, piece_size):
+    upload = call("POST", "/uploads", {"name": "a.bin"}, 201)["id"]
+    for number, at in enumerate(range(0, len(content), piece_size)):
+        path, piece = f"/uploads/{upload}/pieces/{number}", content[at : at + piece_size]
+        if at + len(piece) == MAX_FILE:
+            call("PUT", path, piece + b"!", 413)
+        call("PUT", path, piece, 204)
+    return call("POST", f"/uploads/{upload}/finish", {"size": len(content)}, 202)["id"]
+
+
+server = start()
+try:
+    headers["authorization"] = "Bearer " + call("POST", "/login", LOGIN)["token"]
+    try_hanging_up()
+    try_a_damaged_file()
+    patterns = fill_the_rulebook()
+    try_a_match_at_every_byte()
+
+    # Near misses take the matcher all over its table. The one hit straddles the last two of 1,000
+    # pieces, and the server is killed while it's looking for it.
+    near_misses = b"".join(pattern[:-1] + bytes([pattern[-1] % 255 + 1]) for pattern in patterns)
+    content = bytearray(near_misses * (MAX_FILE // len(near_misses) + 1))
+    del content[MAX_FILE:]
+    piece_size = MAX_FILE // 1000 + 1
+    hit = 999 * piece_size - 100
+    content[hit : hit + 512] = patterns[0]
+    file = send_in_pieces(content, piece_size)
+    server.kill()
+    server.wait()
+    server = start()
+
+    assert settled_status(file) == "quarantined"
+    [finding] = call("GET", f"/files/{file}/evidence")["findings"]
+    assert finding["matches"] == [{"pattern": 0, "count": 1, "offsets": [hit]}]
+    exception = {"sha256": hashlib.sha256(content).hexdigest(), "reason": "It's only a test."}
+    call("POST", f"/rules/{finding['rule']}/exceptions", exception, 201)
+    assert call("POST", f"/files/{file}/download") == content
+
+    server.terminate()
+    assert server.wait(30) == 0
+finally:
+    server.kill()
