@@ -37,15 +37,28 @@ Sweeps is jobs.Queue { name = "sweeps" }
 const sweep_owner = "rulebook"
 const sweep_batch = 100
 
+// Queuing a file writes its whole row, which can take megabytes if it's full of evidence. So a
+// batch also ends at this many pieces and matches, or it could be too large ever to be saved.
+const sweep_weight = 10_000
+
 pub fn start_sweep(edit tx: Tx) {
   if Sweeps {}.count_for(tx, sweep_owner) == 0 { Sweeps {}.add(edit tx, sweep_owner, "") }
 }
 
 fn sweep(edit state: State, edit tx: Tx) {
   stale = state.files.all_by(it => it.idle).before(state.rules_version).limit(sweep_batch).keys()
-  for id in stale { queue(edit state, edit tx, id, :old_files) }
+  var weight = 0
+  for id in stale {
+    weight += state.files.read(id, weigh) else panic("a file in the index exists")
+    queue(edit state, edit tx, id, :old_files)
+    if weight >= sweep_weight { break }
+  }
 
-  if stale.size == sweep_batch { Sweeps {}.add(edit tx, sweep_owner, "") }
+  if not stale.is_empty() { Sweeps {}.add(edit tx, sweep_owner, "") }
+}
+
+fn weigh(file: File) -> Int {
+  file.content.size + file.findings().sum(finding => 1 + finding.matches.size)
 }
 
 pub fn add_jobs(edit router: http.Router<Text>) {

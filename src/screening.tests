@@ -81,3 +81,24 @@ test "whatever fails, every file ends up judged by the rules that were saved" wi
     expect count(root, if has_rule { "released" } else { "quarantined" }) == 0
   })
 }
+
+test "a sweep takes fewer files at a time if they're full of evidence" {
+  var state = State { rules_version: 2 }, tx = saved_state.fake_tx("", Moment.epoch())
+  matches = List.filled_by(16, pattern => screener.Match { pattern, count: 1, offsets: [0] })
+  findings =
+    List.filled_by(2_000, rule => screener.Finding { rule: "{rule}", reason: :forbidden, matches })
+  screening = Screening {
+    rules_version: 1,
+    report: Report { sha256: "", leading_bytes: "", findings },
+  }
+
+  for id in ["a", "b"] {
+    state.files.insert(id, File { name: "a.txt", content: [], received_at: tx.now, screening })
+  }
+
+  for batches in 1..=2 {
+    sweep(edit state, edit tx)
+    expect Scans {}.count_for(tx, "old_files") == batches
+    expect Sweeps {}.count_for(tx, sweep_owner) == batches
+  }
+}
