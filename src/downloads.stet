@@ -2,6 +2,7 @@
 import error
 import server/blobs
 import server/http { Request, SignedIn }
+import server/saved_state
 import server/verbs { Verbs }
 import ./files
 import ./state { Downloader, File, State, author_name, database }
@@ -13,6 +14,13 @@ pub fn add_routes(edit router: http.Router<Text>) {
 
 // This ignores idempotency keys, so that a repeat is checked against the rules like any other.
 fn download(caller: SignedIn<Text>, edit out: http.Stream, request: Request, id: Str) {
+  // Nothing is sent until the change has been saved, and then only the file that it returned.
+  claim before blobs.send_concatenated(_, _, sent, _, _) {
+    any saved_state.Database<State>.change<File>(_, _) returned allowed {
+      sent == allowed.content.map(piece => piece.blob)
+    }
+  }
+
   file = database.change(caller, (state, tx) => {
     hand_out(edit state, id, tx.user_id, author_name(tx), tx.now)
   })
@@ -25,6 +33,10 @@ fn download(caller: SignedIn<Text>, edit out: http.Stream, request: Request, id:
 // Checks the file and records the download in one change, before any byte is sent. So a new rule
 // either comes first and stops the download, or comes second and finds it on record.
 fn hand_out(edit state: State, id: Str, member: Str, name: Str, now: Moment) -> File {
+  claim succeeds == (state.files.row(id) is some(stored) and state.may_serve(stored))
+  claim if succeeds { identical(state.files.row(id), some(result)) }
+  claim if succeeds { state.downloads.row((id, member))?.name == some(name) }
+
   file = error.found(state.files.get(id))
   match state.status(file) {
     :pending => fail files.still_pending()

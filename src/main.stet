@@ -6,6 +6,7 @@ import settings
 import system
 import server/attachments
 import server/auth
+import server/blobs
 import server/config
 import server/http
 import server/members
@@ -20,6 +21,9 @@ import ./rulebook
 import ./screening
 import ./state { database }
 import ./uploads
+
+// No other route sends a stored file, so none can skip the check that this one makes.
+claim never uses blobs.send_concatenated except [downloads.download]
 
 fn add_routes(edit router: http.Router<Text>) {
   accounts.add_routes(edit router)

@@ -7,6 +7,7 @@ import ./desk { excuse, fetch, forbid, hire, send, settled_status, with_server }
 // Takes a file through every state, so that each route has something to work on.
 fn set_up(name: Str) -> Customer {
   (officer, staff) = (hire("{name}-officer", "officer"), hire("{name}-staff", "staff"))
+  _ = hire("{name}-admin", "admin")
   rule = forbid(officer, [name])
   file = send("{name}.txt", "from {name}")
   _ = settled_status(officer, file)

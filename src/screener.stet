@@ -75,6 +75,9 @@ pub fn Screener.report(self, progress: Progress, name: Str) -> Report {
 }
 
 fn judge_combination(rule: Str, found: [Occurrences]) -> Finding? {
+  claim (result is not none) == every pattern in found { pattern.count != 0 }
+  claim if result is some(finding) { finding.rule == rule }
+
   if found.any(pattern => pattern.count == 0) { return none }
   matches = List.filled_by(found.size, pattern => {
     Match { pattern, count: found[pattern].count, offsets: found[pattern].offsets }

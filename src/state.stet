@@ -84,8 +84,40 @@ pub const database = saved_state.Database<State>.new()
 
 pub type Status = pending | quarantined | released
 
+// The file has been screened against the current rules, and each rule that caught it has an
+// exception for that rule and this file's bytes.
+pub spec fn State.may_serve(self, file: File) -> Bool {
+  file.screening is some(screening)
+    and screening.rules_version == @rules_version
+    and every finding in screening.report.findings {
+      @exceptions.row((finding.rule, screening.report.sha256)) is not none
+    }
+}
+
+// Granting an exception never lets out a file with other bytes, or one that another rule holds.
+pub proof fn exception_is_narrow(
+  before: State,
+  after: State,
+  rule: Text,
+  sha256: Text,
+  file: File,
+) {
+  require after.rules_version == before.rules_version
+  require after.exceptions.differs_only_at(before.exceptions, (rule, sha256))
+  require before.status(file) is not :released and after.status(file) is :released
+
+  claim file.screening is some(screening)
+    and screening.report.sha256 == sha256
+    and every finding in screening.report.findings {
+      finding.rule == rule or before.exceptions.row((finding.rule, sha256)) is not none
+    }
+}
+
 // A status is worked out on every use and never stored, so it can't lag behind the rules.
 pub fn State.status(self, file: File) -> Status {
+  claim (result is :pending) == (file.screening?.rules_version != some(@rules_version))
+  claim (result is :released) == @may_serve(file)
+
   screening = file.screening else return :pending
   if screening.rules_version != @rules_version { return :pending }
   report = screening.report
@@ -113,43 +145,55 @@ pub State is saved_state.Stored {
       else => true
     })
 
-    tx.guard_rule("a file's name and bytes never change", files_are_fixed)
+    kept_files_are_fixed = tx.keeps_rule("a file's name and bytes never change", files_are_fixed)
+    proved require kept_files_are_fixed
 
     screened_now = files.all_changes(before.files, (_, was, now) => {
       screening = now?.screening else return true
       was?.screening == some(screening) or screening.rules_version == rules_version
     })
 
-    tx.guard_rule("a screening is saved only for the current rules", screened_now)
+    kept_screened_now =
+      tx.keeps_rule("a screening is saved only for the current rules", screened_now)
+    proved require kept_screened_now
 
     only_released = downloads.all_changes(before.downloads, ((id, _), _, _) => {
       files.get(id) is some(file) and after.status(file) is :released
     })
 
-    tx.guard_rule("only a released file is downloaded", only_released)
+    kept_only_released = tx.keeps_rule("only a released file is downloaded", only_released)
+    proved require kept_only_released
 
     downloads_kept = downloads.all_changes(before.downloads, (_, _, now) => now is not none)
-    tx.guard_rule("a download is never forgotten", downloads_kept)
+    kept_downloads_kept = tx.keeps_rule("a download is never forgotten", downloads_kept)
+    proved require kept_downloads_kept
 
     safely_deleted = files.all_changes(before.files, (id, _, now) => {
       now is not none or (is_officer and downloads.count_under(id) == 0)
     })
 
-    tx.guard_rule("only officers delete files, and never one that was downloaded", safely_deleted)
+    kept_safely_deleted =
+      tx.keeps_rule("only officers delete files, and never one that was downloaded", safely_deleted)
+    proved require kept_safely_deleted
 
     // Otherwise an exception to a rule could come to cover something else.
     rules_are_fixed =
       rulebook.all_changes(before.rulebook, (_, was, now) => was is none or now is none)
-    tx.guard_rule("a rule is never edited", rules_are_fixed)
+    kept_rules_are_fixed = tx.keeps_rule("a rule is never edited", rules_are_fixed)
+    proved require kept_rules_are_fixed
 
     officers_rules = rulebook.all_changes(before.rulebook, (_, _, _) => is_officer)
-    tx.guard_rule("only officers change the rules", officers_rules)
+    kept_officers_rules = tx.keeps_rule("only officers change the rules", officers_rules)
+    proved require kept_officers_rules
 
     officers_exceptions = exceptions.all_changes(before.exceptions, (_, _, _) => is_officer)
-    tx.guard_rule("only officers change the exceptions", officers_exceptions)
+    kept_officers_exceptions =
+      tx.keeps_rule("only officers change the exceptions", officers_exceptions)
+    proved require kept_officers_exceptions
 
     is_versioned = rules_version >= before.rules_version
       and rulebook.all_changes(before.rulebook, (_, _, _) => rules_version > before.rules_version)
-    tx.guard_rule("changed rules get a new version", is_versioned)
+    kept_is_versioned = tx.keeps_rule("changed rules get a new version", is_versioned)
+    proved require kept_is_versioned
   }
 }
