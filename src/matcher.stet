@@ -96,7 +96,33 @@ pub fn Scan.new() -> Scan { Scan {} }
 
 // Scans the file's next piece.
 pub fn Matcher.feed(self, edit scan: Scan, piece: [u8]) {
-  for byte in piece { @step(edit scan, byte) }
+  claim identical(scan, @after_bytes(old scan, piece))
+
+  for at, byte in piece {
+    invariant identical(scan, @after_bytes(old scan, piece[..at]))
+
+    @step(edit scan, byte)
+  }
+}
+
+// Feeding two pieces leaves a scan just as feeding them joined would. It holds from any scan, and
+// so for any number of cuts.
+pub proof fn cuts_change_nothing(matcher: Matcher, scan: Scan, first: [u8], second: [u8]) {
+  claim identical(
+    matcher.after_bytes(matcher.after_bytes(scan, first), second),
+    matcher.after_bytes(scan, first + second),
+  )
+}
+
+pub spec fn Matcher.after_bytes(self, scan: Scan, bytes: [u8]) -> Scan {
+  last = bytes.last() else return scan
+  @after_byte(@after_bytes(scan, bytes[..bytes.size - 1]), last)
+}
+
+fn Matcher.after_byte(self, scan: Scan, byte: u8) -> Scan {
+  var next = copy scan
+  @step(edit next, byte)
+  next
 }
 
 fn Matcher.step(self, edit scan: Scan, byte: u8) {
