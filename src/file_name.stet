@@ -1,17 +1,18 @@
 // The name that a sender gives a file. Its extension says what the file passes itself off as.
+import unicode
 
 // A name that staff will see, and save the file under, just as it was screened.
 pub type FileName = Text where is_safe(it), "must be a plain file name of 1 to 255 bytes"
 
 const reserved = ascii_set("/\\:*?\"<>|")
 
-// Windows drops a final dot or space, which would give "setup.exe." another extension once it's
-// saved. A mark that reverses the text makes "photo_gpj.exe" look like "photo_exe.jpg".
+// Windows drops a final dot, and a browser trims whitespace, which would give "setup.exe." another
+// extension once it's saved. A mark that reverses the text makes "a_gpj.exe" look like "a_exe.jpg".
 fn is_safe(name: Str) -> Bool {
   1 <= name.size <= 255
     and name.find_in(reserved) is none
     and not name.ends_with(".")
-    and not name.ends_with(" ")
+    and unicode.trim(name) == name
     and not name.chars.any(char => char.is_unsafe_to_print())
 }
 

@@ -5,7 +5,7 @@ test "ordinary names are accepted" {
 
 test "a name that would be shown or saved as another is refused" {
   expect not is_safe(each("", "..", "a/b", "a\\b", "a.exe.", "a.exe ", "a.exe:b.txt", "a\n.txt"))
-  expect not is_safe("photo_\u{202e}gpj.exe")
+  expect not is_safe(each("photo_\u{202e}gpj.exe", "a.exe\u{a0}"))
   expect not is_safe("a".repeat(256))
 }
 
