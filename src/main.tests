@@ -1,7 +1,7 @@
 // These tests find every route by themselves, including those that are added later.
 import server/access_test { Customer }
 import server/request_search
-import server/scenarios { anonymous }
+import server/scenarios
 import ./desk { excuse, fetch, forbid, hire, send, settled_status, with_server }
 
 // Takes a file through every state, so that each route has something to work on.
@@ -14,9 +14,12 @@ fn set_up(name: Str) -> Customer {
   _ = excuse(officer, rule, file)
   _ = fetch(staff, file)
   _ = send("{name}-spam.txt", "spam")
-  upload = anonymous().post("/uploads", `{"name":"a.txt"}`).text_at("id")
-  _ = anonymous().put("/uploads/{upload}/pieces/0", "a", :text)
-  _ = anonymous().post("/uploads/{upload}/finish", `{"size":1}`)
+  for is_finished in [true, false] {
+    upload = staff.post("/uploads", `{"name":"a.txt"}`).text_at("id")
+    _ = staff.put("/uploads/{upload}/pieces/0", "a", :text)
+    if is_finished { _ = staff.post("/uploads/{upload}/finish", `{"size":1}`) }
+  }
+
   Customer {
     people: [officer, staff],
     refused: [
