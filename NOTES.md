@@ -7,6 +7,8 @@
   any order.
 - **What does a file pass itself off as?** Taken as its name's last extension, since that decides
   what opens it. The sender's Content-Type is ignored, and never passed on to staff.
+- **How long are files kept?** Until an officer deletes them. One that anybody has downloaded can't
+  be deleted, or a later rule couldn't catch it and list them. A retention period would change that.
 
 ## Rules that must always hold
 1. Nobody is served a file until it has been checked against the current rules.
@@ -16,3 +18,24 @@
 5. When a rule catches a file, everyone who has already downloaded it is listed.
 6. Every stored file is screened again after the rules change, even if the server crashes.
 7. Only officers change the rules or the exceptions, and the public can only send files.
+
+## Other rules
+- Patterns match exact bytes: case matters, and archives and encodings aren't unpacked.
+- Each rule is judged by itself. So a type's rule has to list every extension that shares its leading
+  bytes, as zip's does docx, and a file has to satisfy every rule that lists its extension.
+- Extensions ignore ASCII case. A file with a type's leading bytes and no extension is disguised.
+- A file that no rule catches is released, even if its type is unknown or there are no rules yet.
+- A rule can't be edited. Removing one removes its exceptions, and its replacement inherits none.
+- An exception may be granted before a file with those bytes has arrived.
+- Officers can't download a quarantined file either.
+- A download is recorded before it's sent, so it's listed even if it broke off. One that has begun
+  when a rule is added runs to its end. A removed member stays on the list.
+- A stored file that can't be read stays pending, and is tried again until it can be.
+- Senders are never told how screening went.
+- A file's name has 1 to 255 bytes. It can't have control characters, direction marks, any of
+  `/\:*?"<>|`, whitespace at either end, or a final dot.
+- A piece may be sent again with the same bytes. An upload that isn't finished in 24 hours is erased.
+- One address may begin 600 files a minute, make 12,000 requests a minute for their pieces, have
+  1,000 unfinished uploads, and have 100,000 pieces in storage.
+- A rule has up to 16 patterns or signatures of up to 512 bytes each, and up to 100 extensions.
+  There may be 2,000 rules, with 65,535 bytes of patterns and signatures between them.
