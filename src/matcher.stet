@@ -98,11 +98,7 @@ pub fn Scan.new() -> Scan { Scan {} }
 pub fn Matcher.feed(self, edit scan: Scan, piece: [u8]) {
   claim identical(scan, @after_bytes(old scan, piece))
 
-  for at, byte in piece {
-    invariant identical(scan, @after_bytes(old scan, piece[..at]))
-
-    @step(edit scan, byte)
-  }
+  for byte in piece { @step(edit scan, byte) }
 }
 
 // Feeding two pieces leaves a scan just as feeding them joined would. It holds from any scan, and
