@@ -30,11 +30,15 @@
 - Officers can't download a quarantined file either.
 - A download is recorded before it's sent, so it's listed even if it broke off. One that has begun
   when a rule is added runs to its end. A removed member stays on the list.
-- A stored file that can't be read stays pending, and is tried again until it can be.
+- A stored file that can't be read stays pending, and is tried again until it can be. If it was
+  damaged after its release, its download fails or breaks off.
 - Senders are never told how screening went.
 - A file's name has 1 to 255 bytes. It can't have control characters, direction marks, any of
   `/\:*?"<>|`, whitespace at either end, or a final dot.
 - A piece may be sent again with the same bytes. An upload that isn't finished in 24 hours is erased.
+- A whole file that's sent twice is stored twice, and `POST /files` refuses an idempotency key. To
+  retry safely, send it in pieces.
+- An upload gets 507 while the disk has less than 256 MiB free.
 - One address may begin 600 files a minute, make 12,000 requests a minute for their pieces, have
   1,000 unfinished uploads, and have 100,000 pieces in storage.
 - A rule has up to 16 patterns or signatures of up to 512 bytes each, and up to 100 extensions.

@@ -11,7 +11,8 @@ Adding or removing a rule makes every file pending until it has been screened ag
 
 Those two settings create the first admin. The others are `HOST` (127.0.0.1), `PORT` (8080), `DATA`
 (the folder `data`) and `SENDER_QUOTA` (16G for each address). In public, set `HOSTS` to the server's
-names, and put it behind a TLS proxy with `STET_BEHIND_PROXY=https`.
+names, and put it behind a TLS proxy with `STET_BEHIND_PROXY=https`. Files' bytes are in
+`DATA/pieces`, beside the store, so a backup needs both.
 
 This sends a file in two pieces, downloads it, and then adds a rule that catches it:
 
@@ -86,5 +87,7 @@ Only tested:
   with the rules of the version that it saves.
 - That every file does get screened again, and that a rule's catches show every recorded download.
   Both are tried with simulated crashes, disk faults and races.
+- That the bytes which are stored and sent are the ones that arrived. Each piece's hash is also
+  checked whenever it's read.
 - Who may read what.
 - The largest files and patterns, on the built server (test/limits.py, which needs Python).

@@ -1,11 +1,11 @@
 // The only route that sends a file's bytes.
 import error
-import server/blobs
-import server/http { Request, SignedIn }
+import server/http { SignedIn }
 import server/saved_state
 import server/verbs { Verbs }
 import ./files
 import ./state { Downloader, File, State, author_name, database }
+import ./storage
 
 // It's a POST because it saves who asked.
 pub fn add_routes(edit router: http.Router<Text>) {
@@ -13,21 +13,19 @@ pub fn add_routes(edit router: http.Router<Text>) {
 }
 
 // This ignores idempotency keys, so that a repeat is checked against the rules like any other.
-fn download(caller: SignedIn<Text>, edit out: http.Stream, request: Request, id: Str) {
+fn download(caller: SignedIn<Text>, edit out: http.Stream, id: Str) {
   // Nothing is sent until the change has been saved, and then only the file that it returned.
-  claim before blobs.send_concatenated(_, _, sent, _, _) {
-    any saved_state.Database<State>.change<File>(_, _) returned allowed {
-      sent == allowed.content.map(piece => piece.blob)
-    }
+  claim before storage.Vault.read(_, sent, _) {
+    any saved_state.Database<State>.change<File>(_, _) returned allowed { sent == allowed.content }
   }
 
   file = database.change(caller, (state, tx) => {
     hand_out(edit state, id, tx.user_id, author_name(tx), tx.now)
   })
 
-  pieces = file.content.map(piece => piece.blob)
+  // No length is sent, so that a client notices if the last piece turns out to be damaged.
   headers = http.download(file.name, []).header("cache-control", "no-store")
-  blobs.send_concatenated(request, database.upload_folder(), pieces, headers, edit out)
+  out.send_with(headers, body => storage.vault().read(file.content, chunk => body.add(chunk)))
 }
 
 // Checks the file and records the download in one change, before any byte is sent. So a new rule

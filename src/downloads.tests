@@ -1,4 +1,5 @@
-import server/scenarios { anonymous, set_disk_fault }
+import tasks
+import server/scenarios { Reply, TestClient, anonymous, set_disk_fault, wait }
 import ./desk { fetch, forbid, hire, send, settled_status, with_server }
 
 test "staff download a released file, and nobody downloads a quarantined one" with scenarios {
@@ -22,17 +23,31 @@ test "staff download a released file, and nobody downloads a quarantined one" wi
   })
 }
 
+// On a slow disk, this download comes after the write's change, and before any screening it starts.
+fn fetch_during(member: TestClient, id: Str, write: concurrent fn()) -> Reply {
+  tasks.all(
+    () => write(),
+    () => {
+      wait(100ms)
+      fetch(member, id)
+    },
+  ).1
+}
+
 test "a file isn't served until it's been checked against the current rules" with scenarios {
   with_server(() => {
     olga = hire("olga", "officer")
     sam = hire("sam", "staff").with_header("idempotency-key", "always the same")
-    set_disk_fault(:slow(1s))  // so that a download gets in before the screening is saved
-    id = send("a.txt", "hello")
-    expect fetch(sam, id).text_at("error") == "pending"
+    id = anonymous().post("/uploads", `{"name":"a.txt"}`).text_at("id")
+    expect anonymous().put("/uploads/{id}/pieces/0", "hello", :text).status() == 204
+    set_disk_fault(:slow(1s))
+    unscreened =
+      fetch_during(sam, id, () => { _ = anonymous().post("/uploads/{id}/finish", `{"size":5}`) })
+    expect unscreened.text_at("error") == "pending"
     expect settled_status(sam, id) == "released" and fetch(sam, id).status() == 200
 
-    _ = forbid(olga, ["hello"])
-    expect fetch(sam, id).text_at("error") == "pending"
+    outdated = fetch_during(sam, id, () => { _ = forbid(olga, ["hello"]) })
+    expect outdated.text_at("error") == "pending"
     expect settled_status(sam, id) == "quarantined" and fetch(sam, id).status() == 403
   })
 }

@@ -7,6 +7,7 @@ import ./paging { Page, PageSize }
 import ./roles { Officer }
 import ./screener { Finding }
 import ./state { File, State, Status, database }
+import ./storage
 
 pub fn add_routes(edit router: http.Router<Text>) {
   router.read("GET /files", list)
@@ -100,13 +101,14 @@ fn show_evidence(_: Officer, request: Request, id: Str) -> Evidence {
 
 // A file that someone has downloaded has to stay, or a later rule couldn't catch it and list them.
 fn delete(officer: Officer, request: Request, id: Str) -> Response {
-  database.write(request, officer, (state, _) => {
-    if not state.files.has(id) { fail error.not_found() }
+  database.write(request, officer, (state, tx) => {
+    file = error.found(state.files.get(id))
     if state.downloads.count_under(id) > 0 {
       fail error.conflict("Someone has downloaded this file, so it's kept.", code: "downloaded")
     }
 
     state.files.remove(id)
+    storage.release(edit state, edit tx, file.content)
     http.empty(204)
   })
 }

@@ -4,9 +4,7 @@
 import cores
 import settings
 import system
-import server/attachments
 import server/auth
-import server/blobs
 import server/config
 import server/http
 import server/members
@@ -20,10 +18,11 @@ import ./roles { Role }
 import ./rulebook
 import ./screening
 import ./state { database }
+import ./storage
 import ./uploads
 
-// No other route sends a stored file, so none can skip the check that this one makes.
-claim never uses blobs.send_concatenated except [downloads.download]
+// No other route reads a stored file, so none can skip the check that `download` makes.
+claim never uses storage.Vault.read except [downloads.download, screening.read_through]
 
 fn add_routes(edit router: http.Router<Text>) {
   accounts.add_routes(edit router)
@@ -34,6 +33,7 @@ fn add_routes(edit router: http.Router<Text>) {
   rulebook.add_routes(edit router)
   uploads.add_routes(edit router)
   screening.add_jobs(edit router)
+  storage.add_jobs(edit router)
   router.health("/healthz", () => true)
 }
 
@@ -46,10 +46,8 @@ fn main() {
   host = settings.host("HOST") else "127.0.0.1"
   port = settings.port("PORT") else 8080
   sender_quota = settings.size("SENDER_QUOTA", :binary, 1, system.no_limit, unit: 1) else (16 << 30)
-  store_options = saved_state.Options {
-    files: attachments.Options { max_bytes_per_owner: sender_quota },
-  }
-
+  data_folder = settings.path("DATA") else "data"
+  vault = storage.Vault { folder: "{data_folder}/pieces", sender_quota }
   http_config = http.Config {
     max_body: 65_536,
     staff_role: Role.officer.rank,
@@ -58,7 +56,8 @@ fn main() {
 
   // Check the settings first, since opening the data may upgrade it, and that can't be undone.
   http_config.validate(host)
-  with saved_state.Store = database.open(store_options) {
+  with saved_state.Store = database.open(), settings.Given = settings.give(vault) {
+    vault.prepare()
     members.add_admin_from_env("ADMIN_NAME", "ADMIN_PASSWORD", database, role: Role.admin.rank)
     cores.each(config.core_count(port), _ => {
       http.serve(

@@ -4,12 +4,12 @@ import cores
 import error
 import system
 import tasks
-import server/blobs
 import server/http
 import server/jobs
 import server/saved_state { Tx }
 import ./screener { Progress, Report, Screener }
 import ./state { File, Screening, State, database }
+import ./storage
 
 // Each job holds a file's id.
 data Scans {}
@@ -120,12 +120,10 @@ fn screen(job: jobs.Job<Text>) -> Screening? {
 
 fn read_through(screener: Screener, file: File) -> Report {
   var progress = Progress()
-  for piece in file.content {
-    blobs.read(database.upload_folder(), piece.blob, 0, piece.blob.size, chunk => {
-      screener.feed(edit progress, chunk)
-      if not tasks.yield_now() { fail interrupted() }
-    })
-  }
+  storage.vault().read(file.content, chunk => {
+    screener.feed(edit progress, chunk)
+    if not tasks.yield_now() { fail interrupted() }
+  })
 
   screener.report(progress, file.name)
 }

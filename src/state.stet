@@ -1,5 +1,4 @@
 // The stored data, and the rules that every change to it has to follow.
-import server/attachments
 import server/saved_state { Tx }
 import server/store
 import ./checks { Check }
@@ -7,15 +6,23 @@ import ./file_name { FileName }
 import ./roles { Role }
 import ./screener { Finding, Report }
 
-// A file whose pieces are still arriving. Staff can't see it, and it's dropped at `expires_at`.
-pub data Upload {
-  name: FileName,
-  content: List<attachments.File> = [],
-  sender: Text,
-  expires_at: Moment,
+// The body of one request, which storage.stet keeps under `id`.
+pub data Piece { id: Text, size: Size, sha256: Text }
+
+// Whose quota a stored piece counts against. The vault erases a piece that has no charge.
+pub data Charge { sender: Text, size: Size }
+pub data ChargeIndexes { sender: store.Index<Text> }
+
+pub ChargeIndexes is store.Indexes<Text, Charge> {
+  fn add_keys(edit self, _id: Text, charge: Charge) {
+    @sender.add_amount(charge.sender, charge.size)
+  }
 }
 
-pub fn Upload.size(self) -> Int { @content.sum(piece => piece.blob.size) }
+// A file whose pieces are still arriving. Staff can't see it, and it's dropped at `expires_at`.
+pub data Upload { name: FileName, content: List<Piece> = [], sender: Text, expires_at: Moment }
+
+pub fn Upload.size(self) -> Int { @content.sum(piece => piece.size) }
 
 pub data UploadIndexes { sender: store.Index<Text>, expiry: store.Due }
 
@@ -29,7 +36,7 @@ pub UploadIndexes is store.Indexes<Text, Upload> {
 // A file that has arrived in full. `content` has its pieces, in order.
 pub data File {
   name: FileName,
-  content: List<attachments.File>,
+  content: List<Piece>,
   received_at: Moment,
   screening: Screening? = none,  // the latest, which may be out of date
   is_queued: Bool = false,       // whether there's a job to screen it
@@ -37,7 +44,7 @@ pub data File {
 
 pub data Screening { rules_version: Int, report: Report }
 
-pub fn File.size(self) -> Int { @content.sum(piece => piece.blob.size) }
+pub fn File.size(self) -> Int { @content.sum(piece => piece.size) }
 
 pub fn File.findings(self) -> [Finding] {
   if @screening is some(screening) { screening.report.findings } else { [] }
@@ -69,6 +76,8 @@ pub data Exception { reason: Justification, granted_by: Text, granted_at: Moment
 pub data Downloader { name: Text, first_at: Moment, last_at: Moment }
 
 pub type State {
+  // by piece
+  pub charges: store.Table<Text, Charge, store.InMemory, ChargeIndexes> = store.Table(),
   pub uploads: store.Table<Text, Upload, store.InMemory, UploadIndexes> = store.Table(),
   pub files: store.Table<Text, File, store.InMemory, FileIndexes> = store.Table(),
   pub downloads: store.Table<(Text, Text), Downloader> = store.Table(),  // by file and member
@@ -133,11 +142,10 @@ pub fn author_name(tx: Tx) -> Text {
 pub State is saved_state.Stored {
   keeps_members = true
   keeps_jobs = true
-  keeps_files = true
 
   fn rules(before: State, after: State, edit tx: Tx) {
     // A new table won't compile until it's listed here.
-    State { uploads: _, files, downloads, rulebook, exceptions, rules_version } = after
+    State { charges: _, uploads: _, files, downloads, rulebook, exceptions, rules_version } = after
     is_officer = tx.role >= Role.officer.rank
 
     files_are_fixed = files.all_changes(before.files, (_, was, now) => match (was, now) {

@@ -2,7 +2,8 @@
 // would notice if a rule were weakened or removed.
 
 fn file(name: FileName, contents: Str) -> File {
-  File { name, content: [attachments.fake_file(contents)], received_at: Moment.epoch() }
+  piece = Piece { id: contents, size: contents.size, sha256: "hash of {contents}" }
+  File { name, content: [piece], received_at: Moment.epoch() }
 }
 
 fn forbid(text: Str) -> Rule {

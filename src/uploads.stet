@@ -1,7 +1,6 @@
 // The public's routes. They never say how screening went, or a sender could probe the rules.
 import error
 import json { Json }
-import server/attachments
 import server/http { Accepted, Anyone, Reply, Request, Response }
 import server/jobs
 import server/rate
@@ -10,7 +9,8 @@ import server/saved_state { Tx }
 import server/verbs { Verbs }
 import ./file_name { FileName }
 import ./screening
-import ./state { File, State, Upload, database }
+import ./state { File, Piece, State, Upload, database }
+import ./storage
 
 const max_file_bytes = 256 << 20
 const max_pieces = 1_000
@@ -28,11 +28,7 @@ pub fn add_routes(edit router: http.Router<Text>) {
   router.write("POST /uploads", begin)
   router.write("POST /uploads/:upload/finish", finish)
   router.background(() => {
-    jobs.when_due(
-      database,
-      state => state.uploads.times(it => it.expiry),
-      (state, _, id) => state.uploads.remove(id),
-    )
+    jobs.when_due(database, state => state.uploads.times(it => it.expiry), expire)
   })
 }
 
@@ -47,22 +43,16 @@ data Receipt is Json { id: Text, size: Int }
 
 fn send_whole(_: Anyone<NewFiles>, edit out: http.Stream, request: Request, named: Named) {
   sender = sender_of(request)
-  attachments.receive(
+  vault = storage.vault()
+  vault.receive(
     request,
-    rules.no_caller(),
-    database.upload_folder(),
-    max_file_bytes,
     edit out,
-    database,
-    (_, _) => sender,
-    (state, tx, piece) => {
+    piece => database.write(request, rules.no_caller(), (state, tx) => {
+      vault.adopt(edit state, sender, piece)
       id = tx.new_id()
-      accept(edit state, edit tx, id, File {
-        name: named.name,
-        content: [piece],
-        received_at: tx.now,
-      })
-    },
+      file = File { name: named.name, content: [piece], received_at: tx.now }
+      accept(edit state, edit tx, id, file)
+    }),
   )
 }
 
@@ -92,27 +82,25 @@ fn send_piece(
   upload: Str,
   number: PieceNumber,
 ) {
-  attachments.receive(
-    request,
-    rules.no_caller(),
-    database.upload_folder(),
-    max_file_bytes,
-    edit out,
-    database,
-    (state, _) => error.found(state.uploads.get(upload)).sender,
-    (state, _, piece) => {
-      var unfinished = error.found(state.uploads.get(upload))
-      add_piece(edit unfinished, number, piece, max_file_bytes)
+  vault = storage.vault()
+
+  // to spare reading the body
+  if not database.state().uploads.has(upload) { fail error.not_found() }
+  vault.receive(request, edit out, piece => database.change(rules.no_caller(), (state, _) => {
+    var unfinished = error.found(state.uploads.get(upload))
+    if add_piece(edit unfinished, number, piece, max_file_bytes) {
+      vault.adopt(edit state, unfinished.sender, piece)
       state.uploads.put(upload, unfinished)
-      http.empty(204)
-    },
-  )
+    }
+
+    http.empty(204)
+  }))
 }
 
-// A sender who got no reply may send the same piece again, which changes nothing.
-fn add_piece(edit upload: Upload, number: PieceNumber, piece: attachments.File, max_bytes: Int) {
+// A sender who got no reply may send the same piece again, for which this returns false.
+fn add_piece(edit upload: Upload, number: PieceNumber, piece: Piece, max_bytes: Int) -> Bool {
   if upload.content.get(number) is some(earlier) {
-    if earlier.sha256 == piece.sha256 { return }
+    if earlier.sha256 == piece.sha256 { return false }
     fail error.conflict("That piece has already arrived, with other bytes.", code: "piece_differs")
   }
 
@@ -120,11 +108,12 @@ fn add_piece(edit upload: Upload, number: PieceNumber, piece: attachments.File, 
     fail error.conflict("Piece {upload.content.size} comes next.", code: "out_of_order")
   }
 
-  if upload.size() + piece.blob.size > max_bytes {
+  if upload.size() + piece.size > max_bytes {
     fail error.new(413, "A file may have {max_bytes} bytes.", code: "too_large")
   }
 
   upload.content.push(piece)
+  true
 }
 
 // The sender says how large the file is, so that one whose last piece was lost isn't accepted.
@@ -146,6 +135,12 @@ fn finish(_: Anyone<Pieces>, request: Request, upload: Str, finished: Finished) 
     file = File { name: unfinished.name, content: unfinished.content, received_at: tx.now }
     accept(edit state, edit tx, upload, file)
   })
+}
+
+fn expire(edit state: State, edit tx: Tx, id: Str) {
+  upload = state.uploads.get(id) else panic("a row that's due is there")
+  storage.release(edit state, edit tx, upload.content)
+  state.uploads.remove(id)
 }
 
 // Whose quota an upload counts against. The public have no accounts, so it goes by their address.

@@ -72,15 +72,16 @@ test "pieces come in order, may be repeated, and can't follow the finish" with s
   })
 }
 
+fn piece_of(text: Str) -> Piece {
+  Piece { id: text, size: text.size, sha256: "hash of {text}" }
+}
+
 test "the limit on a file's size is on all of its pieces together" {
   var upload = Upload { name: "a.txt", sender: "someone", expires_at: Moment.epoch() }
-  add_piece(edit upload, 0, attachments.fake_file("abc"), 5)
-  expect add_piece(edit upload, 1, attachments.fake_file("def"), 5) fails error.Error {
-    status: 413,
-    ..,
-  }
+  expect add_piece(edit upload, 0, piece_of("abc"), 5)
+  expect add_piece(edit upload, 1, piece_of("def"), 5) fails error.Error { status: 413, .. }
 
-  add_piece(edit upload, 1, attachments.fake_file("de"), 5)
+  expect add_piece(edit upload, 1, piece_of("de"), 5)
 }
 
 test "an upload that isn't finished in a day is erased" with scenarios {

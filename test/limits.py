@@ -71,7 +71,7 @@ def try_a_damaged_file():
     content = b"this ends in a WORM"
     damaged, other = send(content), send(b"hello")
     assert settled_status(damaged) == "released"
-    stored = pathlib.Path("data/blobs").rglob("*")
+    stored = pathlib.Path("data/pieces").rglob("*")
     [path] = [path for path in stored if path.is_file() and content in path.read_bytes()]
     intact = path.read_bytes()
     path.write_bytes(intact.replace(b"WORM", b"WARM"))
