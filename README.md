@@ -72,7 +72,7 @@ A list takes `limit` and `from`, and returns `items` and `next`, which is the fo
 ## What's proved, and what's only tested
 
 Proved, taking the server library's store and sign-in on trust:
-- A download is allowed exactly when the file's saved screening is of the current version of the
+- The check on a download passes exactly when the file's screening is of the current version of the
   rules, and each rule that caught it has an exception for that rule and its SHA-256. An allowed
   download is recorded in the same change, and no record is ever removed, nor its file.
 - Every change to the rules gives them a new version. Rules, and files' names and bytes, are never
@@ -89,5 +89,5 @@ Only tested:
   Both are tried with simulated crashes, disk faults and races.
 - That the bytes which are stored and sent are the ones that arrived. Each piece's hash is also
   checked whenever it's read.
-- Who may read what.
+- That the download route makes that check for the right file and member, and who may read what.
 - The largest files and patterns, on the built server (test/limits.py, which needs Python).
