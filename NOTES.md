@@ -31,7 +31,7 @@
 - A download is recorded before it's sent, so it's listed even if it broke off. One that has begun
   when a rule is added runs to its end. A removed member stays on the list.
 - A stored file that can't be read stays pending, and is tried again until it can be. If it was
-  damaged after its release, its download fails or breaks off.
+  damaged after its release, its download fails or breaks off before the first damaged byte.
 - Senders are never told how screening went.
 - A file's name has 1 to 255 bytes. It can't have control characters, direction marks, any of
   `/\:*?"<>|`, whitespace at either end, or a final dot.

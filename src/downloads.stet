@@ -9,7 +9,11 @@ import ./storage
 
 // It's a POST because it saves who asked.
 pub fn add_routes(edit router: http.Router<Text>) {
-  router.write_stream("POST /files/:id/download", download)
+  // A piece of up to 256 MiB is hashed before any of it is sent. Other requests get turns
+  // meanwhile.
+  router.with(http.Options { cpu: 30s }, group => {
+    group.write_stream("POST /files/:id/download", download)
+  })
 }
 
 // This ignores idempotency keys, so that a repeat is checked against the rules like any other.
@@ -23,7 +27,7 @@ fn download(caller: SignedIn<Text>, edit out: http.Stream, id: Str) {
     hand_out(edit state, id, tx.user_id, author_name(tx), tx.now)
   })
 
-  // No length is sent, so that a client notices if the last piece turns out to be damaged.
+  // No length is sent, so that a client notices if a later piece turns out to be damaged.
   headers = http.download(file.name, []).header("cache-control", "no-store")
   out.send_with(headers, body => storage.vault().read(file.content, chunk => body.add(chunk)))
 }

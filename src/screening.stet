@@ -118,12 +118,17 @@ fn screen(job: jobs.Job<Text>) -> Screening? {
   Screening { rules_version, report: read_through(screener.value, file) }
 }
 
+const bytes_per_turn = 64 << 10
+
 fn read_through(screener: Screener, file: File) -> Report {
   var progress = Progress()
-  storage.vault().read(file.content, chunk => {
-    screener.feed(edit progress, chunk)
-    if not tasks.yield_now() { fail interrupted() }
-  })
+  for piece in file.content {
+    var reader = storage.vault().open(piece)
+    while not reader.is_verified {
+      screener.feed(edit progress, reader.next(bytes_per_turn))
+      if not tasks.yield_now() { fail interrupted() }
+    }
+  }
 
   screener.report(progress, file.name)
 }

@@ -71,20 +71,73 @@ fn Vault.is_nearly_full(self) -> Bool {
     and space.available < reserved_bytes
 }
 
-// Passes the pieces' bytes to `add`, in order. It fails at the end of a piece that has been
-// damaged.
+// Passes the pieces' bytes to `add`, in order. It fails rather than pass on a byte that has changed
+// since it arrived.
 pub fn Vault.read(self, pieces: [Piece], add: fn([u8]) fails error.Error) {
-  for piece in pieces {
-    var hash = Sha256()
-    io.open("{@folder}/{piece.id}").read_with(chunk => {
-      hash.add(chunk)
-      add(chunk)
-    }) catch io.Error(failure) {
-      fail error.other("a stored piece can't be read: {failure}")
-    }
+  for piece in pieces { @read_piece(piece, 1 << 20, add) }
+}
 
-    if codec.hex(hash.digest()) != piece.sha256 { fail error.other("piece {piece.id} is damaged") }
+// A piece has just one stored hash, and may be too large to hold in memory. So one that's over a
+// block is read twice: first to check it, noting the hash so far after each block, and then to pass
+// on each block that brings the hash to the same value.
+fn Vault.read_piece(self, piece: Piece, block_bytes: Size, add: fn([u8]) fails error.Error) {
+  var hashes = Deque<[u8; 32]>()
+  if piece.size > block_bytes {
+    var trial = @open(piece)
+    while not trial.is_verified {
+      _ = trial.next(block_bytes)
+      hashes.push_back(trial.hash.digest())
+      if not tasks.yield_now() { fail error.other("the read was interrupted") }
+    }
   }
+
+  var reader = @open(piece)
+  while not reader.is_verified {
+    block = reader.next(block_bytes)
+    is_intact = reader.is_verified or hashes.pop_front() == some(reader.hash.digest())
+    if not is_intact { fail damaged(piece) }
+    add(block)
+  }
+}
+
+// Reads one piece. What it has returned can't be trusted until `is_verified`, which is when the
+// piece has been read to its end and has the hash that it arrived with.
+pub type PieceReader {
+  file: io.File,
+  piece: Piece,
+  position: Size = 0,
+  hash: Sha256 = Sha256(),
+  pub readonly is_verified: Bool = false,
+}
+
+pub fn Vault.open(self, piece: Piece) -> PieceReader {
+  {
+    file = io.open("{@folder}/{piece.id}")
+    if file.size() != piece.size { fail damaged(piece) }
+    PieceReader { file, piece }
+  } catch io.Error(failure) {
+    fail unreadable(failure)
+  }
+}
+
+pub fn PieceReader.next(edit self, max_bytes: Size) -> List<u8> {
+  size = min(max_bytes, @piece.size - @position)
+  found = @file.read_exact(@position, size) catch failure { fail unreadable(failure) }
+  block = found else fail damaged(@piece)
+  @hash.add(block)
+  @position += size
+  if @position == @piece.size {
+    if codec.hex(@hash.digest()) != @piece.sha256 { fail damaged(@piece) }
+    @is_verified = true
+  }
+
+  block
+}
+
+fn damaged(piece: Piece) -> error.Error { error.other("piece {piece.id} is damaged") }
+
+fn unreadable(failure: io.Error) -> error.Error {
+  error.other("a stored piece can't be read: {failure}")
 }
 
 // Keeps a piece, and counts it against its sender.

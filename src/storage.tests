@@ -1,3 +1,4 @@
+import system { FakeDisk }
 import server/scenarios { anonymous, count_files_containing, start }
 import ./desk { fetch, log_in, settled_status, with_server }
 
@@ -33,4 +34,43 @@ test "whatever fails, an accepted file has its bytes, and no others outlast a re
       expect settled_status(root, id) == "released" and fetch(root, id).body == "my letter"
     }
   })
+}
+
+const letter = "Dear Sir!"
+
+// Reads the letter in blocks. Its file is overwritten with `replacement` once `intact_for` bytes
+// have been passed on. Returns what was passed on, and whether the read succeeded.
+fn read_letter(block_bytes: Size, intact_for: Size, replacement: Str) -> (List<u8>, Bool) {
+  io.make_folders("pieces")
+  io.save("pieces/a", if intact_for == 0 { replacement } else { letter })
+  piece = Piece { id: "a", size: letter.size, sha256: codec.hex(sha256.sha256(letter)) }
+  var passed = List<u8>()
+  Vault { folder: "pieces", sender_quota: 0 }.read_piece(piece, block_bytes, block => {
+    passed.extend(block)
+    if passed.size >= intact_for {
+      io.open_to_write("pieces/a").write_at(0, replacement) catch _ { panic("the disk works") }
+    }
+  }) catch _ {
+    return (passed, false)
+  }
+
+  (passed, true)
+}
+
+test "an intact piece is read whole, however it divides into blocks"
+    with Fs, Disk, FileInfo, FileControl = FakeDisk.new() {
+  expect read_letter(each(1..=10), 0, letter) == (copy letter.bytes, true)
+}
+
+test "none of a piece is passed on if it was changed, cut short or added to"
+    with Fs, Disk, FileInfo, FileControl = FakeDisk.new() {
+  replacement = each("EVIL Sir!", "Dear Sir?", "Dear Sir", "Dear Sir!EVIL", "")
+  expect read_letter(each(1..=10), 0, replacement) == ([], false)
+}
+
+test "a piece that's changed as it's read breaks off before the change"
+    with Fs, Disk, FileInfo, FileControl = FakeDisk.new() {
+  at = each(2..9)
+  replacement = letter[..at] + "#" + letter[at + 1..]
+  expect read_letter(2, 2, replacement) == (copy letter.bytes[..at - at % 2], false)
 }

@@ -66,13 +66,46 @@ def try_hanging_up():
     assert call("GET", "/files")["items"] == []
 
 
+def stored_path(content):
+    stored = pathlib.Path("data/pieces").iterdir()
+    [path] = [p for p in stored if p.stat().st_size == len(content) and p.read_bytes() == content]
+    return path
+
+
+def try_damage_after_release():
+    """A download sends no byte that has changed since the file was screened."""
+    first, second = (random.Random(seed).randbytes(5 << 20) for seed in range(2))
+    file = send_in_pieces(first + second, len(first))
+    assert settled_status(file) == "released"
+    first_path, second_path = stored_path(first), stored_path(second)
+
+    first_path.write_bytes(b"EVIL" + first[4:])
+    assert "error" in call("POST", f"/files/{file}/download", status=500)
+    first_path.write_bytes(first)
+
+    second_path.write_bytes(b"EVIL" + second[4:])
+    try:
+        call("POST", f"/files/{file}/download")
+        assert False, "the download looked complete"
+    except http.client.IncompleteRead as broken_off:
+        assert first.startswith(broken_off.partial)
+    second_path.write_bytes(second)
+    assert call("POST", f"/files/{file}/download") == first + second
+
+
+def try_the_largest_piece():
+    content = random.Random("harmless").randbytes(1 << 20) * (MAX_FILE >> 20)
+    file = send(content)
+    assert settled_status(file) == "released"
+    assert call("POST", f"/files/{file}/download") == content
+
+
 def try_a_damaged_file():
     """A file whose bytes have changed on disk stays pending, and holds up no other."""
     content = b"this ends in a WORM"
     damaged, other = send(content), send(b"hello")
     assert settled_status(damaged) == "released"
-    stored = pathlib.Path("data/pieces").rglob("*")
-    [path] = [path for path in stored if path.is_file() and content in path.read_bytes()]
+    path = stored_path(content)
     intact = path.read_bytes()
     path.write_bytes(intact.replace(b"WORM", b"WARM"))
     rule = forbid([b"WORM"])
@@ -119,6 +152,7 @@ try:
     headers["authorization"] = "Bearer " + call("POST", "/login", LOGIN)["token"]
     try_hanging_up()
     try_a_damaged_file()
+    try_damage_after_release()
     patterns = fill_the_rulebook()
     try_a_match_at_every_byte()
 
@@ -141,6 +175,8 @@ try:
     exception = {"sha256": hashlib.sha256(content).hexdigest(), "reason": "It's only a test."}
     call("POST", f"/rules/{finding['rule']}/exceptions", exception, 201)
     assert call("POST", f"/files/{file}/download") == content
+
+    try_the_largest_piece()
 
     server.terminate()
     assert server.wait(30) == 0
