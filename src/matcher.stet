@@ -1,5 +1,7 @@
 // An Aho-Corasick matcher, which finds many byte patterns in one pass over a file. A `Scan` carries
 // its state from each piece of the file to the next, so it doesn't matter where the file is cut.
+import ./automaton { Automaton }
+import ./trie { Node, root }
 
 // The most bytes that a matcher's patterns may add up to. Its table then takes 32 MiB.
 pub const max_total_bytes = 65_535
@@ -7,77 +9,13 @@ pub const max_total_bytes = 65_535
 // How many of a pattern's offsets are kept. The rest are only counted.
 pub const max_offsets = 10
 
-// A node of the patterns' trie, which stands for the bytes on the path to it.
-type Node = u16
-const root: Node = 0
-
-pub type Matcher {
-  // For each node and byte, the longest path that the input ends with after that byte.
-  next: List<[Node; 256]>,
-  // For each node, the longest other path that its own ends with.
-  fallback: List<Node>,
-  // For each node, the longest whole pattern that its path ends with, or else the root.
-  longest_match: List<Node>,
-  patterns: List<Pattern>,
-}
-
-data Pattern { node: Node, size: Size }
+pub type Matcher { automaton: Automaton, pattern_sizes: List<Size> }
 
 pub fn Matcher.new(patterns: [List<u8>]) -> Matcher {
   require patterns.all(pattern => not pattern.is_empty())
   require patterns.sum(pattern => pattern.size) <= max_total_bytes
 
-  var matcher = Matcher {
-    next: [[root; 256]],
-    fallback: [root],
-    longest_match: [root],
-    patterns: [],
-  }
-
-  for pattern in patterns { matcher.add_to_trie(pattern) }
-
-  matcher.link_fallbacks()
-  matcher
-}
-
-fn Matcher.add_to_trie(edit self, pattern: [u8]) {
-  var node = root
-  for byte in pattern {
-    if @next[node][byte] == root {
-      @next[node][byte] = u16(@next.size)
-      @next.push([root; 256])
-      @fallback.push(root)
-      @longest_match.push(root)
-    }
-
-    node = @next[node][byte]
-  }
-
-  @longest_match[node] = node
-  @patterns.push(Pattern { node, size: pattern.size })
-}
-
-// Gives each node its fallback's edge wherever the trie has none. Going breadth first means that a
-// node's fallback, which is shallower, is finished before the node is.
-fn Matcher.link_fallbacks(edit self) {
-  var waiting = Deque<Node>()
-  for child in @next[root] {
-    if child != root { waiting.push_back(child) }
-  }
-
-  while waiting.pop_front() is some(node) {
-    fallback = @fallback[node]
-    if @longest_match[node] == root { @longest_match[node] = @longest_match[fallback] }
-    for byte in 0..256 {
-      child = @next[node][byte]
-      if child == root {
-        @next[node][byte] = @next[fallback][byte]
-      } else {
-        @fallback[child] = @next[fallback][byte]
-        waiting.push_back(child)
-      }
-    }
-  }
+  Matcher { automaton: Automaton(patterns), pattern_sizes: patterns.map(pattern => pattern.size) }
 }
 
 // How often something occurs, and the lowest `max_offsets` of its offsets, in order.
@@ -122,9 +60,9 @@ fn Matcher.after_byte(self, scan: Scan, byte: u8) -> Scan {
 }
 
 fn Matcher.step(self, edit scan: Scan, byte: u8) {
-  scan.node = @next[scan.node][byte]
+  scan.node = @automaton.next(scan.node, byte)
   scan.position += 1
-  matched = @longest_match[scan.node]
+  matched = @automaton.longest_match(scan.node)
   if matched != root {
     edit ends = scan.ends.get_or_insert(matched, Occurrences {})
     ends.count += 1
@@ -142,7 +80,7 @@ pub fn Matcher.occurrences(self, scan: Scan) -> List<Occurrences> {
       edit total = all_ends.get_or_insert(node, Occurrences {})
       total.count += ends.count
       total.offsets.extend(ends.offsets)
-      node = @longest_match[@fallback[node]]
+      node = @automaton.shorter_match(node)
     }
   }
 
@@ -151,8 +89,9 @@ pub fn Matcher.occurrences(self, scan: Scan) -> List<Occurrences> {
     ends.offsets.truncate(max_offsets)
   }
 
-  @patterns.map(pattern => {
-    ends = all_ends.get(pattern.node) else return Occurrences {}
-    Occurrences { count: ends.count, offsets: ends.offsets.map(end => end - pattern.size) }
+  List.filled_by(@pattern_sizes.size, pattern => {
+    ends = all_ends.get(@automaton.pattern_nodes[pattern]) else return Occurrences {}
+    starts = ends.offsets.map(end => end - @pattern_sizes[pattern])
+    Occurrences { count: ends.count, offsets: starts }
   })
 }
