@@ -1,6 +1,6 @@
 fn search(patterns: [List<u8>], pieces: [List<u8>]) -> List<Occurrences> {
   matcher = Matcher(patterns)
-  var scan = Scan()
+  var scan = matcher.start()
   for piece in pieces { matcher.feed(edit scan, piece) }
 
   matcher.occurrences(scan)

@@ -52,9 +52,18 @@ pub fn Screener.new(rules: [(Text, Check)]) -> Screener {
 // themselves come from several pieces.
 pub type Progress { head: List<u8>, scan: Scan, hash: Sha256 }
 
-pub fn Progress.new() -> Progress { Progress { head: [], scan: Scan(), hash: Sha256() } }
+pub spec fn Screener.has_made(self, progress: Progress) -> Bool { @matcher.has_made(progress.scan) }
+
+pub fn Screener.start(self) -> Progress {
+  claim @has_made(result)
+
+  Progress { head: [], scan: @matcher.start(), hash: Sha256() }
+}
 
 pub fn Screener.feed(self, edit progress: Progress, piece: [u8]) {
+  proved require @has_made(progress)
+  claim @has_made(progress)
+
   progress.head.extend(piece.first_items(checks.max_pattern_bytes - progress.head.size))
   progress.hash.add(piece)
   @matcher.feed(edit progress.scan, piece)
@@ -62,6 +71,8 @@ pub fn Screener.feed(self, edit progress: Progress, piece: [u8]) {
 
 // Judges the file called `name`, once all of its pieces have been fed.
 pub fn Screener.report(self, progress: Progress, name: Str) -> Report {
+  proved require @has_made(progress)
+
   found = @matcher.occurrences(progress.scan)
   extension = file_name.extension(name)
   Report {

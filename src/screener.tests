@@ -8,7 +8,7 @@ const sample_rules = [
 
 fn screen(name: Str, pieces: [Str]) -> Report {
   screener = Screener(sample_rules.map(((id, text)) => ("{id}", json.decode<Check>(text))))
-  var progress = Progress()
+  var progress = screener.start()
   for piece in pieces { screener.feed(edit progress, piece) }
 
   screener.report(progress, name)

@@ -7,7 +7,7 @@ import tasks
 import server/http
 import server/jobs
 import server/saved_state { Tx }
-import ./screener { Progress, Report, Screener }
+import ./screener { Report, Screener }
 import ./state { File, Screening, State, database }
 import ./storage
 
@@ -121,7 +121,7 @@ fn screen(job: jobs.Job<Text>) -> Screening? {
 const bytes_per_turn = 64 << 10
 
 fn read_through(screener: Screener, file: File) -> Report {
-  var progress = Progress()
+  var progress = screener.start()
   for piece in file.content {
     var reader = storage.vault().open(piece)
     while not reader.is_verified {
