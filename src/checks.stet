@@ -46,12 +46,24 @@ fn is_signature(text: Str) -> Bool {
 
 // Returns each byte of a signature, with none for a "??".
 pub fn parse_signature(text: Str) -> List<u8?>? {
+  claim if result is some(bytes) {
+    text.size == 2 * bytes.size
+      and every at, byte in bytes { is_spelling(text.bytes[2 * at..2 * at + 2], byte) }
+  }
+
   var bytes = List<u8?>()
   for pair in text.bytes.chunks(2) {
     if pair == "??".bytes { bytes.push(none) } else { bytes.push((try codec.from_hex(pair))[0]) }
   }
 
   bytes
+}
+
+pub spec fn is_spelling(pair: [u8], byte: u8?) -> Bool {
+  match byte {
+    none => pair == "??".bytes
+    some(exact) => pair != "??".bytes and codec.hex_decoded(pair) == some([exact])
+  }
 }
 
 pub type Extension = Text

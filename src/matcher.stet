@@ -48,7 +48,7 @@ pub fn Matcher.new(patterns: [List<u8>]) -> Matcher {
 // One pass of one matcher over one file.
 pub type Scan {
   node: Node = root,
-  position: Int = 0,
+  position: Size = 0,
   // Where each pattern ended as the longest match. The shorter ones that end there too are left to
   // `occurrences`, so that a byte takes constant time however a sender makes the matches pile up.
   ends: Map<Node, Occurrences> = Map(),
@@ -77,6 +77,7 @@ pub fn Matcher.start(self) -> Scan {
 pub fn Matcher.feed(self, edit scan: Scan, piece: [u8]) {
   proved require @has_made(scan)
   claim @has_made(scan) and scan.bytes == old scan.bytes + piece
+  claim scan.bytes.size <= 1 << 56
 
   for at, byte in piece {
     invariant @has_made(scan) and scan.bytes == old scan.bytes + piece[..at]

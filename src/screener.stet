@@ -6,6 +6,7 @@ import sha256 { Sha256 }
 import ./checks { Check, FileType }
 import ./file_name
 import ./matcher { Matcher, Occurrences, Scan }
+import ./report_spec { bytes_of, catches, is_evidence }
 
 // What a screening found. `leading_bytes` is in hex, to show what a misnamed file really is.
 pub data Report { sha256: Text, leading_bytes: Text, findings: List<Finding> }
@@ -24,70 +25,163 @@ pub type Reason = forbidden | disguised | not_as_named
 pub data Match { pattern: Int, count: Int, offsets: List<Int> }
 
 // A set of rules, ready to screen any number of files.
-pub type Screener { rules: List<CompiledRule>, matcher: Matcher }
+pub type Screener {
+  compiled: List<CompiledRule>,
+  matcher: Matcher,
+  pub readonly rules: ProofOnly<List<(Text, Check)>>,
+}
+  claim are_compiled(@compiled, @rules, @matcher.patterns)
 
 data CompiledRule { id: Text, test: Test }
 
 // A combination's patterns are those of the matcher from `first` up to `end`.
 type Test = combination(first: Int, end: Int) | file_type(FileType)
 
+spec fn are_compiled(
+  compiled: [CompiledRule],
+  rules: [(Text, Check)],
+  all_patterns: [List<u8>],
+) -> Bool {
+  compiled.size == rules.size and every index, rule in compiled {
+    rule.id == rules[index].0 and is_test_for(rule.test, rules[index].1, all_patterns)
+  }
+}
+
+spec fn is_test_for(test: Test, wanted: Check, all_patterns: [List<u8>]) -> Bool {
+  match (test, wanted) {
+    (:combination(first, end), :forbidden(patterns)) => 0 <= first
+      and end == first + patterns.size
+      and end <= all_patterns.size
+      and every index, pattern in patterns { all_patterns[first + index] == bytes_of(pattern) }
+    (:file_type(tested), :file_type(file_type)) => identical(tested, file_type)
+    else => false
+  }
+}
+
 // Takes each rule's id and what it looks for.
 pub fn Screener.new(rules: [(Text, Check)]) -> Screener {
+  claim identical(result.rules, rules)
+
   var compiled = List<CompiledRule>(), all_patterns = List<List<u8>>()
-  for (id, wanted) in rules {
-    match wanted {
-      :forbidden(patterns) => {
-        first = all_patterns.size
-        all_patterns.append(patterns.map(pattern => pattern.to_bytes()))
-        compiled.push(CompiledRule { id, test: :combination(first, all_patterns.size) })
-      }
-      :file_type(file_type) => compiled.push(CompiledRule { id, test: :file_type(file_type) })
-    }
+  for at, (id, wanted) in rules {
+    invariant are_compiled(compiled, rules[..at], all_patterns)
+
+    compiled.push(CompiledRule { id, test: compile(wanted, edit all_patterns) })
   }
 
-  Screener { rules: compiled, matcher: Matcher(all_patterns) }
+  Screener { compiled, matcher: Matcher(all_patterns), rules: proof_only(rules) }
+}
+
+fn compile(wanted: Check, edit all_patterns: List<List<u8>>) -> Test {
+  claim is_test_for(result, wanted, all_patterns) and (old all_patterns).is_prefix_of(all_patterns)
+
+  match wanted {
+    :forbidden(patterns) => {
+      first = all_patterns.size
+      for pattern in patterns { all_patterns.push(pattern.to_bytes()) }
+
+      :combination(first, all_patterns.size)
+    }
+    :file_type(file_type) => :file_type(file_type)
+  }
 }
 
 // All that has to be remembered of the pieces so far. `head` is the file's first bytes, which may
 // themselves come from several pieces.
 pub type Progress { head: List<u8>, scan: Scan, hash: Sha256 }
 
-pub spec fn Screener.has_made(self, progress: Progress) -> Bool { @matcher.has_made(progress.scan) }
+// All that has been fed, with the pieces joined.
+pub spec fn Progress.bytes(self) -> [u8] { @scan.bytes }
+
+pub spec fn Screener.has_made(self, progress: Progress) -> Bool {
+  opaque
+  @matcher.has_made(progress.scan)
+    and progress.head == progress.bytes().first_items(checks.max_pattern_bytes)
+    and progress.hash.has_input(progress.bytes())
+}
 
 pub fn Screener.start(self) -> Progress {
-  claim @has_made(result)
+  claim @has_made(result) and result.bytes().is_empty()
 
   Progress { head: [], scan: @matcher.start(), hash: Sha256() }
 }
 
 pub fn Screener.feed(self, edit progress: Progress, piece: [u8]) {
   proved require @has_made(progress)
-  claim @has_made(progress)
+  claim @has_made(progress) and progress.bytes() == (old progress).bytes() + piece
 
   progress.head.extend(piece.first_items(checks.max_pattern_bytes - progress.head.size))
   progress.hash.add(piece)
   @matcher.feed(edit progress.scan, piece)
+  proof progress.hash.add_appends_input(old progress.hash, (old progress).bytes(), piece)
 }
 
 // Judges the file called `name`, once all of its pieces have been fed.
 pub fn Screener.report(self, progress: Progress, name: Str) -> Report {
   proved require @has_made(progress)
+  claim report_spec.is_right(result, @rules, name, progress.bytes())
 
+  proof progress.hash.digest_matches_spec(progress.bytes())
   found = @matcher.occurrences(progress.scan)
-  extension = file_name.extension(name)
+  spec file = progress.bytes()
+  var findings = List<Finding>()
+  for at, rule in @compiled {
+    invariant every (id, wanted) in @rules[..at] {
+      not catches(wanted, name, file) or any finding in findings { finding.rule == id }
+    }
+
+    invariant every finding in findings {
+      any (id, wanted) in @rules {
+        finding.rule == id and is_evidence(finding, wanted, name, file)
+      }
+    }
+
+    spec wanted = @rules[at].1
+    prove is_test_for(rule.test, wanted, @matcher.patterns)
+    verdict = match rule.test {
+      :combination(first, end) =>
+        judge_combination(rule.id, found[first..end], proof_only(wanted), name, proof_only(file))
+      :file_type(file_type) => judge_type(rule.id, file_type, progress.head, name, proof_only(file))
+    }
+
+    prove is_verdict(verdict, @rules[at].0, @rules[at].1, name, file)
+    if verdict is some(finding) { findings.push(finding) }
+  }
+
   Report {
     sha256: codec.hex(progress.hash.digest()),
     leading_bytes: codec.hex(progress.head.first_items(leading_bytes_shown)),
-    findings: @rules.filter_map(rule => match rule.test {
-      :combination(first, end) => judge_combination(rule.id, found[first..end])
-      :file_type(file_type) => judge_type(rule.id, file_type, progress.head, extension)
-    }),
+    findings,
   }
 }
 
-fn judge_combination(rule: Str, found: [Occurrences]) -> Finding? {
-  claim (result is not none) == every pattern in found { pattern.count != 0 }
-  claim if result is some(finding) { finding.rule == rule }
+spec fn is_verdict(verdict: Finding?, rule: Str, wanted: Check, name: Str, file: [u8]) -> Bool {
+  match verdict {
+    some(finding) => finding.rule == rule and is_evidence(finding, wanted, name, file)
+    none => not catches(wanted, name, file)
+  }
+}
+
+fn judge_combination(
+  rule: Str,
+  found: [Occurrences],
+  wanted: ProofOnly<Check>,
+  name: Str,
+  file: ProofOnly<List<u8>>,
+) -> Finding? {
+  proved require wanted is :forbidden(patterns)
+    and found.size == patterns.size
+    and every index, pattern in patterns {
+      found[index].sums_up(matcher.offsets_of(bytes_of(pattern), file))
+    }
+
+  claim is_verdict(result, rule, wanted, name, file)
+
+  prove if wanted is :forbidden(patterns) {
+    every index, pattern in patterns {
+      (found[index].count != 0) == report_spec.contains(file, bytes_of(pattern))
+    }
+  }
 
   if found.any(pattern => pattern.count == 0) { return none }
   matches = List.filled_by(found.size, pattern => {
@@ -97,9 +191,19 @@ fn judge_combination(rule: Str, found: [Occurrences]) -> Finding? {
   Finding { rule, reason: :forbidden, matches }
 }
 
-fn judge_type(rule: Str, file_type: FileType, head: [u8], extension: Str) -> Finding? {
-  is_named_so = file_type.extensions.any(listed => listed.equals_no_case_ascii(extension))
-  signature = file_type.starts_with.find_where(signature => has_signature(head, signature))
+fn judge_type(
+  rule: Str,
+  file_type: FileType,
+  head: [u8],
+  name: Str,
+  file: ProofOnly<List<u8>>,
+) -> Finding? {
+  proved require head == file.first_items(checks.max_pattern_bytes)
+  claim is_verdict(result, rule, :file_type(file_type), name, file)
+
+  extension = file_name.extension(name)
+  is_named_so = file_type.extensions.any(listed => is_extension_of(name, extension, listed))
+  signature = file_type.starts_with.find_where(signature => has_signature(head, signature, file))
   match (signature, is_named_so) {
     (some(pattern), false) => Finding {
       rule,
@@ -111,7 +215,17 @@ fn judge_type(rule: Str, file_type: FileType, head: [u8], extension: Str) -> Fin
   }
 }
 
-fn has_signature(head: [u8], signature: checks.Signature) -> Bool {
+fn is_extension_of(name: Str, extension: Str, listed: checks.Extension) -> Bool {
+  proved require extension == file_name.extension(name)
+  claim result == report_spec.has_extension(name, listed)
+
+  listed.equals_no_case_ascii(extension)
+}
+
+fn has_signature(head: [u8], signature: checks.Signature, file: ProofOnly<List<u8>>) -> Bool {
+  proved require head == file.first_items(checks.max_pattern_bytes)
+  claim result == report_spec.has_signature(file, signature)
+
   wanted = checks.parse_signature(signature) else panic("a Signature parses")
   if head.size < wanted.size { return false }
   for at, byte in wanted {

@@ -1,0 +1,89 @@
+// What a screening has to find, in terms of a whole file and the rules as an officer wrote them.
+// screener.stet is proved against this. Don't call its helpers from here, or they'd share mistakes.
+import codec
+import sha256
+import ./checks { Check, FileType, Pattern }
+import ./matcher
+import ./screener { Finding, Report }
+
+// The report names the file's bytes, and has a finding for just the rules that catch it.
+pub spec fn is_right(report: Report, rules: [(Text, Check)], name: Str, file: [u8]) -> Bool {
+  opaque
+  report.sha256 == hash_of(file)
+    and report.leading_bytes == codec.hex_of(file.first_items(16))
+    and (every (id, wanted) in rules {
+      not catches(wanted, name, file) or any finding in report.findings { finding.rule == id }
+    })
+    and every finding in report.findings {
+      any (id, wanted) in rules {
+        finding.rule == id and is_evidence(finding, wanted, name, file)
+      }
+    }
+}
+
+pub spec fn hash_of(bytes: [u8]) -> Text { codec.hex_of(sha256.sha256_of(bytes)) }
+
+pub spec fn catches(wanted: Check, name: Str, file: [u8]) -> Bool {
+  match wanted {
+    :forbidden(patterns) => every pattern in patterns { contains(file, bytes_of(pattern)) }
+    :file_type(file_type) => starts_as(file, file_type) != is_named_as(name, file_type)
+  }
+}
+
+// The rule catches the file, and the finding says truly why and where.
+pub spec fn is_evidence(finding: Finding, wanted: Check, name: Str, file: [u8]) -> Bool {
+  catches(wanted, name, file) and match wanted {
+    :forbidden(patterns) => finding.reason is :forbidden
+      and finding.matches.size == patterns.size
+      and every index, found in finding.matches {
+        offsets = matcher.offsets_of(bytes_of(patterns[index]), file)
+        found.pattern == index
+          and found.count == offsets.size
+          and found.offsets == offsets.first_items(10)
+      }
+    :file_type(file_type) => if is_named_as(name, file_type) {
+      finding.reason is :not_as_named and finding.matches.is_empty()
+    } else {
+      finding.reason is :disguised
+        and finding.matches is [found]
+        and found.count == 1
+        and found.offsets == [0]
+        and file_type.starts_with.get(found.pattern) is some(signature)
+        and has_signature(file, signature)
+    }
+  }
+}
+
+pub spec fn contains(file: [u8], pattern: [u8]) -> Bool {
+  any at in 0..file.size { appears_at(file, pattern, at) }
+}
+
+pub spec fn bytes_of(pattern: Pattern) -> List<u8> {
+  match pattern {
+    :text(text) => text.bytes
+    :hex(digits) => codec.hex_decoded(digits) else []
+  }
+}
+
+pub spec fn starts_as(file: [u8], file_type: FileType) -> Bool {
+  any signature in file_type.starts_with { has_signature(file, signature) }
+}
+
+pub spec fn has_signature(file: [u8], signature: [u8]) -> Bool {
+  signature.size / 2 <= file.size and every at in 0..signature.size / 2 {
+    pair = signature[2 * at..2 * at + 2]
+    pair == "??".bytes or codec.hex_decoded(pair) == some([file[at]])
+  }
+}
+
+pub spec fn is_named_as(name: Str, file_type: FileType) -> Bool {
+  any extension in file_type.extensions { has_extension(name, extension) }
+}
+
+// The name ends with a dot and the extension, in either case.
+pub spec fn has_extension(name: [u8], extension: [u8]) -> Bool {
+  dot = name.size - extension.size - 1
+  dot >= 0
+    and name[dot] == '.'
+    and every at, byte in extension { name[dot + 1 + at].lower_ascii() == byte.lower_ascii() }
+}
