@@ -64,3 +64,94 @@ test "the report names the file's bytes" {
   expect report.sha256 == "ba7816bf8f01cfea414140de5dae2223b00361a396177a9cb410ff61f20015ad"
   expect report.leading_bytes == "616263"
 }
+
+// With so few bytes and extensions, drawn rules often catch a file and overlap each other.
+table Symbol | byte: u8 | digits: Str {
+  letter     | 'm'      | "6D"
+  high       | 255      | "ff"
+}
+
+table Ending | text: Str | lower: Str {
+  pdf        | "pdf"     | "pdf"
+  capitals   | "PDF"     | "pdf"
+  shorter    | "df"      | "df"
+}
+
+type Word = List<Symbol> where 1 <= it.size <= 3
+type Words = List<Word> where 1 <= it.size <= 3
+
+// A signature, where none is any byte.
+type Mask = List<Symbol?> where it.size <= 3 and it.any(symbol => symbol is not none)
+type Masks = List<Mask> where 1 <= it.size <= 3
+type Endings = List<Ending> where it.size <= 3
+type DrawnRule = forbidden(Words) | file_type(Masks, Endings)
+
+fn to_check(rule: DrawnRule) -> Check {
+  match rule {
+    :forbidden(words) =>
+      :forbidden(words.map(word => checks.Pattern.hex(word.map(symbol => symbol.digits).join(""))))
+    :file_type(masks, endings) => :file_type(FileType {
+      starts_with: masks.map(mask => mask.map(symbol => symbol?.digits else "??").join("")),
+      extensions: endings.map(ending => "{ending.text}"),
+    })
+  }
+}
+
+// The slow model, which judges one rule by itself and looks at the whole file.
+fn judge_plainly(rule: Str, drawn: DrawnRule, name: [Ending], file: [Symbol]) -> Finding? {
+  var matches = List<Match>()
+  match drawn {
+    :forbidden(words) => {
+      for pattern, word in words {
+        starts = List.filled_by(file.size, at => at).filter(at => file[at..].starts_with(word))
+        if starts.is_empty() { return none }
+        matches.push(Match { pattern, count: starts.size, offsets: starts.first_items(10) })
+      }
+
+      Finding { rule, reason: :forbidden, matches }
+    }
+    :file_type(masks, endings) => {
+      for pattern, mask in masks {
+        var fits = mask.size <= file.size
+        for at, symbol in mask { fits = fits and (symbol is none or symbol == file[at]) }
+
+        if fits and matches.is_empty() { matches.push(Match { pattern, count: 1, offsets: [0] }) }
+      }
+
+      is_named_so =
+        name.size > 1 and endings.any(listed => listed.lower == name[name.size - 1].lower)
+      if is_named_so != matches.is_empty() { return none }
+      Finding { rule, reason: if is_named_so { :not_as_named } else { :disguised }, matches }
+    }
+  }
+}
+
+test "any set of rules finds what each of them would by itself" (
+  drawn: List<DrawnRule>,
+  name: Endings,
+  parts: List<List<Symbol>>,
+) {
+  screener = Screener(List.filled_by(drawn.size, id => ("{id}", to_check(drawn[id]))))
+  var progress = screener.start()
+  for part in parts {
+    screener.feed(edit progress, part.map(symbol => symbol.byte))
+  }
+
+  file = parts.flat_map(part => part)
+  var expected = List<Finding>()
+  for id, rule in drawn {
+    if judge_plainly("{id}", rule, name, file) is some(finding) { expected.push(finding) }
+  }
+
+  expect screener.report(progress, name.map(ending => ending.text).join(".")).findings == expected
+}
+
+test "the longest signature is judged by its last byte, across pieces" {
+  starts_with: checks.Signatures = ["??".repeat(511) + "21"]
+  screener = Screener([("long", :file_type(FileType { starts_with, extensions: [] }))])
+  last = each("!", "!?", "?!", "")
+  var progress = screener.start()
+  for piece in ["a".repeat(300), "a".repeat(211) + last] { screener.feed(edit progress, piece) }
+
+  expect screener.report(progress, "a").findings.is_empty() == not last.starts_with("!")
+}
