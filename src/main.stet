@@ -20,12 +20,13 @@ import ./screening
 import ./state { database }
 import ./storage
 import ./uploads
+import ./verdict
 
 // No other route reads a stored file, so none can skip the check that `download` makes.
 claim never uses storage.Vault.read except [downloads.download]
 
 // Only a screening gets a piece's bytes before they've been verified.
-claim never uses storage.Vault.open except [storage.Vault.read, screening.read_through]
+claim never uses storage.Vault.open except [storage.Vault.read, verdict.feed_piece]
 
 fn add_routes(edit router: http.Router<Text>) {
   accounts.add_routes(edit router)

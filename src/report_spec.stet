@@ -21,6 +21,10 @@ pub spec fn is_right(report: Report, rules: [(Text, Check)], name: Str, file: [u
     }
 }
 
+pub spec fn are_same_rules(a: [(Text, Check)], b: [(Text, Check)]) -> Bool {
+  (every rule in a { b.has(rule) }) and every rule in b { a.has(rule) }
+}
+
 pub spec fn hash_of(bytes: [u8]) -> Text { codec.hex_of(sha256.sha256_of(bytes)) }
 
 pub spec fn catches(wanted: Check, name: Str, file: [u8]) -> Bool {

@@ -1,15 +1,13 @@
 // Screens stored files in the background. Until a file's turn comes it's pending, so nothing that
 // goes wrong here can let it out.
 import cores
-import error
 import system
 import tasks
 import server/http
 import server/jobs
 import server/saved_state { Tx }
-import ./screener { Report, Screener }
 import ./state { File, Screening, State, database }
-import ./storage
+import ./verdict { Judge, Verdict }
 
 // Each job holds a file's id.
 data Scans {}
@@ -86,63 +84,46 @@ pub fn add_jobs(edit router: http.Router<Text>) {
   })
 }
 
-// The screener for the latest version of the rules that was asked for.
-port type Cache { latest: (Int, Frozen<Screener>)? = none }
+// The judge for the latest version of the rules that was asked for.
+port type Cache { latest: (Int, Frozen<Judge>)? = none }
 shared port Compiled = Cache
 
-pub fn Cache.get(self, rules_version: Int) -> Frozen<Screener>? {
-  (version, screener) = try @latest
-  if version == rules_version { screener } else { none }
+pub fn Cache.get(self, rules_version: Int) -> Frozen<Judge>? {
+  (version, judge) = try @latest
+  if version == rules_version { judge } else { none }
 }
 
-pub fn Cache.put(edit self, rules_version: Int, screener: Frozen<Screener>) {
-  @latest = (rules_version, screener)
+pub fn Cache.put(edit self, rules_version: Int, judge: Frozen<Judge>) {
+  @latest = (rules_version, judge)
 }
 
-fn screener_for(state: State) -> Frozen<Screener> {
+fn judge_for(state: State) -> Frozen<Judge> {
   if Compiled.get(state.rules_version) is some(cached) { return cached }
-  rules = state.rulebook.all().to_list().map(((id, rule)) => (id, rule.looks_for))
-  screener = cores.compute(() => Frozen.of(Screener(rules))) else fail interrupted()
-  Compiled.put(state.rules_version, screener)
-  screener
+  rules = state.list_checks()
+  judge = cores.compute(() => Frozen.of(Judge(rules))) else fail verdict.interrupted()
+  Compiled.put(state.rules_version, judge)
+  judge
 }
 
 // Returns none if the file has been deleted.
-fn screen(job: jobs.Job<Text>) -> Screening? {
-  // The rules and their version have to come from one snapshot, which isn't held during the scan.
-  (file, rules_version, screener) = {
+fn screen(job: jobs.Job<Text>) -> Verdict? {
+  // The snapshot isn't held during the scan.
+  (file, judge) = {
     state = database.state()
-    (try state.files.get(job.value), copy state.rules_version, screener_for(state.value))
+    (try state.files.get(job.value), judge_for(state.value))
   }
 
-  Screening { rules_version, report: read_through(screener.value, file) }
+  Verdict(judge, file)
 }
 
-const bytes_per_turn = 64 << 10
-
-fn read_through(screener: Screener, file: File) -> Report {
-  var progress = screener.start()
-  for piece in file.content {
-    var reader = storage.vault().open(piece)
-    while not reader.is_verified {
-      screener.feed(edit progress, reader.next(bytes_per_turn))
-      if not tasks.yield_now() { fail interrupted() }
-    }
-  }
-
-  screener.report(progress, file.name)
-}
-
-fn interrupted() -> error.Error { error.other("the screening was interrupted") }
-
-fn save(edit state: State, edit tx: Tx, id: Text, outcome: Screening?) {
-  screening = outcome else return
-  if screening.rules_version != state.rules_version {
+fn save(edit state: State, edit tx: Tx, id: Text, outcome: Verdict?) {
+  found = outcome else return
+  var file = state.files.get(id) else return
+  if not found.is_current(state, file) {
     return queue(edit state, edit tx, id, :old_files)  // The rules changed during the scan.
   }
 
-  _ = state.files.update(id, file => {
-    file.screening = screening
-    file.is_queued = false
-  })
+  file.screening = Screening { rules_version: state.rules_version, report: found.report }
+  file.is_queued = false
+  state.files.put(id, file)
 }

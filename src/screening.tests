@@ -1,4 +1,7 @@
 import server/scenarios { TestClient, becomes_true, wait }
+import ./screener { Report }
+import ./checks
+import ./state { Piece, Rule }
 import ./desk { forbid, hire, send, settled_status, try_to_forbid, with_server }
 
 test "an upload that hits a rule is quarantined, and only officers see the offsets" with scenarios {
@@ -32,11 +35,49 @@ test "a disguised upload is quarantined" with scenarios {
   })
 }
 
-test "a scan that the rules have overtaken is dropped, and the file is queued again" {
-  var state = State { rules_version: 2 }, tx = saved_state.fake_tx("", Moment.epoch())
-  state.files.insert("a", File { name: "a.txt", content: [], received_at: tx.now, is_queued: true })
-  report = Report { sha256: "", leading_bytes: "", findings: [] }
-  save(edit state, edit tx, "a", Screening { rules_version: 1, report })
+fn empty_file(name: Str) -> File {
+  File { name, content: [], received_at: Moment.epoch(), is_queued: true }
+}
+
+fn put_type_rule(edit state: State, id: Str, extension: Str) {
+  looks_for =
+    checks.Check.file_type(checks.FileType { starts_with: ["25"], extensions: [extension] })
+  state.rulebook.put(id, Rule {
+    name: "rule",
+    looks_for,
+    added_by: "olga",
+    added_at: Moment.epoch(),
+  })
+
+  state.rules_version += 1
+}
+
+type Mismatch = rule_added | rule_removed | rule_replaced | other_name | other_bytes
+
+test "a scan is saved only for its own file and rules, and otherwise the file is queued again" {
+  var state = State {}, tx = saved_state.fake_tx("", Moment.epoch())
+  put_type_rule(edit state, "type", "pdf")
+  state.files.insert("a", empty_file("a.pdf"))
+  found = Verdict(Frozen.of(Judge(state.list_checks())), empty_file("a.pdf"))
+
+  var matching = copy state
+  save(edit matching, edit tx, "a", found)
+  expect matching.files.get("a") is some(saved)
+    and not saved.is_queued
+    and matching.status(saved) is :quarantined
+
+  match each(Mismatch.all) {
+    :rule_added => put_type_rule(edit state, "other", "doc")
+    :rule_removed => state.rulebook.remove("type")
+    :rule_replaced => put_type_rule(edit state, "type", "doc")
+    :other_name => state.files.put("a", empty_file("a.txt"))
+    :other_bytes => state.files.put("a", File {
+      ..empty_file("a.pdf"),
+      content: [Piece { id: "p", size: 1, sha256: "" }],
+    })
+  }
+
+  save(edit state, edit tx, "a", found)
   expect state.files.get("a") is some(file) and file.screening is none and file.is_queued
   expect Scans {}.count_for(tx, "old_files") == 1
 }

@@ -3,11 +3,41 @@ import server/saved_state { Tx }
 import server/store
 import ./checks { Check }
 import ./file_name { FileName }
+import ./report_spec
 import ./roles { Role }
 import ./screener { Finding, Report }
 
 // The body of one request, which storage.stet keeps under `id`.
 pub data Piece { id: Text, size: Size, sha256: Text }
+
+pub spec fn Piece.has_bytes(self, bytes: [u8]) -> Bool {
+  bytes.size == @size and report_spec.hash_of(bytes) == @sha256
+}
+
+// `bytes` divide into these pieces, each with the size and the SHA-256 that it arrived with.
+pub spec fn are_bytes_of(content: [Piece], bytes: [u8]) -> Bool {
+  last = content.last() else return bytes.is_empty()
+  cut = bytes.size - last.size
+  cut >= 0
+    and last.has_bytes(bytes[cut..])
+    and are_bytes_of(content[..content.size - 1], bytes[..cut])
+}
+
+pub spec data Contents { bytes: List<u8> }
+
+// The report is the right one for these rules, and for a file with this name and these pieces.
+pub spec fn is_report_on(
+  report: Report,
+  rules: [(Text, Check)],
+  name: Str,
+  content: [Piece],
+) -> Bool {
+  opaque
+  any contents: Contents {
+    are_bytes_of(content, contents.bytes)
+      and report_spec.is_right(report, rules, name, contents.bytes)
+  }
+}
 
 // Whose quota a stored piece counts against. The vault erases a piece that has no charge.
 pub data Charge { sender: Text, size: Size }
@@ -91,6 +121,57 @@ pub State is store.Tables
 
 pub const database = saved_state.Database<State>.new()
 
+// Each rule's id, and what it looks for.
+pub spec fn State.checks(self) -> [(Text, Check)] {
+  @rulebook.entries().map(((id, rule)) => (id, rule.looks_for))
+}
+
+pub fn State.list_checks(self) -> List<(Text, Check)> {
+  claim identical(result, @checks())
+
+  @rulebook.all().to_list().map(((id, rule)) => (id, rule.looks_for))
+}
+
+// Every saved screening asks this, so it doesn't copy the rules as `list_checks` does.
+pub fn State.has_checks(self, checks: [(Text, Check)]) -> Bool {
+  claim if result { report_spec.are_same_rules(checks, @checks()) }
+
+  if @rulebook.size() != checks.size { return false }
+  var at = 0
+  for row in @rulebook.all() {
+    invariant 0 <= at and at + _rest.rows_left().size() == checks.size
+    invariant every done in 0..at {
+      @rulebook.row(checks[done].0)?.looks_for == some(checks[done].1)
+    }
+
+    invariant every id: Text {
+      @rulebook.row(id) is none
+        or _rest.rows_left().has(id)
+        or any done in 0..at { checks[done].0 == id }
+    }
+
+    (id, wanted) = checks[at]
+    if row.key() != id or row.read(rule => rule.looks_for != wanted) { return false }
+    at += 1
+  }
+
+  true
+}
+
+// No file's screening is from the future, and one of the current version is right for that file
+// and the current rules.
+pub spec fn State.is_valid(self) -> Bool {
+  every id: Text {
+    if @files.row(id) is some(file) and file.screening is some(screening) {
+      screening.rules_version < @rules_version
+        or (screening.rules_version == @rules_version
+          and is_report_on(screening.report, @checks(), file.name, file.content))
+    }
+  }
+}
+
+pub proof fn new_state_is_valid() { claim State {}.is_valid() }
+
 pub type Status = pending | quarantined | released
 
 // The file has been screened against the current rules, and each rule that caught it has an
@@ -101,6 +182,20 @@ pub spec fn State.may_serve(self, file: File) -> Bool {
     and every finding in screening.report.findings {
       @exceptions.row((finding.rule, screening.report.sha256)) is not none
     }
+}
+
+// The harm that the desk is for: whatever the stored reports say, a file that may be served has
+// bytes that no current rule catches, unless that rule has an exception for those bytes.
+pub proof fn served_files_are_clear(state: State, id: Text) {
+  require state.is_valid()
+  claim if state.files.row(id) is some(file) and state.may_serve(file) {
+    any contents: Contents {
+      are_bytes_of(file.content, contents.bytes) and every (rule, wanted) in state.checks() {
+        not report_spec.catches(wanted, file.name, contents.bytes)
+          or state.exceptions.row((rule, report_spec.hash_of(contents.bytes))) is not none
+      }
+    }
+  }
 }
 
 // Granting an exception never lets out a file with other bytes, or one that another rule holds.
@@ -203,5 +298,10 @@ pub State is saved_state.Stored {
       and rulebook.all_changes(before.rulebook, (_, _, _) => rules_version > before.rules_version)
     kept_is_versioned = tx.keeps_rule("changed rules get a new version", is_versioned)
     proved require kept_is_versioned
+
+    // Only a screening could test this, so it's proved for every route and job and never runs.
+    if not tx.skips_proof {
+      proved require if before.is_valid() { after.is_valid() }
+    }
   }
 }

@@ -104,13 +104,18 @@ fn Vault.read_piece(self, piece: Piece, block_bytes: Size, add: fn([u8]) fails e
 // piece has been read to its end and has the hash that it arrived with.
 pub type PieceReader {
   file: io.File,
-  piece: Piece,
+  pub readonly piece: Piece,
   position: Size = 0,
   hash: Sha256 = Sha256(),
   pub readonly is_verified: Bool = false,
+  pub readonly bytes: ProofOnly<List<u8>> = proof_only([]),  // all that it has read
 }
+  claim @bytes.size == @position and @position <= @piece.size and @hash.has_input(@bytes)
+  claim not @is_verified or @piece.has_bytes(@bytes)
 
 pub fn Vault.open(self, piece: Piece) -> PieceReader {
+  claim if succeeds { identical(result.piece, piece) and result.bytes.is_empty() }
+
   {
     file = io.open("{@folder}/{piece.id}")
     if file.size() != piece.size { fail damaged(piece) }
@@ -121,14 +126,20 @@ pub fn Vault.open(self, piece: Piece) -> PieceReader {
 }
 
 pub fn PieceReader.next(edit self, max_bytes: Size) -> List<u8> {
+  claim identical(@piece, old @piece)
+  claim if succeeds { @bytes == old @bytes + result }
+
   size = min(max_bytes, @piece.size - @position)
   found = @file.read_exact(@position, size) catch failure { fail unreadable(failure) }
   block = found else fail damaged(@piece)
   @hash.add(block)
+  proof @hash.add_appends_input(old @hash, @bytes, block)
   @position += size
+  @bytes = proof_only(@bytes + block)
   if @position == @piece.size {
-    if codec.hex(@hash.digest()) != @piece.sha256 { fail damaged(@piece) }
-    @is_verified = true
+    proof @hash.digest_matches_spec(@bytes)
+    @is_verified = codec.hex(@hash.digest()) == @piece.sha256
+    if not @is_verified { fail damaged(@piece) }
   }
 
   block

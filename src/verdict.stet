@@ -1,0 +1,93 @@
+// Screens one stored file. A Verdict can only be made here, and is proved to be right for the file
+// and the rules that it names.
+import error
+import tasks
+import ./checks { Check }
+import ./report_spec
+import ./screener { Progress, Report, Screener }
+import ./state { Contents, File, Piece, State }
+import ./storage
+
+// A screener, with the rules that it was made from.
+pub type Judge { pub readonly rules: List<(Text, Check)>, screener: Screener }
+  claim identical(@screener.rules, @rules)
+
+pub fn Judge.new(take rules: List<(Text, Check)>) -> Judge {
+  Judge { screener: Screener(rules), rules }
+}
+
+pub type Verdict {
+  judge: Frozen<Judge>,
+  name: Text,
+  content: List<Piece>,
+  pub readonly report: Report,
+}
+  claim state.is_report_on(@report, @judge.rules, @name, @content)
+
+pub fn Verdict.new(judge: Frozen<Judge>, file: File) -> Verdict {
+  var progress = judge.screener.start()
+  for at, piece in file.content {
+    invariant judge.screener.has_made(progress)
+    invariant state.are_bytes_of(file.content[..at], progress.bytes())
+
+    spec earlier = progress.bytes()
+    feed_piece(judge.screener, edit progress, piece)
+    prove file.content[..at + 1][..at] == file.content[..at]
+  }
+
+  report = judge.screener.report(progress, file.name)
+  proof is_witness(
+    Contents { bytes: progress.bytes() },
+    report,
+    judge.rules,
+    file.name,
+    file.content,
+  )
+  Verdict { judge, name: file.name, content: file.content, report }
+}
+
+proof fn is_witness(
+  contents: Contents,
+  report: Report,
+  rules: [(Text, Check)],
+  name: Str,
+  content: [Piece],
+) {
+  require state.are_bytes_of(content, contents.bytes)
+    and report_spec.is_right(report, rules, name, contents.bytes)
+  claim state.is_report_on(report, rules, name, content)
+}
+
+const bytes_per_turn = 64 << 10
+
+fn feed_piece(screener: Screener, edit progress: Progress, piece: Piece) {
+  proved require screener.has_made(progress)
+  spec earlier = (old progress).bytes()
+  claim if succeeds {
+    screener.has_made(progress)
+      and earlier.is_prefix_of(progress.bytes())
+      and piece.has_bytes(progress.bytes()[earlier.size..])
+  }
+
+  var reader = storage.vault().open(piece)
+  while not reader.is_verified {
+    invariant screener.has_made(progress) and progress.bytes() == earlier + reader.bytes
+    invariant identical(reader.piece, piece)
+
+    screener.feed(edit progress, reader.next(bytes_per_turn))
+    if not tasks.yield_now() { fail interrupted() }
+  }
+
+  prove progress.bytes()[earlier.size..] == reader.bytes
+}
+
+pub fn interrupted() -> error.Error { error.other("the screening was interrupted") }
+
+// Whether it was made from this very file, and from the rules as they now stand.
+pub fn Verdict.is_current(self, now: State, file: File) -> Bool {
+  claim if result {
+    state.is_report_on(@report, now.checks(), file.name, file.content)
+  }
+
+  @name == file.name and @content == file.content and now.has_checks(@judge.rules)
+}
