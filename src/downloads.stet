@@ -23,6 +23,9 @@ fn download(caller: SignedIn<Text>, edit out: http.Stream, id: Str) {
     any saved_state.Database<State>.change<File>(_, _) returned allowed { sent == allowed.content }
   }
 
+  // The change checks the file that was asked for.
+  claim before hand_out(_, checked, _, _, _) { checked == id }
+
   file = database.change(caller, (state, tx) => {
     hand_out(edit state, id, tx.user_id, author_name(tx), tx.now)
   })
@@ -37,7 +40,10 @@ fn download(caller: SignedIn<Text>, edit out: http.Stream, id: Str) {
 fn hand_out(edit state: State, id: Str, member: Str, name: Str, now: Moment) -> File {
   claim succeeds == (state.files.row(id) is some(stored) and state.may_serve(stored))
   claim if succeeds { identical(state.files.row(id), some(result)) }
-  claim if succeeds { state.downloads.row((id, member))?.name == some(name) }
+  claim if succeeds {
+    state.downloads.row((id, member))?.name
+      == some((old state).downloads.row((id, member))?.name else name)
+  }
 
   file = error.found(state.files.get(id))
   match state.status(file) {
@@ -46,7 +52,7 @@ fn hand_out(edit state: State, id: Str, member: Str, name: Str, now: Moment) -> 
     :released => {}
   }
 
-  first_at = state.downloads.get((id, member))?.first_at else now
-  state.downloads.put((id, member), Downloader { name, first_at, last_at: now })
+  record = state.downloads.get((id, member)) else Downloader { name, first_at: now, last_at: now }
+  state.downloads.put((id, member), Downloader { ..record, last_at: now })
   file
 }

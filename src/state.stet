@@ -267,9 +267,24 @@ pub State is saved_state.Stored {
     kept_only_released = tx.keeps_rule("only a released file is downloaded", only_released)
     proved require kept_only_released
 
-    downloads_kept = downloads.all_changes(before.downloads, (_, _, now) => now is not none)
+    downloads_kept = downloads.all_changes(before.downloads, (_, was, now) => {
+      first = was else return true
+      now is some(kept) and kept.name == first.name and kept.first_at == first.first_at
+    })
+
     kept_downloads_kept = tx.keeps_rule("a download is never forgotten", downloads_kept)
     proved require kept_downloads_kept
+
+    own_downloads = downloads.all_changes(before.downloads, ((_, member), was, now) => {
+      record = now else return true
+      member == tx.user_id
+        and record.last_at == tx.now
+        and (was is not none or record.first_at == tx.now)
+    })
+
+    kept_own_downloads =
+      tx.keeps_rule("a download is recorded for its member, as it happens", own_downloads)
+    proved require kept_own_downloads
 
     safely_deleted = files.all_changes(before.files, (id, _, now) => {
       now is not none or (is_officer and downloads.count_under(id) == 0)

@@ -87,6 +87,30 @@ test "only a released file is downloaded, and that's never forgotten" {
   expect not is_allowed(:admin, state => state.downloads.remove(("clean", "ann")))
 }
 
+// Returns whether Sam may turn his record of a download an hour ago into `now`.
+fn may_rewrite_download(now: Downloader) -> Bool {
+  var before = sample(), tx = saved_state.fake_tx("sam", Moment.epoch() + 1h)
+  record_download(edit before, "clean", "sam")
+  var after = copy before
+  after.downloads.put(("clean", "sam"), now)
+  saved_state.run_rules(before, after, edit tx)
+  tx.broken_rule is none
+}
+
+test "a second download changes only the time of the last one" {
+  again = Downloader { name: "sam", first_at: Moment.epoch(), last_at: Moment.epoch() + 1h }
+  expect may_rewrite_download(again)
+  expect not may_rewrite_download(Downloader { ..again, name: "ann" })
+  expect not may_rewrite_download(Downloader { ..again, first_at: again.last_at })
+  expect not may_rewrite_download(Downloader { ..again, last_at: again.last_at + 1h })
+}
+
+test "a download is recorded for its member, as it happens" {
+  expect not is_allowed(:admin, state => record_download(edit state, "clean", "bo"))
+  backdated = Downloader { name: "sam", first_at: Moment.epoch() - 1h, last_at: Moment.epoch() }
+  expect not is_allowed(:admin, state => state.downloads.put(("clean", "sam"), backdated))
+}
+
 test "only officers change the exceptions" {
   role = each(Role.all)
   exception = Exception { reason: "harmless", granted_by: "sam", granted_at: Moment.epoch() }
