@@ -1,24 +1,13 @@
 // Screens stored files in the background. Until a file's turn comes it's pending, so nothing that
 // goes wrong here can let it out.
 import cores
-import system
 import tasks
 import server/http
-import server/jobs
+import server/jobs { Queue }
 import server/saved_state { Tx }
+import ./queues { Lane, Scans, Sweeps, sweep_owner }
 import ./state { File, Screening, State, database }
 import ./verdict { Judge, Verdict }
-
-// Each job holds a file's id.
-data Scans {}
-
-Scans is jobs.Queue {
-  name = "scans"
-  max_backlog_from_jobs = system.no_limit  // A file has at most one job, so they can't multiply.
-}
-
-// Lanes take turns, so that new files don't wait for all the old ones, nor the other way round.
-pub type Lane = new_files | old_files
 
 // Queues a file to be screened. It mustn't already have a job.
 pub fn queue(edit state: State, edit tx: Tx, id: Str, lane: Lane) {
@@ -27,12 +16,6 @@ pub fn queue(edit state: State, edit tx: Tx, id: Str, lane: Lane) {
   }
 }
 
-// A sweep queues every file whose screening is out of date, a batch at a time. It keeps no place
-// of its own, so one sweep does for any number of changes to the rules.
-data Sweeps {}
-Sweeps is jobs.Queue { name = "sweeps" }
-
-const sweep_owner = "rulebook"
 const sweep_batch = 100
 
 // Queuing a file writes its whole row, which can take megabytes if it's full of evidence. So a
@@ -40,7 +23,7 @@ const sweep_batch = 100
 const sweep_weight = 10_000
 
 pub fn start_sweep(edit tx: Tx) {
-  if Sweeps {}.count_for(tx, sweep_owner) == 0 { Sweeps {}.add(edit tx, sweep_owner, "") }
+  if not queues.has_sweep(tx) { Sweeps {}.add(edit tx, sweep_owner, "") }
 }
 
 fn sweep(edit state: State, edit tx: Tx) {

@@ -1,3 +1,4 @@
+import server/jobs { Queue }
 import server/scenarios { TestClient, becomes_true, wait }
 import ./screener { Report }
 import ./checks

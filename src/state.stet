@@ -3,6 +3,7 @@ import server/saved_state { Tx }
 import server/store
 import ./checks { Check }
 import ./file_name { FileName }
+import ./queues
 import ./report_spec
 import ./roles { Role }
 import ./screener { Finding, Report }
@@ -313,6 +314,18 @@ pub State is saved_state.Stored {
       and rulebook.all_changes(before.rulebook, (_, _, _) => rules_version > before.rules_version)
     kept_is_versioned = tx.keeps_rule("changed rules get a new version", is_versioned)
     proved require kept_is_versioned
+
+    // A proof can't see the queues, so these two are only checked. They cover the whole table, by
+    // counts that don't visit its rows.
+    idle_and_stale = files.all_by(it => it.idle).before(rules_version).count()
+    tx.guard_rule(
+      "an out-of-date file is queued, or has a sweep coming",
+      idle_and_stale == 0 or queues.has_sweep(tx),
+    )
+
+    // There may be more jobs, since one can outlast its file.
+    queued = files.size() - files.all_by(it => it.idle).count()
+    tx.guard_rule("there's a job for each queued file", queues.count_scans(tx) >= queued)
 
     // Only a screening could test this, so it's proved for every route and job and never runs.
     if not tx.skips_proof {

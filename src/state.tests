@@ -1,6 +1,8 @@
 // These tests break each rule in `State.rules` on purpose. The routes never do, so nothing else
 // would notice if a rule were weakened or removed.
 
+import server/jobs { Queue }
+
 fn file(name: FileName, contents: Str) -> File {
   piece = Piece { id: contents, size: contents.size, sha256: "hash of {contents}" }
   File { name, content: [piece], received_at: Moment.epoch() }
@@ -27,10 +29,17 @@ fn sample() -> State {
   state
 }
 
+// A change by Sam, with a sweep coming for the sample's new file.
+fn sams_change(role: Role, now: Moment = Moment.epoch()) -> Tx {
+  var tx = saved_state.fake_tx("sam", now, role: role.rank)
+  queues.Sweeps {}.add(edit tx, queues.sweep_owner, "")
+  tx
+}
+
 // Returns whether the rules let someone in this role make this edit to the sample.
 fn is_allowed(role: Role, make_edit: fn(edit State)) -> Bool {
   before = sample()
-  var after = copy before, tx = saved_state.fake_tx("sam", Moment.epoch(), role: role.rank)
+  var after = copy before, tx = sams_change(role)
   make_edit(edit after)
   saved_state.run_rules(before, after, edit tx)
   tx.broken_rule is none
@@ -89,7 +98,7 @@ test "only a released file is downloaded, and that's never forgotten" {
 
 // Returns whether Sam may turn his record of a download an hour ago into `now`.
 fn may_rewrite_download(now: Downloader) -> Bool {
-  var before = sample(), tx = saved_state.fake_tx("sam", Moment.epoch() + 1h)
+  var before = sample(), tx = sams_change(:staff, Moment.epoch() + 1h)
   record_download(edit before, "clean", "sam")
   var after = copy before
   after.downloads.put(("clean", "sam"), now)
@@ -122,4 +131,35 @@ test "only officers delete files, and never one that was downloaded" {
   expect is_allowed(:officer, state => state.files.remove("bad"))
   expect not is_allowed(:staff, state => state.files.remove("bad"))
   expect not is_allowed(:officer, state => state.files.remove("clean"))
+}
+
+// The same for an officer's change that ends with this many scans and no sweep.
+fn is_allowed_with_scans(count: Int, make_edit: fn(edit State)) -> Bool {
+  var before = sample(), tx = saved_state.fake_tx("olga", Moment.epoch(), role: Role.officer.rank)
+  screen(edit before, "new", 1, [])
+  for _ in 0..count {
+    queues.Scans {}.add(edit tx, each(queues.Lane.all).name, "a file")
+  }
+
+  var after = copy before
+  make_edit(edit after)
+  saved_state.run_rules(before, after, edit tx)
+  tx.broken_rule is none
+}
+
+test "an out-of-date file is queued, or has a sweep coming" {
+  expect is_allowed_with_scans(0, state => state.files.remove("bad"))
+  expect not is_allowed_with_scans(0, state => put_rule(edit state, "worm"))
+  expect not is_allowed_with_scans(1, state => state.files.put("other", file("a.txt", "bye")))
+}
+
+test "there's a job for each queued file" {
+  count = each(0..=3)
+  is_enough = is_allowed_with_scans(count, state => {
+    for id in ["a", "b"] {
+      state.files.put(id, File { ..file("a.txt", "bye"), is_queued: true })
+    }
+  })
+
+  expect is_enough == (count >= 2)
 }
