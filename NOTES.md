@@ -1,6 +1,10 @@
 # Notes
 
 ## Open questions
+- **Should deleting a file free its sender's quota?** It does, or an address that filled its quota
+  could never send again. But a sender who has filled theirs (16 GiB, or 100,000 pieces) can then
+  tell that an officer deleted something, which hints at how screening went. A quota for each day,
+  whatever becomes of the files, would hide that, and would no longer limit what one address stores.
 - **Are "those exact bytes" the whole file, or just the bytes that matched?** Taken as the whole
   file, by its SHA-256. So an exception also covers an identical copy, even under another name.
 - **What is a "combination"?** Taken as several patterns that are all in one file, anywhere and in
@@ -18,6 +22,7 @@
 5. When a rule catches a file, everyone who has already downloaded it is listed.
 6. Every stored file is screened again after the rules change, even if the server crashes.
 7. Only officers change the rules or the exceptions, and the public can only send files.
+8. Senders are never told how screening went.
 
 ## Other rules
 - Patterns match exact bytes: case matters, and archives and encodings aren't unpacked.
@@ -32,10 +37,10 @@
   when a rule is added runs to its end. A removed member stays on the list.
 - A stored file that can't be read stays pending, and is tried again until it can be. If it was
   damaged after its release, its download fails or breaks off before the first damaged byte.
-- Senders are never told how screening went.
 - A file's name has 1 to 255 bytes. It can't have control characters, direction marks, any of
   `/\:*?"<>|`, whitespace at either end, or a final dot.
 - A piece may be sent again with the same bytes. An upload that isn't finished in 24 hours is erased.
+- A finish may be repeated for 24 hours, even if the file has been deleted. After that it gets 404.
 - A whole file that's sent twice is stored twice, and `POST /files` refuses an idempotency key. To
   retry safely, send it in pieces.
 - An upload gets 507 while the disk has less than 256 MiB free.

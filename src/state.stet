@@ -64,6 +64,15 @@ pub UploadIndexes is store.Indexes<Text, Upload> {
   }
 }
 
+// An upload that has been finished. A repeat of that request is answered from this and not from the
+// file, or its sender could tell that an officer had deleted it.
+pub data Handover { size: Int, expires_at: Moment }
+pub data HandoverIndexes { expiry: store.Due }
+
+pub HandoverIndexes is store.Indexes<Text, Handover> {
+  fn add_keys(edit self, _id: Text, handover: Handover) { @expiry.add(handover.expires_at) }
+}
+
 // A file that has arrived in full. `content` has its pieces, in order.
 pub data File {
   name: FileName,
@@ -110,6 +119,7 @@ pub type State {
   // by piece
   pub charges: store.Table<Text, Charge, store.InMemory, ChargeIndexes> = store.Table(),
   pub uploads: store.Table<Text, Upload, store.InMemory, UploadIndexes> = store.Table(),
+  pub handovers: store.Table<Text, Handover, store.InMemory, HandoverIndexes> = store.Table(),
   pub files: store.Table<Text, File, store.InMemory, FileIndexes> = store.Table(),
   pub downloads: store.Table<(Text, Text), Downloader> = store.Table(),  // by file and member
   pub rulebook: store.Table<Text, Rule> = store.Table(),
@@ -241,7 +251,17 @@ pub State is saved_state.Stored {
 
   fn rules(before: State, after: State, edit tx: Tx) {
     // A new table won't compile until it's listed here.
-    State { charges: _, uploads: _, files, downloads, rulebook, exceptions, rules_version } = after
+    State {
+      charges: _,
+      uploads: _,
+      handovers: _,
+      files,
+      downloads,
+      rulebook,
+      exceptions,
+      rules_version,
+    } = after
+
     is_officer = tx.role >= Role.officer.rank
 
     files_are_fixed = files.all_changes(before.files, (_, was, now) => match (was, now) {

@@ -9,13 +9,14 @@ import server/saved_state { Tx }
 import server/verbs { Verbs }
 import ./file_name { FileName }
 import ./screening
-import ./state { File, Piece, State, Upload, database }
+import ./state { File, Handover, Piece, State, Upload, database }
 import ./storage
 
 const max_file_bytes = 256 << 20
 const max_pieces = 1_000
 const max_unfinished_per_sender = 1_000
 const time_to_finish = 24h
+const time_to_repeat_finish = 24h
 
 pub fn add_routes(edit router: http.Router<Text>) {
   streamed = http.Options { max_body: max_file_bytes, stream_body: true, time_limit: 1h }
@@ -29,6 +30,10 @@ pub fn add_routes(edit router: http.Router<Text>) {
   router.write("POST /uploads/:upload/finish", finish)
   router.background(() => {
     jobs.when_due(database, state => state.uploads.times(it => it.expiry), expire)
+  })
+
+  router.background(() => {
+    jobs.when_due(database, state => state.handovers.times(it => it.expiry), forget_handover)
   })
 }
 
@@ -51,7 +56,7 @@ fn send_whole(_: Anyone<NewFiles>, edit out: http.Stream, request: Request, name
       vault.adopt(edit state, sender, piece)
       id = tx.new_id()
       file = File { name: named.name, content: [piece], received_at: tx.now }
-      accept(edit state, edit tx, id, file)
+      Accepted(accept(edit state, edit tx, id, file)).respond()
     }),
   )
 }
@@ -119,23 +124,52 @@ fn add_piece(edit upload: Upload, number: PieceNumber, piece: Piece, max_bytes: 
 // The sender says how large the file is, so that one whose last piece was lost isn't accepted.
 data Finished is Json { size: Int }
 
-// The file keeps the upload's id, so a repeat of this request finds it and gets the same receipt.
 fn finish(_: Anyone<Pieces>, request: Request, upload: Str, finished: Finished) -> Response {
   database.write(request, rules.no_caller(), (state, tx) => {
-    if state.files.get(upload) is some(file) and file.size() == finished.size {
-      return receipt(upload, file)
-    }
-
-    unfinished = error.found(state.uploads.get(upload))
-    if unfinished.size() != finished.size {
-      fail error.conflict("{unfinished.size()} bytes have arrived.", code: "wrong_size")
-    }
-
-    state.uploads.remove(upload)
-    file = File { name: unfinished.name, content: unfinished.content, received_at: tx.now }
-    accept(edit state, edit tx, upload, file)
+    Accepted(hand_in(edit state, edit tx, upload, finished.size)).respond()
   })
 }
+
+// The file keeps the upload's id. A repeat gets the same receipt.
+fn hand_in(edit state: State, edit tx: Tx, id: Str, size: Int) -> Receipt {
+  if state.handovers.get(id)?.size == some(size) { return Receipt { id, size } }
+
+  unfinished = error.found(state.uploads.get(id))
+  if unfinished.size() != size {
+    fail error.conflict("{unfinished.size()} bytes have arrived.", code: "wrong_size")
+  }
+
+  state.uploads.remove(id)
+  state.handovers.put(id, Handover { size, expires_at: tx.now + time_to_repeat_finish })
+  file = File { name: unfinished.name, content: unfinished.content, received_at: tx.now }
+  accept(edit state, edit tx, id, file)
+}
+
+type Answer = accepted(Receipt) | refused(error.Error)
+
+fn answer_to_finish(edit state: State, edit tx: Tx, id: Str, size: Int) -> Answer {
+  :accepted(hand_in(edit state, edit tx, id, size) catch failure { return :refused(failure) })
+}
+
+// Finishing an upload gets the same receipt or refusal, whatever the files, their screenings, the
+// rules and the exceptions are.
+pub fn finish_tells_nothing(
+  edit one: State,
+  edit other: State,
+  edit tx: Tx,
+  id: Str,
+  size: Int,
+) -> ProofOnly<Bool> fails nothing {
+  claim result
+
+  other.uploads = copy one.uploads
+  other.handovers = copy one.handovers
+  first = answer_to_finish(edit one, edit tx, id, size)
+  second = answer_to_finish(edit other, edit tx, id, size)
+  proof_only(identical(first, second))
+}
+
+fn forget_handover(edit state: State, edit _tx: Tx, id: Str) { state.handovers.remove(id) }
 
 fn expire(edit state: State, edit tx: Tx, id: Str) {
   upload = state.uploads.get(id) else panic("a row that's due is there")
@@ -146,12 +180,8 @@ fn expire(edit state: State, edit tx: Tx, id: Str) {
 // Whose quota an upload counts against. The public have no accounts, so it goes by their address.
 fn sender_of(request: Request) -> Text { "sender {request.stable_source()}" }
 
-fn accept(edit state: State, edit tx: Tx, id: Str, file: File) -> Response {
+fn accept(edit state: State, edit tx: Tx, id: Str, file: File) -> Receipt {
   state.files.insert(id, file)
   screening.queue(edit state, edit tx, id, :new_files)
-  receipt(id, file)
-}
-
-fn receipt(id: Str, file: File) -> Response {
-  Accepted(Receipt { id, size: file.size() }).respond()
+  Receipt { id, size: file.size() }
 }

@@ -2,6 +2,7 @@ import tasks
 import server/scenarios {
   anonymous, becomes_true, checkpoint, count_files_containing, power_loss, start, wait,
 }
+import server/two_worlds
 import ./desk { fetch, forbid, log_in, send, settled_status, with_server }
 
 test "a file that was accepted survives a power loss" with scenarios {
@@ -112,5 +113,56 @@ test "whatever fails, a piece that races the finish is either screened or left o
     } else {
       expect finish_upload(id, 4).status() == 202 and settled_status(root, id) == "quarantined"
     }
+  })
+}
+
+test "a finish may be repeated for a day, even if the file has been deleted" with scenarios {
+  with_server(() => {
+    id = begin_upload()
+    expect put_piece(id, 0, "spam").status() == 204
+    first = finish_upload(id, 4)
+    if each(true, false) { expect log_in("root").delete("/files/{id}").status() == 204 }
+
+    wait(23h, jumps: 10)
+    again = finish_upload(id, 4)
+    expect again.status() == 202 and again.body == first.body
+    expect finish_upload(id, 5).status() == 404
+    wait(2h, jumps: 10)
+    expect finish_upload(id, 4).status() == 404
+  })
+}
+
+type Fate = released | excused | downloaded | deleted
+
+// The sender knows both files' ids and sizes, and tries them on every route.
+test "a sender can't tell what became of their files" with scenarios {
+  set_time_limit(5m)
+  fate = each(Fate.all)
+  two_worlds.run(with_server, worlds => {
+    root = log_in("root")
+    rule = forbid(root, ["EVIL"])
+    in_pieces = begin_upload()
+    expect put_piece(in_pieces, 0, "EVIL WORM").status() == 204
+    expect finish_upload(in_pieces, 9).status() == 202
+    ids = [in_pieces, send("b.txt", "EVIL WORM")]
+    for id in ids { expect settled_status(root, id) == "quarantined" }
+
+    if fate is :downloaded { expect desk.excuse(root, rule, in_pieces).status() == 201 }
+    _ = worlds.secretly(owner: root, outsiders: [anonymous()], () => match fate {
+      :released => root.delete("/rules/{rule}")
+      :excused => desk.excuse(root, rule, in_pieces)
+      :downloaded => fetch(root, in_pieces)
+      :deleted => {
+        _ = root.delete("/files/{ids[1]}")
+        root.delete("/files/{in_pieces}")
+      }
+    })
+
+    for id in ids {
+      for size in [9, 10] { _ = finish_upload(id, size) }
+      for number in 0..2 { _ = put_piece(id, number, "EVIL WORM") }
+    }
+
+    _ = send("c.txt", "EVIL WORM")
   })
 }
