@@ -5,9 +5,10 @@ import server/http { Request }
 import server/verbs { Verbs }
 import ./files { DownloaderView, FileView }
 import ./paging { Paging }
+import ./report_spec
 import ./roles { Officer }
 import ./screener { Finding }
-import ./state { database }
+import ./state { Contents, File, Rule, State, are_bytes_of, database, is_report_on }
 
 pub fn add_routes(edit router: http.Router<Text>) { router.read("GET /rules/:id/catches", list) }
 
@@ -31,7 +32,49 @@ fn list(_: Officer, request: Request, id: Str, wanted: Paging) -> Catches {
       }
     })
 
-    pending = state.files.all_by(it => it.screened).before(state.rules_version).count()
+    pending = count_pending(state)
     Catches { pending, items: page.items, next: page.next }
   })
+}
+
+fn count_pending(state: State) -> Int {
+  claim if result == 0 and state.is_valid() {
+    every id: Text {
+      if state.files.row(id) is some(file) { state.status(file) is not :pending }
+    }
+  }
+
+  spec current = state.files.rows_with(it => it.screened, state.rules_version)
+  proof pigeonhole(current.keys(), id => id, state.files.contents().keys())
+  state.files.size() - state.files.count_by(it => it.screened, state.rules_version)
+}
+
+// A file that isn't pending has a finding for a rule, which puts it in the index of that rule's
+// catches, just if the rule catches its bytes.
+pub proof fn catches_are_complete(
+  state: State,
+  file_id: Text,
+  file: File,
+  rule_id: Text,
+  rule: Rule,
+) {
+  require state.is_valid() and identical(state.rulebook.row(rule_id), some(rule))
+  require identical(state.files.row(file_id), some(file)) and state.status(file) is not :pending
+
+  spec is_listed = file.is_caught_by(rule_id)
+  claim any contents: Contents {
+    are_bytes_of(file.content, contents.bytes)
+      and is_listed == report_spec.catches(rule.looks_for, file.name, contents.bytes)
+  }
+
+  prove any (id, wanted) in state.checks() { id == rule_id and identical(wanted, rule.looks_for) }
+  prove every (id, wanted) in state.checks() { id != rule_id or identical(wanted, rule.looks_for) }
+  if file.screening is some(screening) {
+    prove is_report_on(screening.report, state.checks(), file.name, file.content)
+    prove every contents: Contents {
+      if report_spec.is_right(screening.report, state.checks(), file.name, contents.bytes) {
+        is_listed == report_spec.catches(rule.looks_for, file.name, contents.bytes)
+      }
+    }
+  }
 }

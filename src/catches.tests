@@ -1,5 +1,5 @@
 import tasks
-import server/scenarios { TestClient, wait }
+import server/scenarios { TestClient, becomes_true, kill, start, wait }
 import ./desk { fetch, forbid, hire, log_in, send, settled_status, try_to_forbid, with_server }
 
 fn exposed(officer: TestClient, rule: Str) -> List<Text> {
@@ -51,5 +51,125 @@ test "whatever fails, whoever gets a file as a rule is being added is listed" wi
       if reply.body.contains("WORM") { expect names.has(staff[index].name) }
       if reply.end is :status(403 | 409) { expect not names.has(staff[index].name) }
     }
+  })
+}
+
+type Word = evil | worm
+type Words = List<Word> where it.size <= 2
+type Reader = ann | bo
+
+// A number picks one of the files or rules that there are by then.
+type Action =
+  | send(Words)
+  | add_rule(Word)
+  | remove_rule(u8)
+  | excuse(rule: u8, file: u8)
+  | download(Reader, u8)
+  | delete(u8)
+  | crash
+  | pause
+
+type Actions = List<Action> where it.size <= 16
+
+data ModelFile { id: Text, words: List<Word>, readers: List<Text> = [] }
+data ModelRule { id: Text, word: Word, excused: List<List<Word>> = [] }
+data Model { files: List<ModelFile> = [], rules: List<ModelRule> = [] }
+
+fn spell(words: [Word]) -> Text { words.map(word => word.name).join(" ") }
+
+fn pick<T>(items: [T], number: u8) -> Int? {
+  if items.is_empty() { none } else { Int(number) % items.size }
+}
+
+fn Model.send(edit self, words: [Word]) {
+  @files.push(ModelFile { id: send("a.txt", spell(words)), words })
+}
+
+fn Model.download(edit self, member: TestClient, index: Int) {
+  edit file = @files[index]
+  is_held = @rules.any(rule => file.words.has(rule.word) and not rule.excused.has(file.words))
+  var reply = fetch(member, file.id)
+  if reply.status() == 409 {
+    _ = settled_status(member, file.id)
+    reply = fetch(member, file.id)
+  }
+
+  expect reply.status() == if is_held { 403 } else { 200 }
+  if not is_held {
+    expect reply.body == spell(file.words)
+    file.readers.push_unique(member.name)
+  }
+}
+
+fn Model.act(edit self, root: TestClient, staff: [TestClient], action: Action) {
+  match action {
+    :send(words) => @send(words)
+    :add_rule(word) => @rules.push(ModelRule { id: forbid(root, [word.name]), word })
+    :remove_rule(number) => if pick(@rules, number) is some(index) {
+      expect root.delete("/rules/{@rules.remove(index).id}").status() == 204
+    }
+    :excuse(rule_number, file_number) => {
+      edit rule = @rules[pick(@rules, rule_number) else return]
+      file = @files[pick(@files, file_number) else return]
+      _ = settled_status(root, file.id)
+      expected = if rule.excused.has(file.words) { 409 } else { 201 }
+      expect desk.excuse(root, rule.id, file.id).status() == expected
+      rule.excused.push(file.words)
+    }
+    :download(reader, number) => @download(staff[Int(reader)], pick(@files, number) else return)
+    :delete(number) => if pick(@files, number) is some(index) {
+      is_kept = not @files[index].readers.is_empty()
+      expect root.delete("/files/{@files[index].id}").status() == if is_kept { 409 } else { 204 }
+      if not is_kept { @files.remove(index) }
+    }
+    :crash => {
+      kill()
+      start([])
+    }
+    :pause => wait(10s)
+  }
+}
+
+// Reads a rule's catches a file at a time. Returns none if any page says that files are pending.
+fn all_catches(officer: TestClient, rule: Str) -> List<(Text, List<Text>)>? {
+  var caught = List<(Text, List<Text>)>(), from = ""
+  loop {
+    reply = officer.get("/rules/{rule}/catches?limit=1&from={from.percent_encode()}")
+    page = json.decode<Catches>(reply.body) catch _ { panic("the reply is a page of catches") }
+    if page.pending != 0 { return none }
+    for item in page.items {
+      caught.push((item.file.id, item.downloaded_by.map(member => member.name).sorted()))
+    }
+
+    from = page.next else return caught
+  }
+}
+
+// Returns whether every rule's catches claimed to be complete. Those that did have to be.
+fn Model.check_catches(self, officer: TestClient) -> Bool {
+  @rules.all(rule => {
+    caught = all_catches(officer, rule.id) else return false
+    expected = @files.filter(file => file.words.has(rule.word))
+    expect caught == expected.map(file => (file.id, file.readers.sorted()))
+    true
+  })
+}
+
+test "downloads and catches agree with a plain list of files and rules" (actions: Actions)
+    with scenarios {
+  set_time_limit(5m)
+  with_server(() => {
+    root = log_in("root")
+    staff = [hire("ann", "staff"), hire("bo", "staff")]
+    var model = Model {}
+    model.send([:evil, :worm])
+    model.send([:worm])
+    model.download(staff[0], 0)
+    for action in actions + [Action.add_rule(:worm)] {
+      model.act(root, staff, action)
+      _ = model.check_catches(root)
+    }
+
+    expect becomes_true(2m, () => model.check_catches(root))
   })
 }

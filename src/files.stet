@@ -70,6 +70,12 @@ pub data DownloaderView { id: Text, name: Text, first_at: Moment, last_at: Momen
 pub DownloaderView is Json
 
 pub fn downloaders(state: State, file_id: Str) -> List<DownloaderView> {
+  claim every member: Text {
+    if state.downloads.row((file_id, member)) is some(row) {
+      any listed in result { listed.id == member and listed.name == row.name }
+    }
+  }
+
   state.downloads.all().under(file_id).to_list().map((((_, id), row)) => {
     DownloaderView { id, name: row.name, first_at: row.first_at, last_at: row.last_at }
   })

@@ -90,6 +90,11 @@ pub fn File.findings(self) -> [Finding] {
   if @screening is some(screening) { screening.report.findings } else { [] }
 }
 
+pub spec fn File.is_caught_by(self, rule: Str) -> Bool {
+  @screening is some(screening)
+    and any finding in screening.report.findings { finding.rule == rule }
+}
+
 // The version of the rules that it was last screened against, or one before the first.
 fn File.screened_version(self) -> Int { @screening?.rules_version else -1 }
 
@@ -101,6 +106,19 @@ pub data FileIndexes {
 
 pub FileIndexes is store.Indexes<Text, File> {
   fn add_keys(edit self, _id: Text, file: File) {
+    claim every rule: Text {
+      @caught_by.has(rule) == ((old @caught_by).has(rule) or file.is_caught_by(rule))
+    }
+
+    claim every version: Int {
+      @screened.has(version) == ((old @screened).has(version) or version == file.screened_version())
+    }
+
+    claim every version: Int {
+      @idle.has(version)
+        == ((old @idle).has(version) or (version == file.screened_version() and not file.is_queued))
+    }
+
     @screened.add(file.screened_version())
     if not file.is_queued { @idle.add(file.screened_version()) }
     for finding in file.findings() { @caught_by.add(finding.rule) }
@@ -172,7 +190,7 @@ pub fn State.has_checks(self, checks: [(Text, Check)]) -> Bool {
 // No file's screening is from the future, and one of the current version is right for that file
 // and the current rules.
 pub spec fn State.is_valid(self) -> Bool {
-  every id: Text {
+  @rules_version >= 0 and every id: Text {
     if @files.row(id) is some(file) and file.screening is some(screening) {
       screening.rules_version < @rules_version
         or (screening.rules_version == @rules_version
