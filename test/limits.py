@@ -13,6 +13,7 @@ import time
 
 PORT = int(os.environ["PORT"])
 MAX_FILE = 256 << 20
+NEAR_MISS_BYTES = int(os.environ.get("NEAR_MISS_MIB", 16)) << 20  # See slow/near_misses.sh.
 LOGIN = {"name": "root", "password": "a long password"}
 headers = {}
 
@@ -159,8 +160,9 @@ try:
     # Near misses take the matcher all over its table. The one hit straddles the last two of 1,000
     # pieces, and the server is killed while it's looking for it.
     near_misses = b"".join(pattern[:-1] + bytes([pattern[-1] % 255 + 1]) for pattern in patterns)
-    content = bytearray(near_misses * (MAX_FILE // len(near_misses) + 1))
-    del content[MAX_FILE:]
+    content = bytearray(near_misses * (NEAR_MISS_BYTES // len(near_misses) + 1))
+    del content[NEAR_MISS_BYTES:]
+    content = content.rjust(MAX_FILE, b"\xff")
     piece_size = MAX_FILE // 1000 + 1
     hit = 999 * piece_size - 100
     content[hit : hit + 512] = patterns[0]
