@@ -51,14 +51,9 @@ pub fn Automaton.new(patterns: [List<u8>]) -> Automaton {
   claim result.patterns == patterns
 
   var built = Trie(), pattern_nodes = List<Node>()
-  for at, pattern in patterns {
-    invariant are_nodes_of(built.paths, patterns[..at], pattern_nodes)
-
-    pattern_nodes.push(built.add(pattern))
-  }
+  for pattern in patterns { pattern_nodes.push(built.add(pattern)) }
 
   paths = built.paths
-  proof trie_is_tree(built)
   tables = link_all(built, pattern_nodes, proof_only(patterns))
   Automaton { tables, pattern_nodes, patterns: proof_only(patterns), paths }
 }
@@ -76,7 +71,6 @@ fn link_all(
     result.is_linked((old built).paths, patterns, node)
   }
 
-  spec whole = built
   paths = built.paths
   (children, origins) = built.into_parts()
   var tables = Tables {
@@ -85,30 +79,12 @@ fn link_all(
     longest_match: mark(pattern_nodes, origins.size),
   }
 
-  proof trie_is_tree(whole)
-  proof starts_bare(whole, tables, patterns, pattern_nodes)
   order = by_depth(origins)
   for at, node in order {
-    invariant tables.has_size(paths.size)
     invariant every done in 0..at { tables.is_linked(paths, patterns, order[done]) }
     invariant every left in at..order.size { tables.is_bare(paths, patterns, order[left]) }
 
-    prove every other in 0..paths.size {
-      if paths[other].size < paths[node].size { tables.is_linked(paths, patterns, other) }
-    } by {
-      prove order.has(u16(other))
-    }
-
-    if node == root {
-      proof root_is_linked(tables, paths, patterns)
-    } else {
-      proof trie.extends_parent(whole, node)
-      tables.link(node, origins[node], paths, patterns)
-    }
-  }
-
-  prove every node in 0..paths.size { tables.is_linked(paths, patterns, node) } by {
-    prove order.has(u16(node))
+    if node != root { tables.link(node, origins[node], paths, patterns) }
   }
 
   tables
@@ -162,17 +138,13 @@ fn Tables.link(
   claim @longest_match == (old @longest_match).with_item_at(node, @longest_match[node])
 
   Origin { parent, byte, depth: _ } = origin
-  prove @is_linked(paths, patterns, parent)
   fallback = if parent == root { root } else { @next[@fallback[parent]][byte] }
   prove is_longest(paths, fallback, paths[node][1..]) by {
     if parent != root {
-      prove @is_linked(paths, patterns, @fallback[parent])
       longest_after_byte(paths, @fallback[parent], paths[parent][1..], byte, fallback)
-      prove paths[node][1..] == paths[parent][1..] + [byte]
     }
   }
 
-  prove @is_linked(paths, patterns, fallback)
   row = inherit(@next[node], @next[fallback])
   proof inherited_row_is_right(paths, node, fallback, @next[node], @next[fallback], row)
   proof match_is_right(
@@ -201,7 +173,6 @@ fn inherit(own: Row, inherited: Row) -> Row {
   row
 }
 
-// Returns the node to go to from `node`, which `text` led to, when `byte` follows.
 pub inline fn Automaton.next(self, node: Node, byte: u8) -> Node { @tables.next[node][byte] }
 
 // Returns the longest pattern that `node`'s path ends with, or else the root.
@@ -213,33 +184,22 @@ pub fn Automaton.shorter_match(self, node: Node) -> Node {
   claim has_matches_of(@paths, @patterns, result, @paths[node][1..])
 
   fallback = @tables.fallback[node]
-  prove @tables.is_linked(@paths, @patterns, node)
   proof matches_after(self, fallback, @paths[node][1..])
   @longest_match(fallback)
 }
 
-pub proof fn starts_at_root(automaton: Automaton) {
-  claim is_longest(automaton.paths, root, []) and automaton.paths[0].size == 0
-  claim are_distinct(automaton.paths)
-}
-
+// Each byte keeps it at the longest path that the text ends with.
 pub proof fn follows_byte(automaton: Automaton, node: Node, text: [u8], byte: u8) {
   require is_longest(automaton.paths, node, text)
   claim is_longest(automaton.paths, automaton.next(node, byte), text + [byte])
 
-  prove automaton.tables.is_linked(automaton.paths, automaton.patterns, node)
-
   longest_after_byte(automaton.paths, node, text, byte, automaton.next(node, byte))
 }
 
+// And that node's longest match ends with every pattern that the text does.
 pub proof fn matches_after(automaton: Automaton, node: Node, text: [u8]) {
   require is_longest(automaton.paths, node, text)
   claim has_matches_of(automaton.paths, automaton.patterns, automaton.longest_match(node), text)
-
-  prove automaton.tables.is_linked(automaton.paths, automaton.patterns, node)
-  prove every index, pattern in automaton.patterns { automaton.paths.has(pattern) } by {
-    prove automaton.paths[automaton.pattern_nodes[index]] == pattern
-  }
 
   longest_has_all_matches(
     automaton.paths,

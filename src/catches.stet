@@ -67,14 +67,5 @@ pub proof fn catches_are_complete(
       and is_listed == report_spec.catches(rule.looks_for, file.name, contents.bytes)
   }
 
-  prove any (id, wanted) in state.checks() { id == rule_id and identical(wanted, rule.looks_for) }
   prove every (id, wanted) in state.checks() { id != rule_id or identical(wanted, rule.looks_for) }
-  if file.screening is some(screening) {
-    prove is_report_on(screening.report, state.checks(), file.name, file.content)
-    prove every contents: Contents {
-      if report_spec.is_right(screening.report, state.checks(), file.name, contents.bytes) {
-        is_listed == report_spec.catches(rule.looks_for, file.name, contents.bytes)
-      }
-    }
-  }
 }

@@ -58,6 +58,7 @@ pub type Scan {
   pub readonly bytes: ProofOnly<List<u8>> = proof_only([]),
 }
 
+// The scan is what this matcher makes of `scan.bytes`.
 pub spec fn Matcher.has_made(self, scan: Scan) -> Bool {
   opaque
   scan.position == scan.bytes.size
@@ -69,7 +70,6 @@ pub spec fn Matcher.has_made(self, scan: Scan) -> Bool {
 pub fn Matcher.start(self) -> Scan {
   claim @has_made(result) and result.bytes.size == 0
 
-  proof automaton.starts_at_root(@automaton)
   Scan {}
 }
 
@@ -79,11 +79,7 @@ pub fn Matcher.feed(self, edit scan: Scan, piece: [u8]) {
   claim @has_made(scan) and scan.bytes == old scan.bytes + piece
   claim scan.bytes.size <= 1 << 56
 
-  for at, byte in piece {
-    invariant @has_made(scan) and scan.bytes == old scan.bytes + piece[..at]
-
-    @step(edit scan, byte)
-  }
+  for byte in piece { @step(edit scan, byte) }
 }
 
 fn Matcher.step(self, edit scan: Scan, byte: u8) {
@@ -97,8 +93,6 @@ fn Matcher.step(self, edit scan: Scan, byte: u8) {
   if matched != root { note_end(edit scan.ends, matched, scan.position) }
 
   proof automaton.matches_after(@automaton, scan.node, scan.bytes + [byte])
-  proof one_more_match(@automaton, scan.matches, scan.bytes, byte, matched)
-  proof one_more_end(old scan.ends, scan.ends, scan.matches, matched)
   scan.bytes = proof_only(scan.bytes + [byte])
   scan.matches = proof_only(scan.matches + [matched])
 }
@@ -123,17 +117,10 @@ pub fn Matcher.occurrences(self, scan: Scan) -> List<Occurrences> {
   var all = List<Occurrences>()
   for index, node in @automaton.pattern_nodes {
     invariant all.size == index
-    invariant every done, found in all { found.sums_up(offsets_of(@patterns[done], scan.bytes)) }
 
     proof ends_give_starts(@patterns[index], scan.bytes)
-    all.push(
-      starts_of(
-        totals,
-        node,
-        @pattern_sizes[index],
-        proof_only(ends_of(@patterns[index], scan.bytes)),
-      )
-    )
+    spec all_ends = ends_of(@patterns[index], scan.bytes)
+    all.push(starts_of(totals, node, @pattern_sizes[index], proof_only(all_ends)))
   }
 
   all
@@ -166,6 +153,7 @@ fn Matcher.total_ends(self, scan: Scan) -> Map<Node, Occurrences> {
       done.has(node) == (scan.ends.has(node) and not _rest.has(node))
     }
 
+    // Each total sums up the positions whose longest match is done, and ends with its pattern.
     invariant are_totals(@automaton, totals, scan.matches, done)
 
     spec before = totals
@@ -190,10 +178,8 @@ fn Matcher.add_to_totals(
   claim is_added(@automaton, old totals, totals, longest, ends)
 
   spec paths = @automaton.paths
-  proof automaton.starts_at_root(@automaton)
   var node = longest
   while node != root {
-    invariant node < paths.size and ends_in(paths[longest], paths[node])
     invariant every other in @automaton.pattern_nodes {
       if ends_in(paths[longest], paths[other]) and not ends_in(paths[node], paths[other]) {
         is_merge(entry(totals, other), entry(old totals, other), ends)

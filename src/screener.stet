@@ -113,7 +113,6 @@ pub fn Screener.feed(self, edit progress: Progress, piece: [u8]) {
   progress.head.extend(piece.first_items(checks.max_pattern_bytes - progress.head.size))
   progress.hash.add(piece)
   @matcher.feed(edit progress.scan, piece)
-  proof progress.hash.add_appends_input(old progress.hash, (old progress).bytes(), piece)
 }
 
 // Judges the file called `name`, once all of its pieces have been fed.
@@ -121,15 +120,16 @@ pub fn Screener.report(self, progress: Progress, name: Str) -> Report {
   proved require @has_made(progress)
   claim report_spec.is_right(result, @rules, name, progress.bytes())
 
-  proof progress.hash.digest_matches_spec(progress.bytes())
   found = @matcher.occurrences(progress.scan)
   spec file = progress.bytes()
   var findings = List<Finding>()
   for at, rule in @compiled {
+    // No rule so far has been missed.
     invariant every (id, wanted) in @rules[..at] {
       not catches(wanted, name, file) or any finding in findings { finding.rule == id }
     }
 
+    // No finding is made up.
     invariant every finding in findings {
       any (id, wanted) in @rules {
         finding.rule == id and is_evidence(finding, wanted, name, file)
@@ -137,14 +137,12 @@ pub fn Screener.report(self, progress: Progress, name: Str) -> Report {
     }
 
     spec wanted = @rules[at].1
-    prove is_test_for(rule.test, wanted, @matcher.patterns)
     verdict = match rule.test {
       :combination(first, end) =>
         judge_combination(rule.id, found[first..end], proof_only(wanted), name, proof_only(file))
       :file_type(file_type) => judge_type(rule.id, file_type, progress.head, name, proof_only(file))
     }
 
-    prove is_verdict(verdict, @rules[at].0, @rules[at].1, name, file)
     if verdict is some(finding) { findings.push(finding) }
   }
 
@@ -176,12 +174,6 @@ fn judge_combination(
     }
 
   claim is_verdict(result, rule, wanted, name, file)
-
-  prove if wanted is :forbidden(patterns) {
-    every index, pattern in patterns {
-      (found[index].count != 0) == report_spec.contains(file, bytes_of(pattern))
-    }
-  }
 
   if found.any(pattern => pattern.count == 0) { return none }
   matches = List.filled_by(found.size, pattern => {

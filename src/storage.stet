@@ -133,11 +133,9 @@ pub fn PieceReader.next(edit self, max_bytes: Size) -> List<u8> {
   found = @file.read_exact(@position, size) catch failure { fail unreadable(failure) }
   block = found else fail damaged(@piece)
   @hash.add(block)
-  proof @hash.add_appends_input(old @hash, @bytes, block)
   @position += size
   @bytes = proof_only(@bytes + block)
   if @position == @piece.size {
-    proof @hash.digest_matches_spec(@bytes)
     @is_verified = codec.hex(@hash.digest()) == @piece.sha256
     if not @is_verified { fail damaged(@piece) }
   }

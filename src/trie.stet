@@ -50,10 +50,7 @@ pub fn Trie.add(edit self, pattern: [u8]) -> Node {
   claim (old @paths).is_prefix_of(@paths)
 
   var node = root
-  for at, byte in pattern {
-    invariant node < @paths.size and @paths[node] == pattern[..at]
-    invariant (old @paths).is_prefix_of(@paths)
-
+  for byte in pattern {
     if @children[node][byte] == root { @add_child(node, byte) }
     node = @children[node][byte]
   }
@@ -65,7 +62,6 @@ fn Trie.add_child(edit self, parent: Node, byte: u8) {
   proved require parent < @paths.size and @children[parent][byte] == root
   claim @children[parent][byte] != root and (old @paths).is_prefix_of(@paths)
 
-  proof no_edge_no_path(self, parent, byte)
   @children[parent][byte] = u16(@children.size)
   @children.push([root; 256])
   @origins.push(Origin { parent, byte, depth: @origins[parent].depth + 1 })
@@ -76,20 +72,4 @@ pub fn Trie.into_parts(take self) -> (List<Row>, List<Origin>) {
   claim result.0 == old @children and result.1 == old @origins
 
   (take @children, take @origins)
-}
-
-pub proof fn no_edge_no_path(trie: Trie, node: Node, byte: u8) {
-  require node < trie.paths.size and trie.children[node][byte] == root
-  claim every other in 0..trie.paths.size { trie.paths[other] != trie.paths[node] + [byte] } by {
-    if other != 0 { extends_parent(trie, other) }
-    if other != 0 and trie.paths[other] == trie.paths[node] + [byte] {
-      prove trie.paths[trie.origins[other].parent] == trie.paths[node]
-    }
-  }
-}
-
-pub proof fn extends_parent(trie: Trie, node: Int) {
-  require 0 < node < trie.paths.size
-  claim trie.origins[node].parent < trie.paths.size
-  claim trie.paths[node] == trie.paths[trie.origins[node].parent] + [trie.origins[node].byte]
 }

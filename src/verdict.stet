@@ -27,35 +27,14 @@ pub type Verdict {
 pub fn Verdict.new(judge: Frozen<Judge>, file: File) -> Verdict {
   var progress = judge.screener.start()
   for at, piece in file.content {
-    invariant judge.screener.has_made(progress)
     invariant state.are_bytes_of(file.content[..at], progress.bytes())
 
-    spec earlier = progress.bytes()
     feed_piece(judge.screener, edit progress, piece)
     prove file.content[..at + 1][..at] == file.content[..at]
   }
 
   report = judge.screener.report(progress, file.name)
-  proof is_witness(
-    Contents { bytes: progress.bytes() },
-    report,
-    judge.rules,
-    file.name,
-    file.content,
-  )
   Verdict { judge, name: file.name, content: file.content, report }
-}
-
-proof fn is_witness(
-  contents: Contents,
-  report: Report,
-  rules: [(Text, Check)],
-  name: Str,
-  content: [Piece],
-) {
-  require state.are_bytes_of(content, contents.bytes)
-    and report_spec.is_right(report, rules, name, contents.bytes)
-  claim state.is_report_on(report, rules, name, content)
 }
 
 const bytes_per_turn = 64 << 10
@@ -72,13 +51,10 @@ fn feed_piece(screener: Screener, edit progress: Progress, piece: Piece) {
   var reader = storage.vault().open(piece)
   while not reader.is_verified {
     invariant screener.has_made(progress) and progress.bytes() == earlier + reader.bytes
-    invariant identical(reader.piece, piece)
 
     screener.feed(edit progress, reader.next(bytes_per_turn))
     if not tasks.yield_now() { fail interrupted() }
   }
-
-  prove progress.bytes()[earlier.size..] == reader.bytes
 }
 
 pub fn interrupted() -> error.Error { error.other("the screening was interrupted") }

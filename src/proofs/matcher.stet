@@ -49,43 +49,6 @@ spec fn is_noted(
     and every other: Node { other == node or after.get(other) == before.get(other) }
 }
 
-proof fn one_more_match(tables: Automaton, matches: [Node], bytes: [u8], byte: u8, matched: Node) {
-  require are_matches_in(tables, matches, bytes)
-  require has_matches_of(tables.paths, tables.patterns, matched, bytes + [byte])
-  claim are_matches_in(tables, matches + [matched], bytes + [byte])
-
-  prove every end in 0..matches.size { (bytes + [byte])[..end] == bytes[..end] }
-}
-
-proof fn one_more_end(
-  before: Map<Node, Occurrences>,
-  after: Map<Node, Occurrences>,
-  matches: [Node],
-  matched: Node,
-) {
-  require are_ends_of(before, matches)
-  require if matched == root {
-    identical(before, after)
-  } else {
-    is_noted(before, after, matched, matches.size)
-  }
-
-  claim are_ends_of(after, matches + [matched])
-
-  prove (matches + [matched])[..matches.size] == matches
-  prove every node: Node {
-    node == root or entry(after, node).sums_up(positions(matches + [matched], [node]))
-  } by {
-    prove node == root or entry(before, node).sums_up(positions(matches, [node]))
-    prove positions(matches + [matched], [node])
-      == if node == matched {
-        positions(matches, [node]) + [matches.size]
-      } else {
-        positions(matches, [node])
-      }
-  }
-}
-
 // Merging two lists of offsets
 
 spec fn interleaved(a: [Int], b: [Int]) -> [Int] {
@@ -126,10 +89,7 @@ proof fn sorting_interleaves(sorted: [Int], a: [Int], b: [Int]) {
   require is_permutation(sorted, a + b) and sorted.sorted((x, y) => x < y)
   claim if is_rising(a) and is_rising(b) { sorted == interleaved(a, b) }
 
-  if is_rising(a) and is_rising(b) {
-    interleaving_sorts(a, b)
-    permutation_sorted(sorted, interleaved(a, b), (x, y) => x < y)
-  }
+  if is_rising(a) and is_rising(b) { interleaving_sorts(a, b) }
 }
 
 proof fn highest_goes_last(a: [Int], b: [Int], highest: Int) {
@@ -137,8 +97,6 @@ proof fn highest_goes_last(a: [Int], b: [Int], highest: Int) {
   require every offset in b { offset < highest }
   claim interleaved(a + [highest], b) == interleaved(a, b) + [highest]
   claim interleaved(a, b + [highest]) == interleaved(a, b) + [highest]
-
-  prove (a + [highest])[..a.size] == a and (b + [highest])[..b.size] == b
 }
 
 // An offset that isn't among the lowest of its own list can't be among the lowest of both.
@@ -156,20 +114,10 @@ proof fn lowest_are_enough(matches: [Node], nodes: [Node], node: Node) {
     spec at = matches.size - 1
     spec earlier_a = positions(matches[..at], nodes)
     spec earlier_b = positions(matches[..at], [node])
-    spec earlier_both = positions(matches[..at], nodes + [node])
     lowest_are_enough(matches[..at], nodes, node)
     highest_goes_last(lowest(earlier_a), lowest(earlier_b), at)
     lowest_after(earlier_a, at)
     lowest_after(earlier_b, at)
-    lowest_after(earlier_both, at)
-    lowest_after(interleaved(lowest(earlier_a), lowest(earlier_b)), at)
-    if last == node {
-      prove a == earlier_a and b == earlier_b + [at] and both == earlier_both + [at]
-    } else if nodes.has(last) {
-      prove a == earlier_a + [at] and b == earlier_b and both == earlier_both + [at]
-    } else {
-      prove a == earlier_a and b == earlier_b and both == earlier_both
-    }
   }
 }
 
@@ -226,13 +174,8 @@ proof fn skips_no_pattern(tables: Automaton, longest: Node, node: Node, shorter:
   claim every index, other in tables.pattern_nodes {
     other == node or ends_in(paths[shorter], paths[other]) == ends_in(paths[node], paths[other])
   } by {
-    automaton.starts_at_root(tables)
     prove paths[other] == tables.patterns[index]
-    automaton.ending_is_whole_or_shorter(paths[node], paths[other])
   }
-
-  automaton.ending_is_whole_or_shorter(paths[node], paths[shorter])
-  automaton.endings_nest(paths[longest], paths[node], paths[shorter])
 }
 
 proof fn is_a_match(
@@ -244,18 +187,12 @@ proof fn is_a_match(
 ) {
   require are_matches_in(tables, matches, bytes) and are_ends_of(ends, matches) and ends.has(node)
   claim node < tables.paths.size and entry(ends, node).sums_up(positions(matches, [node]))
-
-  prove matches.has(node)
 }
 
 proof fn none_totaled(tables: Automaton, totals: Map<Node, Occurrences>, matches: [Node]) {
   require totals.size == 0
   claim are_totals(tables, totals, matches, [])
-
-  no_positions(matches)
 }
-
-proof fn no_positions(matches: [Node]) { claim positions(matches, []).size == 0 }
 
 proof fn one_more_totaled(
   tables: Automaton,
@@ -276,12 +213,8 @@ proof fn one_more_totaled(
       .sums_up(positions(matches, ending_with(tables.paths, done + [longest], pattern)))
   } by {
     spec nodes = ending_with(tables.paths, done, pattern)
-    prove entry(before, pattern).sums_up(positions(matches, nodes))
     if ends_in(tables.paths[longest], tables.paths[pattern]) {
-      prove ending_with(tables.paths, done + [longest], pattern) == nodes + [longest]
       merge_sums_up(entry(after, pattern), entry(before, pattern), ends, matches, nodes, longest)
-    } else {
-      prove ending_with(tables.paths, done + [longest], pattern) == nodes
     }
   }
 }
@@ -297,8 +230,6 @@ proof fn merge_sums_up(
   require is_merge(total, a, b) and not nodes.has(node)
   require a.sums_up(positions(matches, nodes)) and b.sums_up(positions(matches, [node]))
   claim total.sums_up(positions(matches, nodes + [node]))
-
-  prove is_rising(a.offsets) and is_rising(b.offsets)
 
   lowest_are_enough(matches, nodes, node)
 }
@@ -330,24 +261,14 @@ proof fn all_totaled(
   } by {
     spec pattern = tables.patterns[index]
     spec nodes = ending_with(tables.paths, done, node)
-    automaton.starts_at_root(tables)
-    prove tables.paths[node] == pattern and pattern.size > 0
     prove every end, matched in matches {
       nodes.has(matched) == appears_at(bytes, pattern, end - pattern.size)
     } by {
-      prove has_matches_of(tables.paths, tables.patterns, matched, bytes[..end])
       prove done.has(matched) == (matched != root)
-      prove nodes.has(matched) == ends_in(tables.paths[matched], pattern)
-      ends_at(bytes, pattern, end)
     }
 
     positions_are_ends(matches, nodes, pattern, bytes)
   }
-}
-
-proof fn ends_at(file: [u8], pattern: [u8], end: Int) {
-  require 0 <= end <= file.size
-  claim ends_in(file[..end], pattern) == appears_at(file, pattern, end - pattern.size)
 }
 
 proof fn positions_are_ends(matches: [Node], nodes: [Node], pattern: [u8], file: [u8]) {
