@@ -15,11 +15,13 @@
   be deleted, or a later rule couldn't catch it and list them. A retention period would change that.
 
 ## Rules that must always hold
-1. Nobody is served a file until it has been checked against the current rules.
+1. Nobody is served a file until it has been checked against the current rules, or any byte that has
+   changed since.
 2. Nobody is served a file that a rule catches, unless an officer has made an exception.
 3. A forbidden pattern is found at its true offset, even when it straddles two pieces.
 4. An exception covers only the named rule and those exact bytes.
-5. When a rule catches a file, everyone who has already downloaded it is listed.
+5. When a rule catches a file, everyone who has already downloaded it is listed. A download's
+   member, name and first time are never changed.
 6. Every stored file is screened again after the rules change, even if the server crashes.
 7. Only officers change the rules or the exceptions, and the public can only send files.
 8. Senders are never told how screening went.

@@ -71,23 +71,44 @@ A list takes `limit` and `from`, and returns `items` and `next`, which is the fo
 
 ## What's proved, and what's only tested
 
-Proved, taking the server library's store and sign-in on trust:
+Proved, taking the libraries' store, sign-in and SHA-256 on trust:
+- A screening finds each pattern's true count and first ten offsets, wherever the file is cut into
+  pieces. It has a finding for just the rules that catch the file, by a combination or by its type,
+  and the file's true hash and leading bytes. src/report_spec.stet says what that means.
+- No route or job can save a screening unless it's that one, for the rules as they then stand, the
+  file's name, and bytes that have its pieces' recorded sizes and hashes.
 - The check on a download passes exactly when the file's screening is of the current version of the
-  rules, and each rule that caught it has an exception for that rule and its SHA-256. An allowed
-  download is recorded in the same change, and no record is ever removed, nor its file.
-- Every change to the rules gives them a new version. Rules, and files' names and bytes, are never
+  rules, and each rule that caught it has an exception for that rule and its SHA-256. So it passes
+  no file that a current rule catches without one. The route checks the file that was asked for, and
+  reads no other.
+- An allowed download is recorded in the same change, for the member who made it. No record is ever
+  removed, nor its file, and its name and first time never change.
+- When `pending` is 0, no file is pending. A file that isn't pending has a finding for a rule just if
+  that rule catches it, and a file's list of downloaders leaves out no record.
+- Every change to the rules gives them a new version. Rules, and files' names and pieces, are never
   edited.
 - An exception releases no file with another SHA-256, and none that another rule still holds.
 - Only officers and admins change rules or exceptions, or delete files.
-- The matcher ends up with the same scan, wherever the bytes are cut into pieces.
+- Finishing an upload gets the same receipt or refusal whatever the files, screenings, rules and
+  exceptions are.
+
+These don't say that a screening ever ends: a file whose screening fails or panics stays pending.
+The proof about saved screenings starts from an empty store, and nothing tests it at run time. So it
+takes on trust any that an earlier build saved, until the rules next change.
+
+Checked as the server runs, and not proved:
+- No change may leave an out-of-date file that's neither queued nor has a sweep coming, or leave
+  fewer jobs than queued files. That counts the jobs, and doesn't look at which file each is for.
+- A download sends a byte only once its piece has been read through and found to have its recorded
+  hash. So a piece of over 1 MiB is read twice, and the second reading is checked against the first.
 
 Only tested:
-- That a screening is right: that the matcher finds each pattern at its offsets (against a plain
-  search), the judging of types and combinations, the hash, and that the job reads the whole file
-  with the rules of the version that it saves.
-- That every file does get screened again, and that a rule's catches show every recorded download.
-  Both are tried with simulated crashes, disk faults and races.
-- That the bytes which are stored and sent are the ones that arrived. Each piece's hash is also
-  checked whenever it's read.
-- That the download route makes that check for the right file and member, and who may read what.
-- The largest files and patterns, on the built server (test/limits.py, which needs Python).
+- That the jobs do run, so that every file gets screened again, despite crashes, disk faults and
+  races.
+- That the catches route pages through all of a rule's catches, against a plain model of the server.
+- That a piece's recorded size and hash are those of the bytes that arrived.
+- That no other reply tells a sender what became of their file, by comparing two worlds. That leaves
+  out timing, and a full quota, which does show that a file was deleted (see NOTES.md).
+- Who may read what, and that replies show what's stored.
+- The largest files and patterns, and damaged ones, on the built server. test/limits.py needs Python,
+  and slow/near_misses.sh, which the gate doesn't run, gives it the matcher's slowest input.

@@ -187,8 +187,8 @@ pub fn State.has_checks(self, checks: [(Text, Check)]) -> Bool {
   true
 }
 
-// No file's screening is from the future, and one of the current version is right for that file
-// and the current rules.
+// No screening has a later version than the rules, and one of their version is right for its file
+// and for those rules.
 pub spec fn State.is_valid(self) -> Bool {
   @rules_version >= 0 and every id: Text {
     if @files.row(id) is some(file) and file.screening is some(screening) {
