@@ -83,8 +83,8 @@ Proved, taking the libraries' store, sign-in and SHA-256 on trust:
   reads no other.
 - An allowed download is recorded in the same change, for the member who made it. No record is ever
   removed, nor its file, and its name and first time never change.
-- When `pending` is 0, no file is pending. A file that isn't pending has a finding for a rule just if
-  that rule catches it, and a file's list of downloaders leaves out no record.
+- When `pending` is 0, no file is pending. A file that isn't pending has a finding for a rule just
+  if that rule catches it, and a file's list of downloaders leaves out no record.
 - Every change to the rules gives them a new version. Rules, and files' names and pieces, are never
   edited.
 - An exception releases no file with another SHA-256, and none that another rule still holds.
@@ -110,5 +110,5 @@ Only tested:
 - That no other reply tells a sender what became of their file, by comparing two worlds. That leaves
   out timing, and a full quota, which does show that a file was deleted (see NOTES.md).
 - Who may read what, and that replies show what's stored.
-- The largest files and patterns, and damaged ones, on the built server. test/limits.py needs Python,
-  and slow/near_misses.sh, which the gate doesn't run, gives it the matcher's slowest input.
+- The largest files and patterns, and damaged ones, on the built server. test/limits.py needs
+  Python, and slow/near_misses.sh, which the gate doesn't run, gives it the slowest input.
