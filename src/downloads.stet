@@ -23,7 +23,12 @@ fn download(caller: SignedIn<Text>, edit out: http.Stream, id: Str) {
     any saved_state.Database<State>.change<File>(_, _) returned allowed { sent == allowed.content }
   }
 
-  // The change checks the file that was asked for.
+  // The file that was asked for has passed the check, and it's the one that's sent.
+  claim before storage.Vault.read(_, sent, _) {
+    any hand_out(_, checked, _, _, _) returned allowed { checked == id and sent == allowed.content }
+  }
+
+  // No other file is checked, or recorded as downloaded.
   claim before hand_out(_, checked, _, _, _) { checked == id }
 
   file = database.change(caller, (state, tx) => {
