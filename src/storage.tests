@@ -1,6 +1,6 @@
 import system { FakeDisk }
-import server/scenarios { anonymous, count_files_containing, start }
-import ./desk { fetch, log_in, settled_status, with_server }
+import server/scenarios { anonymous, count_files_containing, kill, main_host, start }
+import ./desk { fetch, log_in, send, settled_status, with_server }
 
 test "a body that's refused or repeated isn't kept" with scenarios {
   with_server(() => {
@@ -33,6 +33,44 @@ test "whatever fails, an accepted file has its bytes, and no others outlast a re
       id = listed.text_at("items.0.id")
       expect settled_status(root, id) == "released" and fetch(root, id).body == "my letter"
     }
+  })
+}
+
+type SavedFiles = List<(Text, List<u8>)>
+
+fn is_in_store(path: Str) -> Bool { path.contains("data/state") }
+
+// Stops the server, and takes the store's files off its disk.
+fn take_store() -> SavedFiles {
+  kill()
+  main_host().edit_disk(disk => {
+    store = disk.files.filter_map((path, bytes) => {
+      if is_in_store(path) { (copy path, copy bytes) } else { none }
+    })
+
+    expect not store.is_empty()
+    disk.files.retain((path, _) => not is_in_store(path))
+    store
+  })
+}
+
+fn start_on(store: SavedFiles) {
+  for (path, bytes) in store { scenarios.write_file(path, bytes) }
+
+  start([])
+}
+
+test "a start without the store erases no file" with scenarios {
+  with_server(() => {
+    id = send("a.txt", "my letter")
+    store = take_store()
+    start([])
+    expect count_files_containing("my letter") == 1
+
+    _ = take_store()
+    start_on(store)
+    root = log_in("root")
+    expect settled_status(root, id) == "released" and fetch(root, id).body == "my letter"
   })
 }
 
