@@ -1,5 +1,5 @@
 import system { FakeDisk }
-import server/scenarios { anonymous, count_files_containing, kill, main_host, start }
+import server/scenarios { anonymous, count_files_containing, main_host, power_loss, start }
 import ./desk { fetch, log_in, send, settled_status, with_server }
 
 test "a body that's refused or repeated isn't kept" with scenarios {
@@ -40,9 +40,9 @@ type SavedFiles = List<(Text, List<u8>)>
 
 fn is_in_store(path: Str) -> Bool { path.contains("data/state") }
 
-// Stops the server, and takes the store's files off its disk.
+// Cuts the power, and takes the store's files off the disk.
 fn take_store() -> SavedFiles {
-  kill()
+  power_loss()
   main_host().edit_disk(disk => {
     store = disk.files.filter_map((path, bytes) => {
       if is_in_store(path) { (copy path, copy bytes) } else { none }
@@ -71,6 +71,61 @@ test "a start without the store erases no file" with scenarios {
     start_on(store)
     root = log_in("root")
     expect settled_status(root, id) == "released" and fetch(root, id).body == "my letter"
+  })
+}
+
+type Event =
+  | whole_file
+  | file_in_pieces
+  | unfinished_upload
+  | foreign_file
+  | foreign_folder
+  | backup
+
+type Events = List<Event> where it.size <= 6
+
+// Returns whether it put `text` in the pieces' folder.
+fn happen(event: Event, number: Int, text: Str) -> Bool {
+  match event {
+    :whole_file => _ = send("a.txt", text)
+    :file_in_pieces | :unfinished_upload => {
+      path = "/uploads/{anonymous().post("/uploads", `{"name":"a.txt"}`).text_at("id")}"
+      expect anonymous().put("{path}/pieces/0", text, :text).status() == 204
+      if event is :file_in_pieces {
+        expect anonymous().post("{path}/finish", "\{\"size\":{text.size}}").status() == 202
+      }
+    }
+    :foreign_file => scenarios.write_file("data/pieces/{number.hex(32)}", text)
+    :foreign_folder => scenarios.write_file("data/pieces/lost+found/{number}", text)
+    :backup => return false
+  }
+
+  true
+}
+
+test "whichever store it starts on, nothing is erased that was accepted or isn't the server's" (
+  events: Events,
+) with scenarios {
+  set_time_limit(5m)
+  with_server(() => {
+    var kept = List<Text>(), stores: List<SavedFiles> = [[]]
+    for number, event in events {
+      text = "contents {number}"
+      if happen(event, number, text) { kept.push(text) }
+      if event is :backup {
+        stores.push(take_store())
+        start_on(stores[stores.size - 1])
+      }
+    }
+
+    stores.push(take_store())
+    for store in stores {
+      start_on(store)
+      scenarios.wait(1m)
+      for text in kept { expect count_files_containing(text) == 1 }
+
+      _ = take_store()
+    }
   })
 }
 
