@@ -25,6 +25,8 @@
 6. Every stored file is screened again after the rules change, even if the server crashes.
 7. Only officers change the rules or the exceptions, and the public can only send files.
 8. Senders are never told how screening went.
+9. Starting on a missing or an older store erases no piece that was accepted, and nothing in
+   `DATA/pieces` that the server didn't write.
 
 ## Other rules
 - Patterns match exact bytes: case matters, and archives and encodings aren't unpacked.
@@ -45,6 +47,8 @@
 - A finish may be repeated for 24 hours, even if the file has been deleted. After that it gets 404.
 - A whole file that's sent twice is stored twice, and `POST /files` refuses an idempotency key. To
   retry safely, send it in pieces.
+- After an older store is restored, the pieces that arrived since stay on disk, and nothing lists
+  or erases them.
 - An upload gets 507 while the disk has less than 256 MiB free.
 - One address may begin 600 files a minute, make 12,000 requests a minute for their pieces, have
   1,000 unfinished uploads, and have 100,000 pieces in storage.

@@ -8,8 +8,10 @@ test "an officer deletes a file, unless someone has downloaded it" with scenario
     expect settled_status(sam, letter) == "released" and fetch(sam, letter).status() == 200
     expect olga.delete("/files/{letter}").text_at("error") == "downloaded"
 
+    spam = anonymous().post("/uploads", `{"name":"spam.txt"}`).text_at("id")
+    expect anonymous().put("/uploads/{spam}/pieces/0", "cheap watches", :text).status() == 204
     set_disk_fault(:slow(1s))  // so that the file is deleted while it's pending
-    spam = send("spam.txt", "cheap watches")
+    expect anonymous().post("/uploads/{spam}/finish", `{"size":13}`).status() == 202
     expect olga.get("/files?status=pending").text_at("items.0.id") == spam
     expect sam.delete("/files/{spam}").status() == 403
     expect olga.delete("/files/{spam}").status() == 204

@@ -40,7 +40,7 @@ pub spec fn is_report_on(
   }
 }
 
-// Whose quota a stored piece counts against. The vault erases a piece that has no charge.
+// Whose quota a stored piece counts against. The vault never erases a piece that has a charge.
 pub data Charge { sender: Text, size: Size }
 pub data ChargeIndexes { sender: store.Index<Text> }
 

@@ -23,10 +23,27 @@ pub data Vault { folder: Path, sender_quota: Int }
 // The vault that main has set up.
 pub fn vault() -> Vault { settings.Given<Vault>.get().value }
 
-// Erases the pieces that a crash left without a row. Call it before serving any request.
+// An empty file with this suffix marks a piece from before its first byte is written until it has
+// been adopted or erased. Having no row isn't enough to erase a piece, since the store may be
+// missing, or be an older backup.
+const arriving_suffix = ".arriving"
+
+// Settles the pieces that were arriving at a crash. Call it before serving any request.
 pub fn Vault.prepare(self) {
   io.make_folders(@folder)
-  for id in io.list_names(@folder) { @erase_if_stray(id) }
+  for name in io.list_names(@folder) {
+    if name.strip_suffix(arriving_suffix) is some(id) { @settle(id) }
+  }
+}
+
+// Erases a marked piece unless it was adopted, and then its mark.
+fn Vault.settle(self, id: Str) {
+  {
+    @erase_if_stray(id)
+    io.remove("{@folder}/{id}{arriving_suffix}")
+  } catch failure {
+    Log.line("piece {id} is left for the next start to settle: {failure}")
+  }
 }
 
 fn Vault.erase_if_stray(self, id: Str) {
@@ -44,23 +61,31 @@ pub fn Vault.receive(
   piece = @store_body(request, edit out)
   response = save(piece) catch failure {
     // A change whose outcome is unknown may yet turn out to have adopted it.
-    if failure.had_no_effect() { as_cleanup(() => @erase_if_stray(piece.id)) }
+    if failure.had_no_effect() { as_cleanup(() => @settle(piece.id)) }
     fail failure
   }
 
-  @erase_if_stray(piece.id)
+  as_cleanup(() => @settle(piece.id))
   out.send(response)
 }
 
+// A piece that's erased, however its request ends, unless all of it is written.
+unique type Draft { vault: Vault, id: Text } cleanup vault.settle(id)
+
 fn Vault.store_body(self, request: Request, edit out: http.Stream) -> Piece {
   id = codec.hex(Random.bytes(16))
+  draft = Draft { vault: self, id }
+  io.open_to_write("{@folder}/{id}{arriving_suffix}").close()
+  file = io.open_to_write("{@folder}/{id}")
   var hash = Sha256()
-  io.save_with("{@folder}/{id}", add => out.each_chunk(request, chunk => {
+  out.each_chunk(request, chunk => {
     if @is_nearly_full() { fail error.new(507, "the disk is nearly full", code: "full") }
     hash.add(chunk)
-    add(chunk)
-  }))
+    file.add(chunk)
+  })
 
+  file.sync()
+  draft.cancel_cleanup()
   Piece { id, size: hash.size(), sha256: codec.hex(hash.digest()) }
 }
 
@@ -171,7 +196,13 @@ pub fn release(edit state: State, edit tx: Tx, pieces: [Piece]) {
 }
 
 pub fn add_jobs(edit router: http.Router<Text>) {
-  router.background(() => Erasures {}.run_calls(database, :exact, job => {
-    vault().erase_if_stray(job.value) catch failure { fail failure.error() }
-  }))
+  // It's tried for ever, since nothing else would erase the piece.
+  router.background(
+    () => Erasures {}.run_calls(
+      database,
+      :exact,
+      job => vault().erase_if_stray(job.value) catch failure { fail failure.error() },
+      jobs.Options { give_up: :not_ever },
+    )
+  )
 }
