@@ -36,6 +36,36 @@ test "whatever fails, an accepted file has its bytes, and no others outlast a re
   })
 }
 
+type Way = whole | next_piece
+
+// Gets ready to send a body, and returns the method and the path for it.
+fn route_for(way: Way) -> (Text, Text) {
+  if way is :whole { return ("POST", "/files?name=a.txt") }
+  ("PUT", "/uploads/{anonymous().post("/uploads", `{"name":"a.txt"}`).text_at("id")}/pieces/0")
+}
+
+data Stall { way: Way, sent: u8 }
+type Stalls = List<Stall> where it.size <= 5
+
+// Sends the start of a longer body, and leaves the connection open.
+fn Stall.begin(self, connection: Str, unit: Str) {
+  (method, path) = route_for(@way)
+  head = "{method} {path} HTTP/1.1\r\nhost: localhost\r\ncontent-length: 1000000\r\n\r\n"
+  scenarios.connect_to(connection, scenarios.port)
+  _ = scenarios.write(connection, head + unit.repeat(Int(@sent)), 100ms)
+}
+
+test "the server holds no file open while it waits for a sender" (stalls: Stalls) with scenarios {
+  set_time_limit(5m)
+  with_server(() => {
+    scenarios.wait(1s)
+    open_at_rest = main_host().edit_disk(disk => disk.open_count())
+    for number, stall in stalls { stall.begin("sender {number}", "x".repeat(1_000)) }
+
+    expect main_host().edit_disk(disk => disk.open_count()) == open_at_rest
+  })
+}
+
 type SavedFiles = List<(Text, List<u8>)>
 
 fn is_in_store(path: Str) -> Bool { path.contains("data/state") }
