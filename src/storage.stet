@@ -11,6 +11,7 @@ import unix
 import server/http { Request, Response }
 import server/jobs
 import server/saved_state { Tx }
+import server/slots
 import ./state { Charge, Piece, State, database }
 
 const max_pieces_per_sender = 100_000
@@ -40,14 +41,25 @@ pub fn Vault.prepare(self) {
 fn Vault.settle(self, id: Str) {
   {
     @erase_if_stray(id)
-    io.remove("{@folder}/{id}{arriving_suffix}")
+    io.remove("{@folder}/{id}{arriving_suffix}", durable: false)
+    sync(@folder)
   } catch failure {
     Log.line("piece {id} is left for the next start to settle: {failure}")
   }
 }
 
 fn Vault.erase_if_stray(self, id: Str) {
-  if not database.state().charges.has(id) { io.remove("{@folder}/{id}") }
+  if database.state().charges.has(id) { return }
+  io.remove("{@folder}/{id}", durable: false)
+  sync(@folder)
+}
+
+const max_syncs = 32
+
+// A sync holds a file open while it waits, so all of the vault's take turns here.
+fn sync(path: Path) {
+  slots.run_when_free("vault syncs", () => max_syncs, forever, () => io.sync(path))
+    else fail io.error(path, :canceled)
 }
 
 // Stores the request's body, and sends the response of `save`. The piece is erased unless that
@@ -72,19 +84,25 @@ pub fn Vault.receive(
 // A piece that's erased, however its request ends, unless all of it is written.
 unique type Draft { vault: Vault, id: Text } cleanup vault.settle(id)
 
+// The file is closed between chunks, or stalled senders could leave none for the server to open.
 fn Vault.store_body(self, request: Request, edit out: http.Stream) -> Piece {
   id = codec.hex(Random.bytes(16))
+  path: Path = "{@folder}/{id}"
   draft = Draft { vault: self, id }
-  io.open_to_write("{@folder}/{id}{arriving_suffix}").close()
-  file = io.open_to_write("{@folder}/{id}")
+  io.open_to_write("{@folder}/{id}{arriving_suffix}", durable: false).close()
+  sync(@folder)
+  io.open_to_write(path, durable: false).close()
   var hash = Sha256()
   out.each_chunk(request, chunk => {
     if @is_nearly_full() { fail error.new(507, "the disk is nearly full", code: "full") }
     hash.add(chunk)
+    file = io.open_to_write(path, create: false)
     file.add(chunk)
+    file.close()
   })
 
-  file.sync()
+  sync(path)
+  sync(@folder)
   draft.cancel_cleanup()
   Piece { id, size: hash.size(), sha256: codec.hex(hash.digest()) }
 }

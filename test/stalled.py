@@ -53,6 +53,10 @@ try:
         assert call("POST", f"/files/{file}/download", None, 200) == b"hello"
         call("POST", "/files?name=c.txt", b"from someone else", 202)
 
+    # When they all hang up, those that were waiting for their turn begin at once.
+    for sender in senders:
+        sender.close()
+    time.sleep(1)
     failures = [line for line in open("log") if "http: 500" in line]
     assert not failures, failures[0]
 finally:
