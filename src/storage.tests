@@ -66,6 +66,25 @@ test "the server holds no file open while it waits for a sender" (stalls: Stalls
   })
 }
 
+fn bytes_in_vault() -> Int {
+  main_host().edit_disk(disk => {
+    disk.files
+      .map((path, bytes) => if path.contains("data/pieces/") { bytes.size } else { 0 })
+      .sum()
+  })
+}
+
+test "bodies that are still arriving count against the quota" with scenarios {
+  with_server(() => {
+    start(["SENDER_QUOTA=250000"])
+    for number in 0..5 {
+      Stall { way: :whole, sent: 100 }.begin("{number}", "x".repeat(1_000))
+    }
+
+    expect bytes_in_vault() == 200_000
+  })
+}
+
 type SavedFiles = List<(Text, List<u8>)>
 
 fn is_in_store(path: Str) -> Bool { path.contains("data/state") }
