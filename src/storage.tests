@@ -44,7 +44,8 @@ fn route_for(way: Way) -> (Text, Text) {
   ("PUT", "/uploads/{anonymous().post("/uploads", `{"name":"a.txt"}`).text_at("id")}/pieces/0")
 }
 
-data Stall { way: Way, sent: u8 }
+type Units = Int where 0 <= it <= 3
+data Stall { way: Way, sent: Units }
 type Stalls = List<Stall> where it.size <= 5
 
 // Sends the start of a longer body, and leaves the connection open.
@@ -52,7 +53,7 @@ fn Stall.begin(self, connection: Str, unit: Str) {
   (method, path) = route_for(@way)
   head = "{method} {path} HTTP/1.1\r\nhost: localhost\r\ncontent-length: 1000000\r\n\r\n"
   scenarios.connect_to(connection, scenarios.port)
-  _ = scenarios.write(connection, head + unit.repeat(Int(@sent)), 100ms)
+  _ = scenarios.write(connection, head + unit.repeat(@sent), 100ms)
 }
 
 test "the server holds no file open while it waits for a sender" (stalls: Stalls) with scenarios {
@@ -60,7 +61,7 @@ test "the server holds no file open while it waits for a sender" (stalls: Stalls
   with_server(() => {
     scenarios.wait(1s)
     open_at_rest = main_host().edit_disk(disk => disk.open_count())
-    for number, stall in stalls { stall.begin("sender {number}", "x".repeat(1_000)) }
+    for number, stall in stalls { stall.begin("sender {number}", "x".repeat(85_000)) }
 
     expect main_host().edit_disk(disk => disk.open_count()) == open_at_rest
   })
@@ -78,10 +79,64 @@ test "bodies that are still arriving count against the quota" with scenarios {
   with_server(() => {
     start(["SENDER_QUOTA=250000"])
     for number in 0..5 {
-      Stall { way: :whole, sent: 100 }.begin("{number}", "x".repeat(1_000))
+      Stall { way: :whole, sent: 1 }.begin("{number}", "x".repeat(100_000))
     }
 
     expect bytes_in_vault() == 200_000
+  })
+}
+
+type Move = stall(Stall) | hang_up | send(Way, Units) | repeat_piece | restart
+type Moves = List<Move> where it.size <= 10
+
+const small_quota = 4
+
+// What one sender has on the disk. Each stalled body has its connection's name and its size.
+data Usage { kept: Int = 0, stalled: List<(Text, Int)> = [], last_piece: (Text, Text)? = none }
+
+fn Usage.total(self) -> Int { @kept + @stalled.sum(((_, size)) => size) }
+
+fn Usage.make(edit self, move: Move, connection: Str) {
+  match move {
+    :stall(stall) => {
+      stall.begin(connection, "x")
+      if @total() + stall.sent <= small_quota { @stalled.push((connection, stall.sent)) }
+    }
+    :hang_up => if @stalled.pop() is some((name, _)) { scenarios.close(name) }
+    :send(way, size) => {
+      (method, path) = route_for(way)
+      body = "x".repeat(size)
+      reply = anonymous().call(method, path, body, :text)
+      if @total() + size > small_quota {
+        expect reply.text_at("error") == "over_quota"
+      } else {
+        expect reply.status() == if way is :whole { 202 } else { 204 }
+        @kept += size
+        if way is :next_piece { @last_piece = (path, body) }
+      }
+    }
+    :repeat_piece => if @last_piece is some((path, body)) {
+      expect anonymous().put(path, body, :text).status() == 204
+    }
+    :restart => {
+      power_loss()
+      start([])
+      @stalled.clear()
+    }
+  }
+}
+
+test "a sender never has more on the disk than their quota, and may use all of it" (moves: Moves)
+    with scenarios {
+  set_time_limit(5m)
+  with_server(() => {
+    start(["SENDER_QUOTA={small_quota}"])
+    var usage = Usage {}
+    for number, move in [Move.send(:next_piece, 2)] + moves + [Move.repeat_piece] {
+      usage.make(move, "sender {number}")
+      scenarios.wait(100ms)
+      expect bytes_in_vault() == usage.total()
+    }
   })
 }
 
