@@ -27,6 +27,8 @@
 8. Senders are never told how screening went.
 9. Starting on a missing or an older store erases no piece that was accepted, and nothing in
    `DATA/pieces` that the server didn't write.
+10. Every byte that a sender puts on the disk counts against their quota, from when it arrives.
+11. Slow senders can't use up the files that the server may open.
 
 ## Other rules
 - Patterns match exact bytes: case matters, and archives and encodings aren't unpacked.
@@ -43,7 +45,10 @@
   damaged after its release, its download fails or breaks off before the first damaged byte.
 - A file's name has 1 to 255 bytes. It can't have control characters, direction marks, any of
   `/\:*?"<>|`, whitespace at either end, or a final dot.
-- A piece may be sent again with the same bytes. An upload that isn't finished in 24 hours is erased.
+- A body gets 403 as soon as it would pass the quota, along with the sender's others that are still
+  arriving.
+- A piece may be sent again with the same bytes, even at a full quota. An upload that isn't finished
+  in 24 hours is erased.
 - A finish may be repeated for 24 hours, even if the file has been deleted. After that it gets 404.
 - A whole file that's sent twice is stored twice, and `POST /files` refuses an idempotency key. To
   retry safely, send it in pieces.

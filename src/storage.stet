@@ -12,6 +12,7 @@ import server/http { Request, Response }
 import server/jobs
 import server/saved_state { Tx }
 import server/slots
+import ./arrivals { Arrival }
 import ./state { Charge, Piece, State, database }
 
 const max_pieces_per_sender = 100_000
@@ -68,9 +69,10 @@ pub fn Vault.receive(
   self,
   request: Request,
   edit out: http.Stream,
+  sender: Str,
   save: fn(Piece) -> Response fails error.Error,
 ) {
-  piece = @store_body(request, edit out)
+  piece = @store_body(request, edit out, sender)
   response = save(piece) catch failure {
     // A change whose outcome is unknown may yet turn out to have adopted it.
     if failure.had_no_effect() { as_cleanup(() => @settle(piece.id)) }
@@ -85,9 +87,10 @@ pub fn Vault.receive(
 unique type Draft { vault: Vault, id: Text } cleanup vault.settle(id)
 
 // The file is closed between chunks, or stalled senders could leave none for the server to open.
-fn Vault.store_body(self, request: Request, edit out: http.Stream) -> Piece {
+fn Vault.store_body(self, request: Request, edit out: http.Stream, sender: Str) -> Piece {
   id = codec.hex(Random.bytes(16))
   path: Path = "{@folder}/{id}"
+  arrival = Arrival(sender, id)
   draft = Draft { vault: self, id }
   io.open_to_write("{@folder}/{id}{arriving_suffix}", durable: false).close()
   sync(@folder)
@@ -95,6 +98,7 @@ fn Vault.store_body(self, request: Request, edit out: http.Stream) -> Piece {
   var hash = Sha256()
   out.each_chunk(request, chunk => {
     if @is_nearly_full() { fail error.new(507, "the disk is nearly full", code: "full") }
+    if not arrival.grow(chunk.size, @room_for(database.state(), sender)) { fail over_quota() }
     hash.add(chunk)
     file = io.open_to_write(path, create: false)
     file.add(chunk)
@@ -105,6 +109,13 @@ fn Vault.store_body(self, request: Request, edit out: http.Stream) -> Piece {
   sync(@folder)
   draft.cancel_cleanup()
   Piece { id, size: hash.size(), sha256: codec.hex(hash.digest()) }
+}
+
+// Returns the SHA-256 of the request's body, without storing it.
+pub fn hash_body(request: Request, edit out: http.Stream) -> Text {
+  var hash = Sha256()
+  out.each_chunk(request, chunk => hash.add(chunk))
+  codec.hex(hash.digest())
 }
 
 // Some file systems don't report their space, and there a write just fails when it has run out.
@@ -194,12 +205,21 @@ fn unreadable(failure: io.Error) -> error.Error {
 
 // Keeps a piece, and counts it against its sender.
 pub fn Vault.adopt(self, edit state: State, sender: Str, piece: Piece) {
-  if state.charges.sum_by(it => it.sender, sender) + piece.size > @sender_quota
+  if piece.size > @room_for(state, sender)
       or state.charges.count_by(it => it.sender, sender) >= max_pieces_per_sender {
-    fail error.new(403, "You've sent as much as we can keep for you.", code: "over_quota")
+    fail over_quota()
   }
 
   state.charges.insert(piece.id, Charge { sender, size: piece.size })
+}
+
+// How many more bytes may be kept for a sender.
+fn Vault.room_for(self, state: State, sender: Str) -> Int {
+  @sender_quota - state.charges.sum_by(it => it.sender, sender)
+}
+
+fn over_quota() -> error.Error {
+  error.new(403, "You've sent as much as we can keep for you.", code: "over_quota")
 }
 
 // Each job holds a piece's id.

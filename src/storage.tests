@@ -140,6 +140,29 @@ test "a sender never has more on the disk than their quota, and may use all of i
   })
 }
 
+test "bodies that arrive at once may fill the quota between them" with scenarios {
+  with_server(() => {
+    start(["SENDER_QUOTA=3000"])
+    sender = anonymous().with_slow_body(each(0s, 1s))
+    replies = tasks.map_index(3, _ => sender.post("/files?name=a.txt", "x".repeat(1_000), :text))
+    expect replies.all(reply => reply.status() == 202)
+    expect sender.post("/files?name=a.txt", "x", :text).text_at("error") == "over_quota"
+    expect bytes_in_vault() == 3_000
+  })
+}
+
+// Neither copy is a repeat when it begins, so both are stored, and one has to be erased.
+test "of two copies of a piece that arrive at once, one is kept" with scenarios {
+  with_server(() => {
+    (method, path) = route_for(:next_piece)
+    bodies = ["my letter", each("my letter", "other one")]
+    sender = anonymous().with_slow_body(1s)
+    replies = tasks.map_index(2, at => sender.call(method, path, bodies[at], :text).status())
+    expect replies.sorted() == [204, if bodies[0] == bodies[1] { 204 } else { 409 }]
+    expect bytes_in_vault() == 9
+  })
+}
+
 type SavedFiles = List<(Text, List<u8>)>
 
 fn is_in_store(path: Str) -> Bool { path.contains("data/state") }

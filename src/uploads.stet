@@ -52,6 +52,7 @@ fn send_whole(_: Anyone<NewFiles>, edit out: http.Stream, request: Request, name
   vault.receive(
     request,
     edit out,
+    sender,
     piece => database.write(request, rules.no_caller(), (state, tx) => {
       vault.adopt(edit state, sender, piece)
       id = tx.new_id()
@@ -87,26 +88,36 @@ fn send_piece(
   upload: Str,
   number: PieceNumber,
 ) {
+  so_far = error.found(database.state().uploads.get(upload))
+
+  // A repeat isn't stored, so it needs no room in the quota.
+  if so_far.content.get(number) is some(earlier) {
+    check_repeat(earlier, storage.hash_body(request, edit out))
+    return out.send(http.empty(204))
+  }
+
   vault = storage.vault()
+  vault.receive(
+    request,
+    edit out,
+    so_far.sender,
+    piece => database.change(rules.no_caller(), (state, _) => {
+      var unfinished = error.found(state.uploads.get(upload))
+      if add_piece(edit unfinished, number, piece, max_file_bytes) {
+        vault.adopt(edit state, unfinished.sender, piece)
+        state.uploads.put(upload, unfinished)
+      }
 
-  // to spare reading the body
-  if not database.state().uploads.has(upload) { fail error.not_found() }
-  vault.receive(request, edit out, piece => database.change(rules.no_caller(), (state, _) => {
-    var unfinished = error.found(state.uploads.get(upload))
-    if add_piece(edit unfinished, number, piece, max_file_bytes) {
-      vault.adopt(edit state, unfinished.sender, piece)
-      state.uploads.put(upload, unfinished)
-    }
-
-    http.empty(204)
-  }))
+      http.empty(204)
+    }),
+  )
 }
 
 // A sender who got no reply may send the same piece again, for which this returns false.
 fn add_piece(edit upload: Upload, number: PieceNumber, piece: Piece, max_bytes: Int) -> Bool {
   if upload.content.get(number) is some(earlier) {
-    if earlier.sha256 == piece.sha256 { return false }
-    fail error.conflict("That piece has already arrived, with other bytes.", code: "piece_differs")
+    check_repeat(earlier, piece.sha256)
+    return false
   }
 
   if number != upload.content.size {
@@ -119,6 +130,12 @@ fn add_piece(edit upload: Upload, number: PieceNumber, piece: Piece, max_bytes: 
 
   upload.content.push(piece)
   true
+}
+
+fn check_repeat(earlier: Piece, sha256: Str) {
+  if earlier.sha256 != sha256 {
+    fail error.conflict("That piece has already arrived, with other bytes.", code: "piece_differs")
+  }
 }
 
 // The sender says how large the file is, so that one whose last piece was lost isn't accepted.
