@@ -73,6 +73,17 @@ test "pieces come in order, may be repeated, and can't follow the finish" with s
   })
 }
 
+test "an upload that's finished with no pieces counts against its sender" with scenarios {
+  with_server(() => {
+    id = begin_upload()
+    expect finish_upload(id, 0).status() == 202
+    expect scenarios.stored_rows("charges").size == 1
+
+    expect log_in("root").delete("/files/{id}").status() == 204
+    expect scenarios.stored_rows("charges").is_empty()
+  })
+}
+
 fn piece_of(text: Str) -> Piece {
   Piece { id: text, size: text.size, sha256: "hash of {text}" }
 }
