@@ -258,6 +258,11 @@ pub fn State.status(self, file: File) -> Status {
   if is_clear { :released } else { :quarantined }
 }
 
+// Whether an upload or a file counts against a quota, by its pieces or else by its own id.
+fn State.is_charged(self, id: Str, content: [Piece]) -> Bool {
+  @charges.has(content.last()?.id else id)
+}
+
 // The name of the member who is making a change. Rows keep it, since accounts can be removed.
 pub fn author_name(tx: Tx) -> Text {
   tx.members.get(tx.user_id)?.name else panic("the store checks that the caller is still a member")
@@ -271,7 +276,7 @@ pub State is saved_state.Stored {
     // A new table won't compile until it's listed here.
     State {
       charges: _,
-      uploads: _,
+      uploads,
       handovers: _,
       files,
       downloads,
@@ -352,6 +357,18 @@ pub State is saved_state.Stored {
       and rulebook.all_changes(before.rulebook, (_, _, _) => rules_version > before.rules_version)
     kept_is_versioned = tx.keeps_rule("changed rules get a new version", is_versioned)
     proved require kept_is_versioned
+
+    // A file that was an upload takes over its charges.
+    all_count = uploads.all_changes(before.uploads, (id, _, now) => {
+      upload = now else return true
+      after.is_charged(id, upload.content)
+    })
+      and files.all_changes(before.files, (id, was, now) => {
+        file = now else return true
+        was is not none or before.uploads.has(id) or after.is_charged(id, file.content)
+      })
+
+    tx.guard_rule("every upload and file counts against a quota", all_count)
 
     // A proof can't see the queues, so these two are only checked. They cover the whole table, by
     // counts that don't visit its rows.

@@ -19,6 +19,9 @@ fn forbid(text: Str) -> Rule {
 
 fn sample() -> State {
   var state = State { rules_version: 1 }
+
+  // for the files that tests add
+  state.charges.insert("bye", Charge { sender: "someone", size: 3 })
   state.rulebook.insert("evil", forbid("EVIL"))
   state.files.insert("clean", file("a.txt", "hello"))
   state.files.insert("bad", file("b.txt", "EVIL"))
@@ -54,6 +57,25 @@ test "a file's name and bytes never change" {
   expect is_allowed(:staff, state => state.files.put("other", file("a.exe", "bye")))
   expect not is_allowed(:admin, state => state.files.put("clean", file("a.exe", "hello")))
   expect not is_allowed(:admin, state => state.files.put("clean", file("a.txt", "bye")))
+}
+
+test "every upload and file counts against a quota" {
+  content = each([], file("a.txt", "bye").content, file("a.txt", "unpaid").content)
+  (is_upload, has_own_charge) = (each(true, false), each(true, false))
+  may_add = is_allowed(:staff, state => {
+    if has_own_charge {
+      state.charges.insert("other", Charge { sender: "someone", size: 0 })
+    }
+
+    if is_upload {
+      upload = Upload { name: "a.txt", content, sender: "someone", expires_at: Moment.epoch() }
+      state.uploads.put("other", upload)
+    } else {
+      state.files.put("other", File { name: "a.txt", content, received_at: Moment.epoch() })
+    }
+  })
+
+  expect may_add == if content is [piece] { piece.id == "bye" } else { has_own_charge }
 }
 
 test "only officers change the rules, and a rule is never edited" {
