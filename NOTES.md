@@ -27,7 +27,8 @@
 8. Senders are never told how screening went.
 9. Starting on a missing or an older store erases no piece that was accepted, and nothing in
    `DATA/pieces` that the server didn't write.
-10. Every byte that a sender puts on the disk counts against their quota, from when it arrives.
+10. Every upload and file counts against its sender's quota, and so does every byte from when it
+    arrives.
 11. Slow senders can't use up the files that the server may open.
 
 ## Other rules
@@ -56,6 +57,7 @@
   or erases them.
 - An upload gets 507 while the disk has less than 256 MiB free.
 - One address may begin 600 files a minute, make 12,000 requests a minute for their pieces, have
-  1,000 unfinished uploads, and have 100,000 pieces in storage.
+  1,000 unfinished uploads, and have 100,000 pieces in storage. An upload or a file with no pieces
+  counts as one.
 - A rule has up to 16 patterns or signatures of up to 512 bytes each, and up to 100 extensions.
   There may be 2,000 rules, with 65,535 bytes of patterns and signatures between them.

@@ -114,7 +114,7 @@ fn delete(officer: Officer, request: Request, id: Str) -> Response {
     }
 
     state.files.remove(id)
-    storage.release(edit state, edit tx, file.content)
+    storage.release(edit state, edit tx, id, file.content)
     http.empty(204)
   })
 }

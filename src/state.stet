@@ -134,7 +134,8 @@ pub data Exception { reason: Justification, granted_by: Text, granted_at: Moment
 pub data Downloader { name: Text, first_at: Moment, last_at: Moment }
 
 pub type State {
-  // by piece
+  // By piece. An upload or a file with no pieces has one under its own id, as if it had an empty
+  // one.
   pub charges: store.Table<Text, Charge, store.InMemory, ChargeIndexes> = store.Table(),
   pub uploads: store.Table<Text, Upload, store.InMemory, UploadIndexes> = store.Table(),
   pub handovers: store.Table<Text, Handover, store.InMemory, HandoverIndexes> = store.Table(),

@@ -205,12 +205,16 @@ fn unreadable(failure: io.Error) -> error.Error {
 
 // Keeps a piece, and counts it against its sender.
 pub fn Vault.adopt(self, edit state: State, sender: Str, piece: Piece) {
-  if piece.size > @room_for(state, sender)
-      or state.charges.count_by(it => it.sender, sender) >= max_pieces_per_sender {
+  @charge(edit state, piece.id, Charge { sender, size: piece.size })
+}
+
+pub fn Vault.charge(self, edit state: State, id: Str, charge: Charge) {
+  if charge.size > @room_for(state, charge.sender)
+      or state.charges.count_by(it => it.sender, charge.sender) >= max_pieces_per_sender {
     fail over_quota()
   }
 
-  state.charges.insert(piece.id, Charge { sender, size: piece.size })
+  state.charges.insert(id, charge)
 }
 
 // How many more bytes may be kept for a sender.
@@ -226,7 +230,9 @@ fn over_quota() -> error.Error {
 data Erasures {}
 Erasures is jobs.Queue { name = "erasures" }
 
-pub fn release(edit state: State, edit tx: Tx, pieces: [Piece]) {
+// Frees all that an upload or a file counts for, and has its pieces erased.
+pub fn release(edit state: State, edit tx: Tx, id: Str, pieces: [Piece]) {
+  state.charges.remove(id)
   for piece in pieces {
     state.charges.remove(piece.id)
     Erasures {}.add(edit tx, "vault", piece.id)

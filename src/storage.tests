@@ -36,6 +36,21 @@ test "whatever fails, an accepted file has its bytes, and no others outlast a re
   })
 }
 
+test "a sender may have 100,000 pieces, however small" {
+  var state = State {}
+  vault = Vault { folder: "pieces", sender_quota: 10 }
+  for id in 0..100_000 {
+    vault.charge(edit state, "{id}", Charge { sender: "ann", size: 0 })
+  }
+
+  expect vault.charge(edit state, "more", Charge { sender: "ann", size: 0 }) fails error.Error {
+    status: 403,
+    ..,
+  }
+
+  vault.charge(edit state, "more", Charge { sender: "bo", size: 0 })
+}
+
 type Way = whole | next_piece
 
 // Gets ready to send a body, and returns the method and the path for it.

@@ -9,7 +9,7 @@ import server/saved_state { Tx }
 import server/verbs { Verbs }
 import ./file_name { FileName }
 import ./screening
-import ./state { File, Handover, Piece, State, Upload, database }
+import ./state { Charge, File, Handover, Piece, State, Upload, database }
 import ./storage
 
 const max_file_bytes = 256 << 20
@@ -66,12 +66,14 @@ data NewUpload is Json { name: FileName }
 
 fn begin(_: Anyone<NewFiles>, request: Request, new: NewUpload) -> Response {
   sender = sender_of(request)
+  vault = storage.vault()
   database.write(request, rules.no_caller(), (state, tx) => {
     if state.uploads.count_by(it => it.sender, sender) >= max_unfinished_per_sender {
       fail error.new(429, "You have too many unfinished uploads.", code: "too_many")
     }
 
     id = tx.new_id()
+    vault.charge(edit state, id, Charge { sender, size: 0 })
     state.uploads.insert(id, Upload { name: new.name, sender, expires_at: tx.now + time_to_finish })
     tx.mark_response_secret()
     http.json_of(201, Receipt { id, size: 0 })
@@ -104,6 +106,7 @@ fn send_piece(
     piece => database.change(rules.no_caller(), (state, _) => {
       var unfinished = error.found(state.uploads.get(upload))
       if add_piece(edit unfinished, number, piece, max_file_bytes) {
+        state.charges.remove(upload)  // Its first piece takes the place of its own charge.
         vault.adopt(edit state, unfinished.sender, piece)
         state.uploads.put(upload, unfinished)
       }
@@ -190,7 +193,7 @@ fn forget_handover(edit state: State, edit _tx: Tx, id: Str) { state.handovers.r
 
 fn expire(edit state: State, edit tx: Tx, id: Str) {
   upload = state.uploads.get(id) else panic("a row that's due is there")
-  storage.release(edit state, edit tx, upload.content)
+  storage.release(edit state, edit tx, id, upload.content)
   state.uploads.remove(id)
 }
 

@@ -84,6 +84,18 @@ test "an upload that's finished with no pieces counts against its sender" with s
   })
 }
 
+test "an upload counts as its pieces, or as one if it has none, until it expires" with scenarios {
+  with_server(() => {
+    id = begin_upload()
+    count = each(0..=2)
+    for number in 0..count { expect put_piece(id, number, "a").status() == 204 }
+
+    expect scenarios.stored_rows("charges").size == max(count, 1)
+    wait(25h, jumps: 10)
+    expect scenarios.stored_rows("charges").is_empty()
+  })
+}
+
 fn piece_of(text: Str) -> Piece {
   Piece { id: text, size: text.size, sha256: "hash of {text}" }
 }
