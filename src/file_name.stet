@@ -1,7 +1,8 @@
 // The name that a sender gives a file. Its extension says what the file passes itself off as.
 import unicode
 
-// A name that staff will see, and save the file under, just as it was screened.
+// A name that staff will see, and save the file under. A download may have _ in place of an odd
+// character, such as an invisible one (see NOTES.md).
 pub type FileName = Text where is_safe(it), "must be a plain file name of 1 to 255 bytes"
 
 const reserved = ascii_set("/\\:*?\"<>|")

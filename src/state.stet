@@ -134,8 +134,7 @@ pub data Exception { reason: Justification, granted_by: Text, granted_at: Moment
 pub data Downloader { name: Text, first_at: Moment, last_at: Moment }
 
 pub type State {
-  // By piece. An upload or a file with no pieces has one under its own id, as if it had an empty
-  // one.
+  // by piece, or by its own id for an upload or a file that has no pieces
   pub charges: store.Table<Text, Charge, store.InMemory, ChargeIndexes> = store.Table(),
   pub uploads: store.Table<Text, Upload, store.InMemory, UploadIndexes> = store.Table(),
   pub handovers: store.Table<Text, Handover, store.InMemory, HandoverIndexes> = store.Table(),
@@ -359,17 +358,18 @@ pub State is saved_state.Stored {
     kept_is_versioned = tx.keeps_rule("changed rules get a new version", is_versioned)
     proved require kept_is_versioned
 
-    // A file that was an upload takes over its charges.
-    all_count = uploads.all_changes(before.uploads, (id, _, now) => {
+    uploads_count = uploads.all_changes(before.uploads, (id, _, now) => {
       upload = now else return true
       after.is_charged(id, upload.content)
     })
-      and files.all_changes(before.files, (id, was, now) => {
-        file = now else return true
-        was is not none or before.uploads.has(id) or after.is_charged(id, file.content)
-      })
 
-    tx.guard_rule("every upload and file counts against a quota", all_count)
+    // A file that was an upload takes over its charges.
+    files_count = files.all_changes(before.files, (id, was, now) => {
+      file = now else return true
+      was is not none or before.uploads.has(id) or after.is_charged(id, file.content)
+    })
+
+    tx.guard_rule("every upload and file counts against a quota", uploads_count and files_count)
 
     // A proof can't see the queues, so these two are only checked. They cover the whole table, by
     // counts that don't visit its rows.
