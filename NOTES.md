@@ -5,6 +5,19 @@
   could never send again. But a sender who has filled theirs (16 GiB, or 100,000 pieces) can then
   tell that an officer deleted something, which hints at how screening went. A quota for each day,
   whatever becomes of the files, would hide that, and would no longer limit what one address stores.
+- **Should a new rule stop a download that has begun?** It doesn't, so a member can still get the
+  rest of a large file after it's quarantined. They're listed. Stopping it would break off every
+  download at each change to the rules, or else let it run while the file is only pending.
+- **Should an extension have to be plain ASCII?** It needn't. So "a.pdf" followed by an invisible
+  character, or spelled with a look-alike letter, isn't held to the pdf rule, though staff see
+  "a.pdf". It won't open as a pdf either, and its download may be named "a.pdf_". Refusing such
+  names would also refuse honest ones, such as "Dr. Müller".
+- **Should an officer be able to write off a file whose bytes are lost?** They can't if anyone has
+  downloaded it. After the next change to the rules it's pending until it's restored, so no rule's
+  `pending` reaches 0, and only the file's evidence lists who has it.
+- **Should there be a limit on all senders together, or on evidence?** There's neither. Enough
+  addresses can fill the memory or the disk, and uploads then get 507. Evidence is kept in memory
+  and counts against no quota: a tiny file that matches the largest rulebook takes about 5 MB.
 - **Are "those exact bytes" the whole file, or just the bytes that matched?** Taken as the whole
   file, by its SHA-256. So an exception also covers an identical copy, even under another name.
 - **What is a "combination"?** Taken as several patterns that are all in one file, anywhere and in

@@ -12,7 +12,8 @@ Adding or removing a rule makes every file pending until it has been screened ag
 Those two settings create the first admin. The others are `HOST` (127.0.0.1), `PORT` (8080), `DATA`
 (the folder `data`) and `SENDER_QUOTA` (16G for each address). In public, set `HOSTS` to the server's
 names, and put it behind a TLS proxy with `STET_BEHIND_PROXY=https`. Files' bytes are in
-`DATA/pieces`, beside the store, so a backup needs both.
+`DATA/pieces`, beside the store, so a backup needs both. Once there's data, set `DATA_THERE=1`, and
+the server refuses to start without its store.
 
 This sends a file in two pieces, downloads it, and then adds a rule that catches it:
 
@@ -62,7 +63,7 @@ Evidence gives each pattern's position in its rule, its count, and its first ten
 | | `POST /files/:id/download` | The bytes, 409 `pending` or 403 `quarantined` |
 | | `PUT /me/password` `{password, new_password}`, `POST /logout` | |
 | Officers | `GET /rules`, `POST /rules` `{name, looks_for}`, `DELETE /rules/:id` | |
-| | `GET /rules/:id/catches` | Each file caught, its offsets and `downloaded_by`. It's complete once `pending` is 0 |
+| | `GET /rules/:id/catches` | Each file caught, its offsets and `downloaded_by`. It's complete if `pending` is 0 on every page |
 | | `GET` or `POST /rules/:id/exceptions` `{sha256, reason}`, `DELETE /rules/:id/exceptions/:sha256` | |
 | | `GET /files/:id/evidence`, `DELETE /files/:id` | |
 | | `GET /members`, `POST /members` `{name, password, role}`, `DELETE /members/:id` | Roles are `staff`, `officer` and `admin`. You may add up to your own, and remove below it |
@@ -79,8 +80,8 @@ Proved, taking the libraries' store, sign-in and SHA-256 on trust:
   file's name, and bytes that have its pieces' recorded sizes and hashes.
 - The check on a download passes exactly when the file's screening is of the current version of the
   rules, and each rule that caught it has an exception for that rule and its SHA-256. So it passes
-  no file that a current rule catches without one. The route checks the file that was asked for, and
-  reads no other.
+  no file that a current rule catches without one. The route reads a file only after it has passed
+  that check, and only the one that was asked for.
 - An allowed download is recorded in the same change, for the member who made it. No record is ever
   removed, nor its file, and its name and first time never change.
 - When `pending` is 0, no file is pending. A file that isn't pending has a finding for a rule just
@@ -99,6 +100,7 @@ takes on trust any that an earlier build saved, until the rules next change.
 Checked as the server runs, and not proved:
 - No change may leave an out-of-date file that's neither queued nor has a sweep coming, or leave
   fewer jobs than queued files. That counts the jobs, and doesn't look at which file each is for.
+- No change may add an upload or a file that counts against no quota.
 - A download sends a byte only once its piece has been read through and found to have its recorded
   hash. So a piece of over 1 MiB is read twice, and the second reading is checked against the first.
 
@@ -107,8 +109,12 @@ Only tested:
   races.
 - That the catches route pages through all of a rule's catches, against a plain model of the server.
 - That a piece's recorded size and hash are those of the bytes that arrived.
+- That a start on a missing or an older store erases nothing that was accepted.
+- That a sender's bytes on the disk stay within their quota, against a model. A body isn't counted
+  between its end and its save, so several at once can go over for that moment.
+- That stalled senders don't use up the files that the server may open.
 - That no other reply tells a sender what became of their file, by comparing two worlds. That leaves
   out timing, and a full quota, which does show that a file was deleted (see NOTES.md).
 - Who may read what, and that replies show what's stored.
-- The largest files and patterns, and damaged ones, on the built server. test/limits.py needs
-  Python, and slow/near_misses.sh, which the gate doesn't run, gives it the slowest input.
+- The largest files and patterns, and damaged ones, on the built server. The scripts in test/ need
+  Python, and slow/near_misses.sh, which the gate doesn't run, tries the slowest input.
