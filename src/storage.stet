@@ -13,6 +13,7 @@ import server/jobs
 import server/saved_state { Tx }
 import server/slots
 import ./arrivals { Arrival }
+import ./source { Source }
 import ./state { Charge, Piece, State, database }
 
 const max_pieces_per_sender = 100_000
@@ -195,6 +196,61 @@ pub fn PieceReader.next(edit self, max_bytes: Size) -> List<u8> {
   }
 
   block
+}
+
+// Reads a file from any offset. Like `Vault.read`, it fails rather than return a changed byte.
+pub type FileReader {
+  vault: Vault,
+  blocks: List<Block> = [],
+  total: Int = 0,
+  held_at: Int = 0,
+  held: List<u8> = [],  // the block that was read last
+}
+
+// Part of a piece, which begins at `at` in the file and at `offset` in the piece.
+data Block { at: Int, piece: Piece, offset: Size, size: Size, hash: [u8; 32] }
+
+// Reads each piece through to check it, and notes its blocks' hashes for the reads that follow.
+pub fn Vault.open_file(self, pieces: [Piece], block_bytes: Size = 64 << 10) -> FileReader {
+  var file = FileReader { vault: self }
+  for piece in pieces {
+    var reader = @open(piece)
+    while not reader.is_verified {
+      offset = reader.position
+      bytes = reader.next(block_bytes)
+      hash = sha256.sha256(bytes)
+      file.blocks.push(Block { at: file.total, piece, offset, size: bytes.size, hash })
+      file.total += bytes.size
+      if not tasks.yield_now() { fail error.other("the read was interrupted") }
+    }
+  }
+
+  file
+}
+
+pub FileReader is Source {
+  fn size(self) -> Int { @total }
+
+  fn read(edit self, at: Int, max_bytes: Int) -> List<u8> {
+    if at >= @total { return [] }
+    if not (@held_at <= at < @held_at + @held.size) {
+      block = @blocks[@blocks.partition_point(block => block.at <= at) - 1]
+      @held = @vault.read_block(block)
+      @held_at = block.at
+    }
+
+    copy @held[at - @held_at..].first_items(max_bytes)
+  }
+}
+
+fn Vault.read_block(self, block: Block) -> List<u8> {
+  found = io.open("{@folder}/{block.piece.id}").read_exact(block.offset, block.size) catch failure {
+    fail unreadable(failure)
+  }
+
+  bytes = found else fail damaged(block.piece)
+  if sha256.sha256(bytes) != block.hash { fail damaged(block.piece) }
+  bytes
 }
 
 fn damaged(piece: Piece) -> error.Error { error.other("piece {piece.id} is damaged") }

@@ -1,5 +1,6 @@
 import system { FakeDisk }
 import server/scenarios { anonymous, count_files_containing, main_host, power_loss, start }
+import ./source
 import ./desk { fetch, log_in, send, settled_status, with_server }
 
 test "a body that's refused or repeated isn't kept" with scenarios {
@@ -308,4 +309,35 @@ test "a piece that's changed as it's read breaks off before the change"
   at = each(2..9)
   replacement = letter[..at] + "#" + letter[at + 1..]
   expect read_letter(2, 2, replacement) == (copy letter.bytes[..at - at % 2], false)
+}
+
+// Stores the letter as three pieces, which may be empty.
+fn store_letter(first: Int, second: Int) -> List<Piece> {
+  io.make_folders("pieces")
+  parts = [letter[..first], letter[first..second], letter[second..]]
+  List.filled_by(3, at => {
+    io.save("pieces/{at}", parts[at])
+    Piece { id: "{at}", size: parts[at].size, sha256: codec.hex(sha256.sha256(parts[at])) }
+  })
+}
+
+test "a file reads the same from any offset, however it divides into pieces and blocks"
+    with Fs, Disk, FileInfo, FileControl = FakeDisk.new() {
+  first = each(0..=9)
+  pieces = store_letter(first, each(first..=9))
+  var file = Vault { folder: "pieces", sender_quota: 0 }.open_file(pieces, each(1, 2, 10))
+  expect file.size() == letter.size
+  for at in reverse 0..=letter.size {
+    expect source.read_up_to(edit file, at, 4) == letter.bytes[at..].first_items(4)
+  }
+}
+
+test "a read from an offset fails if its block has changed, before or since the file was opened"
+    with Fs, Disk, FileInfo, FileControl = FakeDisk.new() {
+  (vault, pieces) = (Vault { folder: "pieces", sender_quota: 0 }, store_letter(0, 5))
+  var file = vault.open_file(pieces, 2)
+  io.save("pieces/2", each("Sir?", "Sir"))
+  expect file.read(5, 9) == "Si".bytes
+  expect file.read(7, 9) fails error.Error { .. }
+  expect vault.open_file(pieces, 2) fails error.Error { .. }
 }
