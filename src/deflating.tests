@@ -1,4 +1,5 @@
-// Writes DEFLATE streams for tests, from RFC 1951's own tables. It shares nothing with inflate.stet.
+// Writes DEFLATE streams for tests, from RFC 1951's own tables. It shares nothing with
+// inflate.stet.
 import cursor/low_bits { Writer }
 
 pub type Length = Int where 3 <= it <= 258
@@ -7,8 +8,8 @@ pub type Token = literal(u8) | repeat(Length, Distance)
 pub type Block = stored(List<u8>) | fixed(List<Token>) | dynamic(List<Token>)
 
 const length_bases = [
-  3, 4, 5, 6, 7, 8, 9, 10, 11, 13, 15, 17, 19, 23, 27, 31, 35, 43, 51, 59, 67, 83, 99, 115, 131, 163,
-  195, 227, 258,
+  3, 4, 5, 6, 7, 8, 9, 10, 11, 13, 15, 17, 19, 23, 27, 31, 35, 43, 51, 59, 67, 83, 99, 115, 131,
+  163, 195, 227, 258,
 ]
 
 const length_bits = [
@@ -40,9 +41,8 @@ fn assign_codes(lengths: [Int]) -> List<(Int, Int)> {
   codes
 }
 
-const fixed_literals = assign_codes(
-  List.filled(144, 8) + List.filled(112, 9) + List.filled(24, 7) + List.filled(8, 8)
-)
+const fixed_literals =
+  assign_codes(List.filled(144, 8) + List.filled(112, 9) + List.filled(24, 7) + List.filled(8, 8))
 
 const fixed_distances = assign_codes(List.filled(30, 5))
 

@@ -13,13 +13,38 @@ pub data Report { sha256: Text, leading_bytes: Text, findings: List<Finding> }
 
 const leading_bytes_shown = 16
 
-// A rule that caught the file, and the evidence.
-pub data Finding { rule: Text, reason: Reason, matches: List<Match> }
+pub fn Report.is_of_archive(self) -> Bool { @leading_bytes.starts_with("504b0304") }
+
+// A rule that caught the file, and the evidence. The last two are there if it caught any entries.
+pub data Finding {
+  rule: Text,
+  reason: Reason,
+  matches: List<Match>,
+  entry_count: Int? = none,
+  entries: List<CaughtEntry>? = none,
+}
+
 pub Finding is Json
 
+// `path` has the entries' names, from the outermost inwards.
+pub data CaughtEntry { path: List<Text>, reason: Reason, matches: List<Match> }
+
 // A `disguised` file has a type's leading bytes but not its extension, and one that's
-// `not_as_named` has the extension but not the bytes.
-pub type Reason = forbidden | disguised | not_as_named
+// `not_as_named` has the extension but not the bytes. `inside` means that only entries were caught.
+// The rest are for the rule `unopened`.
+pub type Reason =
+  | forbidden
+  | disguised
+  | not_as_named
+  | inside
+  | encrypted
+  | unsupported
+  | damaged
+  | too_deep
+  | too_large
+
+// The built-in rule that catches whatever can't be opened. It isn't in the rulebook.
+pub const unopened = "unopened"
 
 // `pattern` is a position in the rule's patterns or signatures.
 pub data Match { pattern: Int, count: Int, offsets: List<Int> }

@@ -44,7 +44,9 @@ fn put_fields(edit out: List<u8>, item: Item, style: Style, checksum: Int, numbe
   put_numbers(edit out, 2, [item.name.size, if style.is_zip64 { 9 + 8 * numbers.size } else { 0 }])
 }
 
-fn narrow(number: Int, style: Style) -> Int { if style.is_zip64 { 0xffff_ffff } else { number } }
+fn narrow(number: Int, style: Style) -> Int {
+  if style.is_zip64 { 0xffff_ffff } else { number }
+}
 
 fn put_name(edit out: List<u8>, item: Item, style: Style, numbers: [Int]) {
   out.extend(item.name)

@@ -1,0 +1,36 @@
+// Gathers what's caught in an archive and its entries, as one finding for each rule.
+import ./screener { CaughtEntry, Finding, Match, Reason, unopened }
+
+const entries_shown = 10
+
+pub type Findings { by_rule: Map<Text, Finding> }
+
+// Begins with what the rules found in the file's own bytes.
+pub fn Findings.new(take own: List<Finding>) -> Findings {
+  var by_rule = Map<Text, Finding>()
+  for finding in take own { by_rule.put(copy finding.rule, finding) }
+
+  Findings { by_rule }
+}
+
+pub fn Findings.add_entry(edit self, rule: Str, path: [Text], reason: Reason, matches: [Match]) {
+  edit finding = @by_rule.get_or_insert(rule, Finding { rule, reason: :inside, matches: [] })
+  finding.entry_count = (finding.entry_count else 0) + 1
+  var entries = finding.entries.take() else []
+  if entries.size < entries_shown { entries.push(CaughtEntry { path, reason, matches }) }
+  finding.entries = entries
+}
+
+// An empty path is the file itself.
+pub fn Findings.add_unopened(edit self, path: [Text], reason: Reason) {
+  if not path.is_empty() { return @add_entry(unopened, path, reason, []) }
+  @by_rule.get_or_insert(unopened, Finding { rule: unopened, reason, matches: [] }).reason = reason
+}
+
+// Returns them in the order of their rules' ids, as a plain file's are.
+pub fn Findings.finish(take self) -> List<Finding> {
+  var all = List<Finding>()
+  for _, finding in take @by_rule { all.push(finding) }
+
+  all.sorted_by(finding => finding.rule[..])
+}
