@@ -1,6 +1,6 @@
 import json
 import ./checks { Check }
-import ./screener { Finding }
+import ./screener { CaughtEntry, Finding, Match, Reason }
 import ./zipping { Held, Item, Style, deflated, stored, zip_of }
 
 const sample_rules = [
@@ -153,4 +153,156 @@ test allowance_for {
   100_000   => Allowance { entries: 10_000, bytes: 20_485_760 }
   5_263_851 => Allowance { entries: 10_000, bytes: 536_870_860 }
   5_263_852 => Allowance { entries: 10_000, bytes: 536_870_912 }
+}
+
+table Name | full: Str   | is_pdf: Bool | is_dotted: Bool {
+  text     | "a.pdf/b"   | false        | false
+  pdf      | "a\\b.PDF"  | true         | false
+  dotted   | "a/._b.pdf" | true         | true
+}
+
+table Word | text: Str {
+  evil     | "EVIL"
+  half     | "EV"
+  rest     | "IL"
+  alpha    | "ALPHA"
+  omega    | "OMEGA"
+  program  | "MZ"
+  pdf      | "%PDF"
+  mac      | "\u{0}\u{5}\u{16}\u{7}"
+}
+
+type Flaw = encrypted | unsupported | damaged
+type Contents = words(List<Word>) | archive(List<Node>, Style) | cut_archive(List<Node>)
+data Node { name: Name, contents: Contents, is_stored: Bool, flaw: Flaw?, is_flawed: Bool }
+
+fn Contents.bytes(self) -> List<u8> {
+  match self {
+    :words(words) => words.map(word => word.text).join("").into_bytes()
+    :archive(nodes, style) => zip_of(nodes.map(node => node.item()) + [stored("last/", "")], style)
+    :cut_archive(nodes) => {
+      whole = Contents.archive(nodes, Style {}).bytes()
+      copy whole[..whole.size - 1]
+    }
+  }
+}
+
+fn Node.item(self) -> Item {
+  bytes = @contents.bytes()
+  item = if @is_stored { stored(@name.full, bytes) } else { deflated(@name.full, bytes) }
+  match @actual_flaw() {
+    none => item
+    some(:encrypted) => Item { ..item, flags: 1 }
+    some(:unsupported) => Item { ..item, method: 14 }
+    some(:damaged) => Item { ..item, crc: ~item.crc }
+  }
+}
+
+fn Node.actual_flaw(self) -> Flaw? {
+  if @is_flawed { @flaw } else { none }
+}
+
+// The slow model, which goes by the drawn tree and never reads an archive. `caught` has each rule
+// and what it caught, in order.
+data Model { caught: List<(Text, CaughtEntry)> = [], entries: Int = 0, bytes: Int = 0 }
+
+fn matches_of(bytes: [u8], patterns: [Str]) -> List<Match> {
+  List.filled_by(patterns.size, pattern => {
+    offsets = bytes.find_all_bytes(patterns[pattern])
+    Match { pattern, count: offsets.size, offsets: offsets.first_items(10) }
+  })
+}
+
+fn Model.note(edit self, rule: Str, path: [Text], reason: Reason, matches: [Match] = []) {
+  @caught.push((rule, CaughtEntry { path, reason, matches }))
+}
+
+fn Model.judge(edit self, path: [Text], name: Name, bytes: [u8]) {
+  for (rule, patterns) in [("C", ["ALPHA", "OMEGA"][..]), ("E", ["EVIL"][..])] {
+    if patterns.all(pattern => bytes.contains(pattern)) {
+      @note(rule, path, :forbidden, matches_of(bytes, patterns))
+    }
+  }
+
+  at_start = [Match { pattern: 0, count: 1, offsets: [0] }]
+  if bytes.starts_with("MZ") { @note("P", path, :disguised, at_start) }
+  if bytes.starts_with("%PDF") {
+    if not name.is_pdf { @note("D", path, :disguised, at_start) }
+  } else if name.is_pdf and not (name.is_dotted and bytes.starts_with(Word.mac.text)) {
+    @note("D", path, :not_as_named)
+  }
+}
+
+// Returns false once the file is too large.
+fn Model.open(edit self, outer: [Text], contents: Contents, most: Allowance) -> Bool {
+  if contents is :words(_) { return true }
+  :archive(nodes, _) = contents else {
+    @note("unopened", outer, if outer.size == 3 { :too_deep } else { :damaged })
+    return true
+  }
+
+  if outer.size == 3 {
+    @note("unopened", outer, :too_deep)
+    return true
+  }
+
+  for node in nodes {
+    (path, bytes) = (outer + ["{node.name.full}"], node.contents.bytes())
+    @entries += 1
+    if node.actual_flaw() is none | some(:damaged) { @bytes += bytes.size }
+    if @entries > most.entries or @bytes > most.bytes { return false }
+    match node.actual_flaw() {
+      some(flaw) => @note("unopened", path, Reason.from_name(flaw.name) else panic("it's a reason"))
+      none => {
+        @judge(path, node.name, bytes)
+        if not @open(path, node.contents, most) { return false }
+      }
+    }
+  }
+
+  @entries += 1  // the folder that ends each archive
+  @entries <= most.entries
+}
+
+test "any tree of archives gets the findings that a plain walk of it does" (
+  nodes: List<Node>,
+  style: Style,
+  limits: (u8, u16)?,
+  piece_size: u8,
+) {
+  tree = Contents.archive(nodes, style)
+  bytes = tree.bytes()
+  most = limits.map(((entries, size)) => Allowance { entries, bytes: size })
+    else allowance_for(bytes.size)
+  var model = Model {}
+  model.judge([], :text, bytes)
+  if not model.open([], tree, most) { model.note("unopened", [], :too_large) }
+
+  expected = ["C", "D", "E", "P", "unopened"].filter_map(rule => {
+    all = model.caught.filter_map(((id, one)) => if id == rule { some(one) } else { none })
+    own = all.first_where(one => one.path.is_empty())
+    inner = all.filter(one => not one.path.is_empty())
+    if all.is_empty() { return none }
+    Finding {
+      rule,
+      reason: own?.reason else :inside,
+      matches: own?.matches else [],
+      entry_count: if inner.is_empty() { none } else { inner.size },
+      entries: if inner.is_empty() { none } else { copy inner.first_items(10) },
+    }
+  })
+
+  expect findings_in(bytes, most, 1 + Int(piece_size)) == expected
+}
+
+test "no change to an archive makes screening fail, or lets the plan out" (
+  style: Style,
+  changes: List<(u16, u8)>,
+) {
+  var inner = zip_of([stored("a/", ""), deflated("b", plan)], style)
+  for (at, byte) in changes { inner[4 + Int(at) % (inner.size - 4)] = byte }
+
+  // Changes that leave no header for the plan have taken it out of the archive.
+  if inner.find_all_bytes(zip.signature).size < 2 { return }
+  expect not findings_in(each(inner, zip_of([deflated("in", inner)]))).is_empty()
 }
