@@ -20,7 +20,7 @@ Catches is Json { writes_null = true }
 
 fn list(_: Officer, request: Request, id: Str, wanted: Paging) -> Catches {
   database.read(request, state => {
-    if not state.rulebook.has(id) { fail error.not_found() }
+    if not state.has_rule(id) { fail error.not_found() }
     caught = state.files.all_with_key(it => it.caught_by, id)
     page = caught.page(wanted.from, wanted.limit, (file_id, file) => {
       finding = file.findings().first_where(finding => finding.rule == id)

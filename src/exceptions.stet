@@ -29,7 +29,7 @@ fn view(sha256: Str, exception: Exception) -> ExceptionView {
 
 fn list(_: Officer, request: Request, id: Str, wanted: Paging) -> Page<ExceptionView> {
   database.read(request, state => {
-    if not state.rulebook.has(id) { fail error.not_found() }
+    if not state.has_rule(id) { fail error.not_found() }
     rows = state.exceptions.all().under(id)
     page = rows.page(wanted.from, wanted.limit, ((_, sha256), exception) => view(sha256, exception))
     Page { items: page.items, next: page.next }
@@ -40,7 +40,7 @@ data NewException is Json { sha256: Digest, reason: Justification }
 
 fn grant(officer: Officer, request: Request, id: Str, new: NewException) -> Response {
   database.write(request, officer, (state, tx) => {
-    if not state.rulebook.has(id) { fail error.not_found() }
+    if not state.has_rule(id) { fail error.not_found() }
     if state.exceptions.has((id, new.sha256)) { fail error.conflict(code: "already_granted") }
     exception = Exception { reason: new.reason, granted_by: author_name(tx), granted_at: tx.now }
     state.exceptions.insert((id, new.sha256), exception)

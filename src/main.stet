@@ -26,7 +26,14 @@ import ./verdict
 claim never uses storage.Vault.read except [downloads.download]
 
 // Only a screening gets a piece's bytes before they've been verified.
-claim never uses storage.Vault.open except [storage.Vault.read, verdict.feed_piece]
+claim never uses storage.Vault.open except [
+  storage.Vault.read,
+  storage.Vault.open_file,
+  verdict.feed_piece,
+]
+
+// Only a screening reads a file from any offset, which it does to unpack it.
+claim never uses storage.Vault.open_file except [verdict.Verdict.new]
 
 fn add_routes(edit router: http.Router<Text>) {
   accounts.add_routes(edit router)

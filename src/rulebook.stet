@@ -8,6 +8,7 @@ import ./checks { Check }
 import ./matcher
 import ./paging { Page, Paging }
 import ./roles { Officer }
+import ./screener
 import ./screening
 import ./state { Rule, RuleName, State, author_name, database }
 
@@ -65,6 +66,10 @@ fn has_room_for(state: State, wanted: Check) -> Bool {
 
 fn remove(officer: Officer, request: Request, id: Str) -> Response {
   database.write(request, officer, (state, tx) => {
+    if id == screener.unopened {
+      fail error.conflict("This rule is built in.", code: "built_in")
+    }
+
     if not state.rulebook.has(id) { fail error.not_found() }
     state.rulebook.remove(id)
     _ = state.exceptions.remove_range(:under(id))

@@ -150,6 +150,9 @@ pub State is store.Tables
 
 pub const database = saved_state.Database<State>.new()
 
+// The built-in rule has catches and exceptions like any other.
+pub fn State.has_rule(self, id: Str) -> Bool { id == screener.unopened or @rulebook.has(id) }
+
 // Each rule's id, and what it looks for.
 pub spec fn State.checks(self) -> [(Text, Check)] {
   @rulebook.entries().map(((id, rule)) => (id, rule.looks_for))

@@ -2,6 +2,7 @@
 // and the rules that it names.
 import error
 import tasks
+import ./archive
 import ./checks { Check }
 import ./report_spec
 import ./screener { Progress, Report, Screener }
@@ -33,7 +34,12 @@ pub fn Verdict.new(judge: Frozen<Judge>, file: File) -> Verdict {
     prove file.content[..at + 1][..at] == file.content[..at]
   }
 
-  report = judge.screener.report(progress, file.name)
+  var report = judge.screener.report(progress, file.name)
+  if report.is_of_archive() {
+    stored = storage.vault().open_file(file.content)
+    report = archive.screen(judge.screener, stored, report, archive.allowance_for(file.size()))
+  }
+
   Verdict { judge, name: file.name, content: file.content, report }
 }
 

@@ -1,0 +1,142 @@
+// Archives on the whole server.
+import codec
+import json
+import sha256
+import tasks
+import server/scenarios { TestClient, anonymous, becomes_true, wait }
+import ./desk { excuse, fetch, forbid, hire, log_in, send, settled_status, with_server }
+import ./zipping { Item, Style, deflated, zip_of }
+
+const plan = "an EVIL plan"
+
+fn send_byte_by_byte(name: Str, contents: [u8]) -> Text {
+  id = anonymous().post("/uploads", json.object().put("name", name).finish()).text_at("id")
+  for at, byte in contents {
+    expect anonymous().call_with_bytes("PUT", "/uploads/{id}/pieces/{at}", [byte]).status() == 204
+  }
+
+  finished = json.object().put("size", contents.size).finish()
+  expect anonymous().post("/uploads/{id}/finish", finished).status() == 202
+  id
+}
+
+// Waits for a file to be quarantined, and returns its findings as JSON.
+fn findings_for(officer: TestClient, id: Str) -> Text {
+  expect settled_status(officer, id) == "quarantined"
+  officer.get("/files/{id}/evidence").json_at("findings")
+}
+
+test "a pattern in an entry is found, however the archive was written and cut" with scenarios {
+  set_time_limit(120s)
+  with_server(() => {
+    olga = hire("olga", "officer")
+    rule = forbid(olga, ["EVIL"])
+    finding = `{"rule":"E","reason":"inside","matches":[],"entry_count":1,"entries":[{"path":`
+      + `["word/document.xml"],"reason":"forbidden","matches":[{"pattern":0,"count":1,"offsets":[3]}]}]}`
+    expected = finding.replace(`"E"`, "\"{rule}\"")
+    for at, style in [Style {}, Style { stream: :signed }, Style { is_zip64: true }] {
+      id = send_byte_by_byte("a.docx", zip_of([deflated("word/document.xml", plan)], style))
+      expect findings_for(olga, id) == "[{expected}]" and fetch(olga, id).status() == 403
+      expect olga.get("/rules/{rule}/catches").json_at("items.{at}.finding") == expected
+    }
+
+    plain = `[{"rule":"E","reason":"forbidden","matches":[{"pattern":0,"count":1,"offsets":[3]}]}]`
+    expect findings_for(olga, send("a.txt", plan)) == plain.replace(`"E"`, "\"{rule}\"")
+  })
+}
+
+fn excuse_bytes(officer: TestClient, rule: Str, bytes: [u8]) {
+  exception = json.object().put("sha256", codec.hex(sha256.sha256(bytes))).put("reason", "Fine.")
+  expect officer.post("/rules/{rule}/exceptions", exception.finish()).status() == 201
+}
+
+test "an archive is released only by exceptions for its own bytes, one for each rule"
+    with scenarios {
+  with_server(() => {
+    olga = hire("olga", "officer")
+    rule = forbid(olga, ["EVIL"])
+    pdf = `{"name":"D","looks_for":{"file_type":{"starts_with":["25504446"],"extensions":["pdf"]}}}`
+    expect olga.post("/rules", pdf).status() == 201
+    bytes = zip_of([Item { ..deflated("secret.pdf", "?"), flags: 1 }, deflated("a.txt", plan)])
+    id = send("a.zip", bytes)
+    expect findings_for(olga, id).count(`"rule"`) == 2
+    evidence = olga.get("/files/{id}/evidence")
+    expect evidence.json_at("findings.0.entries.0.path") == `["a.txt"]`
+    expect evidence.json_at("findings.1.entries")
+      == `[{"path":["secret.pdf"],"reason":"encrypted","matches":[]}]`
+
+    excuse_bytes(olga, "unopened", bytes)
+    expect fetch(olga, id).status() == 403
+    excuse_bytes(olga, rule, plan)
+    expect fetch(olga, id).status() == 403
+    excuse_bytes(olga, rule, bytes)
+    expect fetch(olga, id).bytes() == bytes
+
+    sha256 = olga.get("/rules/unopened/exceptions").text_at("items.0.sha256")
+    expect olga.delete("/rules/unopened/exceptions/{sha256}").status() == 204
+    expect fetch(olga, id).status() == 403
+  })
+}
+
+test "an exception for an archive releases neither its entry nor an archive around it"
+    with scenarios {
+  with_server(() => {
+    olga = hire("olga", "officer")
+    rule = forbid(olga, ["EVIL"])
+    bytes = zip_of([deflated("a.txt", plan)])
+    excuse_bytes(olga, rule, bytes)
+    expect settled_status(olga, send("a.zip", bytes)) == "released"
+    expect settled_status(olga, send("a.txt", plan)) == "quarantined"
+    expect settled_status(olga, send("b.zip", zip_of([deflated("a.zip", bytes)]))) == "quarantined"
+  })
+}
+
+test "what can't be opened is caught by a rule that isn't listed, and can't be deleted"
+    with scenarios {
+  with_server(() => {
+    (olga, sam) = (hire("olga", "officer"), hire("sam", "staff"))
+    hello = deflated("a.txt", "hello")
+    sound = zip_of([hello])
+    expect settled_status(olga, send("a.zip", sound)) == "released"
+    for bytes in [copy sound[..sound.size - 1], sound + sound] {
+      expect findings_for(olga, send("a.zip", bytes))
+        == `[{"rule":"unopened","reason":"damaged","matches":[]}]`
+    }
+
+    inside = `[{"rule":"unopened","reason":"inside","matches":[],"entry_count":1,`
+      + `"entries":[{"path":["a.txt"],"reason":"WHY","matches":[]}]}]`
+    for (item, reason) in [
+      (Item { ..hello, crc: 1 }, "damaged"),
+      (Item { ..hello, method: 12 }, "unsupported"),
+    ] {
+      expect findings_for(olga, send("a.zip", zip_of([item]))) == inside.replace("WHY", reason)
+    }
+
+    expect olga.get("/rules/unopened/catches").int_at("items.size") == 4
+    expect olga.get("/rules").int_at("items.size") == 0
+    expect olga.delete("/rules/unopened").status() == 409
+    expect sam.get("/rules/unopened/catches").status() == 403
+  })
+}
+
+test "whatever fails, archives that are screened together are each judged by what's in them"
+    with scenarios {
+  set_time_limit(5m)
+  with_server(() => {
+    root = log_in("root")
+    texts = [plan, "hello"]
+    ids = texts.map(text => send("a.zip", zip_of([deflated("in", zip_of([deflated("a", text)]))])))
+    for id in ids { expect settled_status(root, id) == "released" }
+
+    simulate(() => {
+      _ = desk.try_to_forbid(root, ["EVIL"])
+      wait(1s)
+    })
+
+    expect becomes_true(15m, () => ids.all(id => desk.status(root, id) != "pending"))
+    has_rule = root.get("/rules").int_at("items.size") == 1
+    expect fetch(root, ids[0]).status() == if has_rule { 403 } else { 200 }
+    expect fetch(root, ids[1]).status() == 200
+    expect root.get("/rules/unopened/catches").int_at("items.size") == 0
+  })
+}
