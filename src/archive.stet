@@ -49,6 +49,8 @@ fn Walk.open(edit self, screener: Screener, edit found: Findings, path: [Text]) 
   for entry in entries {
     @left.entries -= 1
     if @left.entries < 0 { fail TooLarge {} }
+
+    // allow(may-not-terminate): the path grows by a name each time, up to `max_depth_opened`.
     @screen_entry(screener, edit found, path, entry)
   }
 }

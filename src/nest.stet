@@ -67,6 +67,8 @@ fn Nest.read_layer(edit self, depth: Int, at: Int, max_bytes: Int) -> List<u8> {
   if depth == 0 { return @file.read(at, max_bytes) }
   layer = @layers[depth - 1]
   if at < layer.head.size { return copy layer.head[at..].first_items(max_bytes) }
+
+  // allow(may-not-terminate): each read of packed bytes is one layer further out.
   if layer.stream is none { return @read_packed(depth, at, max_bytes) }
 
   @stream(depth).seek(at)

@@ -4,6 +4,7 @@ import cores
 import tasks
 import server/http
 import server/jobs { Queue }
+import server/rules
 import server/saved_state { Tx }
 import ./queues { Lane, Scans, Sweeps, sweep_owner }
 import ./state { File, Screening, State, database }
@@ -24,6 +25,16 @@ const sweep_weight = 10_000
 
 pub fn start_sweep(edit tx: Tx) {
   if not queues.has_sweep(tx) { Sweeps {}.add(edit tx, sweep_owner, "") }
+}
+
+// Opening older data can put files out of date with no change to the rules. Call this before making
+// any other change, since `State.rules` refuses them all until those files have a sweep coming.
+pub fn sweep_after_upgrade() {
+  if not database.state().needs_sweep() { return }
+  database.change(rules.no_caller(), (_, tx) => {
+    tx.allow_when_full()
+    start_sweep(edit tx)
+  })
 }
 
 fn sweep(edit state: State, edit tx: Tx) {

@@ -84,6 +84,21 @@ pub data File {
 
 pub data Screening { rules_version: Int, report: Report }
 
+// Version 1 didn't look inside archives, so theirs are out of date whatever the rules are.
+pub Screening is store.Row {
+  version = 2
+  fn upgrade(take old: ScreeningV1) -> Screening {
+    rules_version = if old.report.is_of_archive() { no_version } else { old.rules_version }
+    Screening { rules_version, report: old.report }
+  }
+}
+
+data ScreeningV1 { rules_version: Int, report: Report }
+pub ScreeningV1 is store.Row
+
+// One before the first version of the rules.
+const no_version = -1
+
 pub fn File.size(self) -> Int { @content.sum(piece => piece.size) }
 
 pub fn File.findings(self) -> [Finding] {
@@ -95,8 +110,8 @@ pub spec fn File.is_caught_by(self, rule: Str) -> Bool {
     and any finding in screening.report.findings { finding.rule == rule }
 }
 
-// The version of the rules that it was last screened against, or one before the first.
-fn File.screened_version(self) -> Int { @screening?.rules_version else -1 }
+// The version of the rules that it was last screened against.
+fn File.screened_version(self) -> Int { @screening?.rules_version else no_version }
 
 pub data FileIndexes {
   screened: store.Index<Int>,    // by `screened_version`
@@ -261,6 +276,11 @@ pub fn State.status(self, file: File) -> Status {
   if is_clear { :released } else { :quarantined }
 }
 
+// Whether any file is out of date and isn't queued.
+pub fn State.needs_sweep(self) -> Bool {
+  @files.all_by(it => it.idle).before(@rules_version).count() > 0
+}
+
 // Whether an upload or a file counts against a quota, by its pieces or else by its own id.
 fn State.is_charged(self, id: Str, content: [Piece]) -> Bool {
   @charges.has(content.last()?.id else id)
@@ -376,10 +396,9 @@ pub State is saved_state.Stored {
 
     // A proof can't see the queues, so these two are only checked. They cover the whole table, by
     // counts that don't visit its rows.
-    idle_and_stale = files.all_by(it => it.idle).before(rules_version).count()
     tx.guard_rule(
       "an out-of-date file is queued, or has a sweep coming",
-      idle_and_stale == 0 or queues.has_sweep(tx),
+      not after.needs_sweep() or queues.has_sweep(tx),
     )
 
     // There may be more jobs, since one can outlast its file.

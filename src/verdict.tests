@@ -2,9 +2,9 @@
 import codec
 import json
 import sha256
-import tasks
-import server/scenarios { TestClient, anonymous, becomes_true, wait }
+import server/scenarios { TestClient, anonymous, becomes_true, kill, main_host, start, wait }
 import ./desk { excuse, fetch, forbid, hire, log_in, send, settled_status, with_server }
+import ./main
 import ./zipping { Item, Style, deflated, zip_of }
 
 const plan = "an EVIL plan"
@@ -138,5 +138,79 @@ test "whatever fails, archives that are screened together are each judged by wha
     expect fetch(root, ids[0]).status() == if has_rule { 403 } else { 200 }
     expect fetch(root, ids[1]).status() == 200
     expect root.get("/rules/unopened/catches").int_at("items.size") == 0
+  })
+}
+
+// The data folder of the last build that didn't open archives. It has a rule against EVIL, and has
+// released a.docx (the plan, zipped), b.zip (hello, zipped) and c.txt. Sam has downloaded a.docx.
+const old_data = embed "old_data/"
+
+const old_docx = "06646534f886683753dba9edcdc5bc9e"
+const old_zip = "06646534f89608846d22553579fc6ca9"
+const old_text = "06646534f8a990e1bf85fd53977e826e"
+
+// A scene fakes the hashing of passwords, so it needs an admin of its own.
+fn with_old_data(scene: fn()) {
+  named = old_data.map(((name, bytes)) => ("data/{name}", bytes))
+  files = named.map(file => (file.0[..], file.1))
+  settings = ["ADMIN_NAME=olga", "ADMIN_PASSWORD=olga password"]
+  scenarios.run(main.main, autostart: false, settings: settings, files: files, scene)
+}
+
+fn expect_old_docx_caught() {
+  olga = log_in("olga")
+  expect becomes_true(15m, () => {
+    status = fetch(olga, old_docx).status()
+    expect status is 409 | 403
+    status == 403
+  })
+
+  expect becomes_true(15m, () => fetch(olga, old_zip).status() == 200)
+  catches = olga.get("/rules/{olga.get("/rules").text_at("items.0.id")}/catches")
+  expect catches.int_at("pending") == 0 and catches.int_at("items.size") == 1
+  expect catches.text_at("items.0.file.id") == old_docx
+  expect catches.text_at("items.0.downloaded_by.0.name") == "sam"
+  expect catches.text_at("items.0.downloaded_by.0.first_at") == "2027-01-06T11:41:44.454Z"
+}
+
+test "an earlier build's archives are pending until they're opened, and no other file is"
+    with scenarios {
+  with_old_data(() => {
+    // No archive can be screened while the pieces are away.
+    pieces = old_data.filter(((name, _)) => name.starts_with("pieces/"))
+    for (name, _) in pieces {
+      main_host().edit_disk(disk => disk.files["data/{name}"] = [])
+    }
+
+    for _ in 0..2 {
+      start([])
+      wait(10s)
+      olga = log_in("olga")
+      for id in [old_docx, old_zip] { expect fetch(olga, id).status() == 409 }
+
+      expect desk.status(olga, old_text) == "released"
+      kill()
+    }
+
+    for (name, bytes) in pieces {
+      main_host().edit_disk(disk => disk.files["data/{name}"] = bytes)
+    }
+
+    start([])
+    expect_old_docx_caught()
+  })
+}
+
+test "whatever fails as it first starts, an earlier build's archive is caught with its downloaders"
+    with scenarios {
+  set_time_limit(5m)
+  with_old_data(() => {
+    simulate(() => {
+      start([])
+      wait(1s)
+    })
+
+    start([])
+    expect_old_docx_caught()
   })
 }

@@ -1,0 +1,1 @@
+è.¼.fR,s$žä„–A¦W¸ü^¨4÷húëÒ×cõdó
