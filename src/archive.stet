@@ -3,7 +3,7 @@
 import crc
 import ./findings { Findings }
 import ./nest { Nest }
-import ./screener { Report, Screener }
+import ./screener { EntryPath, Report, Screener }
 import ./source { Source, read_up_to }
 import ./zip { Entry }
 
@@ -33,12 +33,13 @@ pub fn screen<F: Source>(
   Report { sha256, leading_bytes, findings: own_findings } = take own
   var found = Findings(own_findings)
   var walk = Walk { nest: Nest(file), max_entries: allowance.entries, left: allowance }
-  walk.open(screener, edit found, []) catch TooLarge(_) { found.add_unopened([], :too_large) }
+  path = Frozen.of(List<Text>())
+  walk.open(screener, edit found, path) catch TooLarge(_) { found.add_unopened(path, :too_large) }
   Report { sha256, leading_bytes, findings: found.finish() }
 }
 
 // Screens the entries of the innermost archive, which is at `path`.
-fn Walk.open(edit self, screener: Screener, edit found: Findings, path: [Text]) {
+fn Walk.open(edit self, screener: Screener, edit found: Findings, path: EntryPath) {
   if path.size >= max_depth_opened { return found.add_unopened(path, :too_deep) }
 
   // One entry too many is enough to end the walk, so a longer directory needn't fit in memory.
@@ -59,11 +60,11 @@ fn Walk.screen_entry(
   edit self,
   screener: Screener,
   edit found: Findings,
-  outer_path: [Text],
+  outer_path: EntryPath,
   entry: Entry,
 ) {
   full_name = read_up_to(edit @nest, entry.name_at, entry.name_size).into_text_lossy()
-  path = outer_path + [copy full_name.last_bytes(max_name_bytes)]
+  path = Frozen.of(outer_path.value + [copy full_name.last_bytes(max_name_bytes)])
   is_folder = full_name.ends_with("/") and entry.totals.size == 0
 
   // A folder is only known to be empty once any packed bytes that it has are unpacked.
@@ -105,7 +106,7 @@ fn Walk.unpack(edit self, screener: Screener, entry: Entry, name: Str) -> Report
 }
 
 // A Mac keeps each file's attributes in a companion, which has that file's extension.
-fn add_catches(edit found: Findings, path: [Text], name: Str, report: Report) {
+fn add_catches(edit found: Findings, path: EntryPath, name: Str, report: Report) {
   is_companion = name.starts_with("._") and report.leading_bytes.starts_with("00051607")
   for finding in report.findings {
     if is_companion and finding.reason is :not_as_named { continue }

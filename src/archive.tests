@@ -204,7 +204,7 @@ fn Node.actual_flaw(self) -> Flaw? {
 
 // The slow model, which goes by the drawn tree and never reads an archive. `caught` has each rule
 // and what it caught, in order.
-data Model { caught: List<(Text, CaughtEntry)> = [], entries: Int = 0, bytes: Int = 0 }
+data Model { caught: List<(Text, Frozen<CaughtEntry>)> = [], entries: Int = 0, bytes: Int = 0 }
 
 fn matches_of(bytes: [u8], patterns: [Str]) -> List<Match> {
   List.filled_by(patterns.size, pattern => {
@@ -214,7 +214,7 @@ fn matches_of(bytes: [u8], patterns: [Str]) -> List<Match> {
 }
 
 fn Model.note(edit self, rule: Str, path: [Text], reason: Reason, matches: [Match] = []) {
-  @caught.push((rule, CaughtEntry { path, reason, matches }))
+  @caught.push((rule, Frozen.of(CaughtEntry { path: Frozen.of(copy path), reason, matches })))
 }
 
 fn Model.judge(edit self, path: [Text], name: Name, bytes: [u8]) {

@@ -12,8 +12,12 @@ import ./storage
 pub fn add_routes(edit router: http.Router<Text>) {
   router.read("GET /files", list)
   router.read("GET /files/:id", show)
-  router.read("GET /files/:id/evidence", show_evidence)
   router.write("DELETE /files/:id", delete)
+
+  // An archive's evidence can take 130 MB as JSON, under the largest rulebook.
+  router.with(http.Options { cpu: 10s, memory: 1 << 30 }, group => {
+    group.read("GET /files/:id/evidence", show_evidence)
+  })
 }
 
 // `sha256` is none until the file is first screened.

@@ -1,5 +1,5 @@
 // Gathers what's caught in an archive and its entries, as one finding for each rule.
-import ./screener { CaughtEntry, Finding, Match, Reason, unopened }
+import ./screener { CaughtEntry, EntryPath, Finding, Match, Reason, unopened }
 
 const entries_shown = 10
 
@@ -13,16 +13,19 @@ pub fn Findings.new(take own: List<Finding>) -> Findings {
   Findings { by_rule }
 }
 
-pub fn Findings.add_entry(edit self, rule: Str, path: [Text], reason: Reason, matches: [Match]) {
+pub fn Findings.add_entry(edit self, rule: Str, path: EntryPath, reason: Reason, matches: [Match]) {
   edit finding = @by_rule.get_or_insert(rule, Finding { rule, reason: :inside, matches: [] })
   finding.entry_count = (finding.entry_count else 0) + 1
   var entries = finding.entries.take() else []
-  if entries.size < entries_shown { entries.push(CaughtEntry { path, reason, matches }) }
+  if entries.size < entries_shown {
+    entries.push(Frozen.of(CaughtEntry { path, reason, matches }))
+  }
+
   finding.entries = entries
 }
 
 // An empty path is the file itself.
-pub fn Findings.add_unopened(edit self, path: [Text], reason: Reason) {
+pub fn Findings.add_unopened(edit self, path: EntryPath, reason: Reason) {
   if not path.is_empty() { return @add_entry(unopened, path, reason, []) }
   @by_rule.get_or_insert(unopened, Finding { rule: unopened, reason, matches: [] }).reason = reason
 }

@@ -21,13 +21,16 @@ pub data Finding {
   reason: Reason,
   matches: List<Match>,
   entry_count: Int? = none,
-  entries: List<CaughtEntry>? = none,
+  entries: List<Frozen<CaughtEntry>>? = none,
 }
 
 pub Finding is Json
 
-// `path` has the entries' names, from the outermost inwards.
-pub data CaughtEntry { path: List<Text>, reason: Reason, matches: List<Match> }
+// An entry's name and those of the archives around it, from the outermost inwards.
+pub type EntryPath = Frozen<List<Text>>
+
+// These are shared and not copied, since a file's can take 50 MB under the largest rulebook.
+pub data CaughtEntry { path: EntryPath, reason: Reason, matches: List<Match> }
 
 // A `disguised` file has a type's leading bytes but not its extension, and one that's
 // `not_as_named` has the extension but not the bytes. `inside` means that only entries were caught.

@@ -7,6 +7,7 @@ import server/jobs { Queue }
 import server/rules
 import server/saved_state { Tx }
 import ./queues { Lane, Scans, Sweeps, sweep_owner }
+import ./screener { Finding }
 import ./state { File, Screening, State, database }
 import ./verdict { Judge, Verdict }
 
@@ -20,7 +21,8 @@ pub fn queue(edit state: State, edit tx: Tx, id: Str, lane: Lane) {
 const sweep_batch = 100
 
 // Queuing a file writes its whole row, which can take megabytes if it's full of evidence. So a
-// batch also ends at this many pieces and matches, or it could be too large ever to be saved.
+// batch also ends at this many pieces, matches and names, or it could be too large ever to be
+// saved.
 const sweep_weight = 10_000
 
 pub fn start_sweep(edit tx: Tx) {
@@ -50,7 +52,13 @@ fn sweep(edit state: State, edit tx: Tx) {
 }
 
 fn weigh(file: File) -> Int {
-  file.content.size + file.findings().sum(finding => 1 + finding.matches.size)
+  file.content.size
+    + file.findings().sum(finding => 1 + finding.matches.size + weigh_entries(finding))
+}
+
+fn weigh_entries(finding: Finding) -> Int {
+  entries = finding.entries else return 0
+  entries.sum(entry => entry.path.size + entry.matches.size)
 }
 
 pub fn add_jobs(edit router: http.Router<Text>) {

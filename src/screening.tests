@@ -144,3 +144,12 @@ test "a sweep takes fewer files at a time if they're full of evidence" {
     expect Sweeps {}.count_for(tx, sweep_owner) == batches
   }
 }
+
+test "entries weigh on a sweep too, even with no matches" {
+  path = Frozen.of(List.filled_by(3, depth => "{depth}.zip"))
+  entry = Frozen.of(screener.CaughtEntry { path, reason: :not_as_named, matches: [] })
+  finding = Finding { rule: "a", reason: :inside, matches: [], entries: List.filled(10, entry) }
+  report = Report { sha256: "", leading_bytes: "", findings: List.filled(400, finding) }
+  expect weigh(File { ..empty_file("a.zip"), screening: Screening { rules_version: 1, report } })
+    >= sweep_weight
+}
