@@ -74,12 +74,13 @@ pub fn add_jobs(edit router: http.Router<Text>) {
   })
 
   router.background(() => {
-    // A file that can't be read is tried for ever, since nothing else would queue it again.
+    // A file that can't be read is tried for ever, since nothing else would queue it again. One
+    // that ran out of time would stay pending too, and the slowest archives take many minutes each.
     options = jobs.Options {
       give_up: :not_ever,
       max_concurrent: 8,
-      try_timeout: 30m,
-      limits: tasks.Limits { cpu: :total(3m) },
+      try_timeout: 24h,
+      limits: tasks.Limits { cpu: :total(3h) },
     }
 
     with Compiled = Cache {} { Scans {}.run(database, :exact, screen, save, options) }
