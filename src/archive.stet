@@ -3,6 +3,7 @@
 import crc
 import ./findings { Findings }
 import ./nest { Nest }
+import ./report_spec
 import ./screener { EntryPath, Report, Screener }
 import ./source { Source, read_up_to }
 import ./zip { Entry }
@@ -27,19 +28,26 @@ type Walk<F: Source> { nest: Nest<F>, max_entries: Int, left: Allowance }
 pub fn screen<F: Source>(
   screener: Screener,
   take file: F,
-  take own: Report,
+  own: Report,
   allowance: Allowance,
 ) -> Report {
-  Report { sha256, leading_bytes, findings: own_findings } = take own
-  var found = Findings(own_findings)
+  claim if succeeds {
+    result.sha256 == own.sha256
+      and result.leading_bytes == own.leading_bytes
+      and report_spec.adds_to(result.findings, own.findings)
+  }
+
+  var found = Findings(own.findings)
   var walk = Walk { nest: Nest(file), max_entries: allowance.entries, left: allowance }
   path = Frozen.of(List<Text>())
   walk.open(screener, edit found, path) catch TooLarge(_) { found.add_unopened(path, :too_large) }
-  Report { sha256, leading_bytes, findings: found.finish() }
+  Report { ..own, findings: found.finish() }
 }
 
 // Screens the entries of the innermost archive, which is at `path`.
 fn Walk.open(edit self, screener: Screener, edit found: Findings, path: EntryPath) {
+  claim identical(found.own, old found.own)
+
   if path.size >= max_depth_opened { return found.add_unopened(path, :too_deep) }
 
   // One entry too many is enough to end the walk, so a longer directory needn't fit in memory.
@@ -63,6 +71,8 @@ fn Walk.screen_entry(
   outer_path: EntryPath,
   entry: Entry,
 ) {
+  claim identical(found.own, old found.own)
+
   full_name = read_up_to(edit @nest, entry.name_at, entry.name_size).into_text_lossy()
   path = Frozen.of(outer_path.value + [copy full_name.last_bytes(max_name_bytes)])
   is_folder = full_name.ends_with("/") and entry.totals.size == 0

@@ -50,7 +50,7 @@ fn count_pending(state: State) -> Int {
 }
 
 // A file that isn't pending has a finding for a rule, which puts it in the index of that rule's
-// catches, just if the rule catches its bytes.
+// catches, if the rule catches its bytes. Otherwise it has one only if it's an archive.
 pub proof fn catches_are_complete(
   state: State,
   file_id: Text,
@@ -64,7 +64,11 @@ pub proof fn catches_are_complete(
   spec is_listed = file.is_caught_by(rule_id)
   claim any contents: Contents {
     are_bytes_of(file.content, contents.bytes)
-      and is_listed == report_spec.catches(rule.looks_for, file.name, contents.bytes)
+      and if report_spec.catches(rule.looks_for, file.name, contents.bytes) {
+        is_listed
+      } else {
+        not is_listed or report_spec.is_archive(contents.bytes)
+      }
   }
 
   prove every (id, wanted) in state.checks() { id != rule_id or identical(wanted, rule.looks_for) }

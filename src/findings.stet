@@ -1,16 +1,21 @@
 // Gathers what's caught in an archive and its entries, as one finding for each rule.
+import ./report_spec { adds_to, is_from }
 import ./screener { CaughtEntry, EntryPath, Finding, Match, Reason, unopened }
 
 const entries_shown = 10
 
-pub type Findings { by_rule: Map<Text, Finding> }
+pub type Findings { by_rule: Map<Text, Finding>, pub readonly own: ProofOnly<List<Finding>> }
+  claim every first in @own { @by_rule.has(first.rule) }
+  claim every rule, finding in @by_rule { finding.rule == rule and is_from(finding, @own) }
 
 // Begins with what the rules found in the file's own bytes.
-pub fn Findings.new(take own: List<Finding>) -> Findings {
-  var by_rule = Map<Text, Finding>()
-  for finding in take own { by_rule.put(copy finding.rule, finding) }
+pub fn Findings.new(own: [Finding]) -> Findings {
+  claim identical(result.own, own)
 
-  Findings { by_rule }
+  var by_rule = Map<Text, Finding>()
+  for finding in own { by_rule.put(finding.rule, finding) }
+
+  Findings { by_rule, own: proof_only(own) }
 }
 
 pub fn Findings.add_entry(edit self, rule: Str, path: EntryPath, reason: Reason, matches: [Match]) {
@@ -32,6 +37,8 @@ pub fn Findings.add_unopened(edit self, path: EntryPath, reason: Reason) {
 
 // Returns them in the order of their rules' ids, as a plain file's are.
 pub fn Findings.finish(take self) -> List<Finding> {
+  claim adds_to(result, @own)
+
   var all = List<Finding>()
   for _, finding in take @by_rule { all.push(finding) }
 

@@ -21,8 +21,67 @@ pub spec fn is_right(report: Report, rules: [(Text, Check)], name: Str, file: [u
     }
 }
 
+// The same for a stored file. An archive's findings begin as those for its own bytes.
+pub spec fn is_right_when_stored(
+  report: Report,
+  rules: [(Text, Check)],
+  name: Str,
+  file: [u8],
+) -> Bool {
+  opaque
+  if is_archive(file) {
+    any own: Report {
+      is_right(own, rules, name, file)
+        and report.sha256 == own.sha256
+        and report.leading_bytes == own.leading_bytes
+        and adds_to(report.findings, own.findings)
+    }
+  } else {
+    is_right(report, rules, name, file)
+  }
+}
+
+pub spec fn is_archive(file: [u8]) -> Bool { file.starts_with([0x50, 0x4b, 3, 4]) }
+
+// No finding for the archive's own bytes is lost or changed, and any other is for what's in it.
+pub spec fn adds_to(all: [Finding], own: [Finding]) -> Bool {
+  (every first in own {
+    any finding in all { finding.rule == first.rule }
+  }) and every finding in all { is_from(finding, own) }
+}
+
+pub spec fn is_from(finding: Finding, own: [Finding]) -> Bool {
+  finding.rule == "unopened"
+    or (any first in own {
+      first.rule == finding.rule
+        and first.reason == finding.reason
+        and first.matches == finding.matches
+    })
+    or (is_only_inside(finding) and every first in own { first.rule != finding.rule })
+}
+
+pub spec fn is_only_inside(finding: Finding) -> Bool {
+  finding.reason is :inside and finding.matches.is_empty() and finding.entries is not none
+}
+
 pub spec fn are_same_rules(a: [(Text, Check)], b: [(Text, Check)]) -> Bool {
   (every rule in a { b.has(rule) }) and every rule in b { a.has(rule) }
+}
+
+pub proof fn order_of_rules_is_ignored(
+  report: Report,
+  a: [(Text, Check)],
+  b: [(Text, Check)],
+  name: Str,
+  file: [u8],
+) {
+  claim if are_same_rules(a, b) and is_right_when_stored(report, a, name, file) {
+    is_right_when_stored(report, b, name, file)
+  }
+
+  prove every own: Report {
+    if are_same_rules(a, b) and is_right(own, a, name, file) { is_right(own, b, name, file) }
+  }
 }
 
 pub spec fn hash_of(bytes: [u8]) -> Text { codec.hex_of(sha256.sha256_of(bytes)) }

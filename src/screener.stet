@@ -15,6 +15,13 @@ const leading_bytes_shown = 16
 
 pub fn Report.is_of_archive(self) -> Bool { @leading_bytes.starts_with("504b0304") }
 
+pub proof fn report_shows_archive(report: Report, rules: [(Text, Check)], name: Str, file: [u8]) {
+  require report_spec.is_right(report, rules, name, file)
+  claim report.is_of_archive() == report_spec.is_archive(file)
+
+  codec.hex_digits_match_bytes(file.first_items(16))
+}
+
 // A rule that caught the file, and the evidence. The last two are there if it caught any entries.
 pub data Finding {
   rule: Text,

@@ -36,7 +36,7 @@ pub spec fn is_report_on(
   opaque
   any contents: Contents {
     are_bytes_of(content, contents.bytes)
-      and report_spec.is_right(report, rules, name, contents.bytes)
+      and report_spec.is_right_when_stored(report, rules, name, contents.bytes)
   }
 }
 

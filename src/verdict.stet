@@ -35,6 +35,7 @@ pub fn Verdict.new(judge: Frozen<Judge>, file: File) -> Verdict {
   }
 
   var report = judge.screener.report(progress, file.name)
+  proof screener.report_shows_archive(report, judge.rules, file.name, progress.bytes())
   if report.is_of_archive() {
     stored = storage.vault().open_file(file.content)
     report = archive.screen(judge.screener, stored, report, archive.allowance_for(file.size()))
@@ -69,6 +70,21 @@ pub fn interrupted() -> error.Error { error.other("the screening was interrupted
 pub fn Verdict.is_current(self, now: State, file: File) -> Bool {
   claim if result {
     state.is_report_on(@report, now.checks(), file.name, file.content)
+  }
+
+  prove every contents: Contents {
+    if report_spec.are_same_rules(@judge.rules, now.checks())
+        and report_spec.is_right_when_stored(@report, @judge.rules, @name, contents.bytes) {
+      report_spec.is_right_when_stored(@report, now.checks(), @name, contents.bytes)
+    }
+  } by {
+    report_spec.order_of_rules_is_ignored(
+      @report,
+      @judge.rules,
+      now.checks(),
+      @name,
+      contents.bytes,
+    )
   }
 
   @name == file.name and @content == file.content and now.has_checks(@judge.rules)
