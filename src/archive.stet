@@ -4,7 +4,7 @@ import crc
 import ./findings { Findings }
 import ./nest { Nest }
 import ./report_spec
-import ./screener { EntryPath, Report, Screener }
+import ./screener { EntryPath, Finding, Progress, Report, Screener, report_shows_start, unopened }
 import ./source { Source, read_up_to }
 import ./zip { Entry }
 
@@ -37,6 +37,11 @@ pub fn screen<F: Source>(
       and report_spec.adds_to(result.findings, own.findings)
   }
 
+  // A walk that stopped early is caught.
+  claim if succeeds and not (any finding in result.findings { finding.rule == unopened }) {
+    Walk<F>.open(path: Frozen.of(List<Text>())) returned _
+  }
+
   var found = Findings(own.findings)
   var walk = Walk { nest: Nest(file), max_entries: allowance.entries, left: allowance }
   path = Frozen.of(List<Text>())
@@ -46,7 +51,14 @@ pub fn screen<F: Source>(
 
 // Screens the entries of the innermost archive, which is at `path`.
 fn Walk.open(edit self, screener: Screener, edit found: Findings, path: EntryPath) {
-  claim identical(found.own, old found.own)
+  claim found.keeps(old found)
+
+  // Unless something is caught as unopened, each entry in the directory has had its turn.
+  claim if succeeds and not found.has(unopened) {
+    any zip.read_entries<Nest<F>>(_, _) returned listed {
+      every one in listed { Walk<F>.screen_entry(entry: one) returned _ }
+    }
+  }
 
   if path.size >= max_depth_opened { return found.add_unopened(path, :too_deep) }
 
@@ -55,7 +67,9 @@ fn Walk.open(edit self, screener: Screener, edit found: Findings, path: EntryPat
     return found.add_unopened(path, :damaged)
   }
 
-  for entry in entries {
+  for at, entry in entries {
+    invariant every done in entries[..at] { Walk<F>.screen_entry(entry: done) returned _ }
+
     @left.entries -= 1
     if @left.entries < 0 { fail TooLarge {} }
 
@@ -71,7 +85,15 @@ fn Walk.screen_entry(
   outer_path: EntryPath,
   entry: Entry,
 ) {
-  claim identical(found.own, old found.own)
+  claim found.keeps(old found)
+
+  // No entry with any bytes is passed over: it's unpacked soundly and judged, or else it's caught.
+  claim if succeeds and entry.totals.size > 0 and not found.has(unopened) {
+    any Walk<F>.unpack(_, _, unpacked) returned some(progress) {
+      unpacked == entry
+        and any judge(_, _, _, _, judged) returned _ { judged.bytes() == progress.bytes() }
+    }
+  }
 
   full_name = read_up_to(edit @nest, entry.name_at, entry.name_size).into_text_lossy()
   path = Frozen.of(outer_path.value + [copy full_name.last_bytes(max_name_bytes)])
@@ -83,12 +105,11 @@ fn Walk.screen_entry(
   if entry.method is :other { return found.add_unopened(path, :unsupported) }
   if not entry.is_consistent { return found.add_unopened(path, :damaged) }
 
-  name = last_part(full_name)
-  match @unpack(screener, entry, name) {
+  match @unpack(screener, entry) {
     none => found.add_unopened(path, :damaged)
-    some(report) => if not is_folder {
-      add_catches(edit found, path, name, report)
-      if report.is_of_archive() { @open(screener, edit found, path) }
+    some(progress) => if not is_folder {
+      is_archive = judge(screener, edit found, path, last_part(full_name), progress)
+      if is_archive { @open(screener, edit found, path) }
     }
   }
 
@@ -100,26 +121,74 @@ fn last_part(full_name: Str) -> Str {
   full_name[slash + 1..]
 }
 
-// Enters the entry, and judges it. Returns none unless it has its recorded size and checksum.
-fn Walk.unpack(edit self, screener: Screener, entry: Entry, name: Str) -> Report? {
-  var progress = screener.start(), size = 0, checksum = u32(0)
-  has_ended = @nest.enter(entry, Int(min(entry.totals.size, u64(@left.bytes))), bytes => {
-    screener.feed(edit progress, bytes)
-    size += bytes.size
-    checksum = crc.crc32(checksum, bytes)
-  })
+// Enters the entry, and scans it. Returns none unless it has its recorded size and checksum.
+fn Walk.unpack(edit self, screener: Screener, entry: Entry) -> Progress? {
+  claim if succeeds and result is some(scanned) {
+    screener.has_made(scanned)
+      and scanned.bytes().size == entry.totals.size
+      and crc.crc32_of(0, scanned.bytes()) == entry.totals.crc
+  }
 
-  @left.bytes -= size
-  if @left.bytes < 0 { fail TooLarge {} }
-  if not has_ended or u64(size) != entry.totals.size or checksum != entry.totals.crc { return none }
-  screener.report(progress, name)
+  var progress = screener.start(), size = 0, checksum = u32(0)
+  @nest.enter(entry)
+  loop {
+    invariant screener.has_made(progress) and size == progress.bytes().size
+    invariant checksum == crc.crc32_of(0, progress.bytes()) and u64(size) <= entry.totals.size
+
+    // One byte too many shows that it's damaged or too large.
+    bytes = @nest.next(Int(min(entry.totals.size - u64(size), u64(@left.bytes))) + 1)
+    if bytes.is_empty() { break }
+    size += bytes.size
+    @left.bytes -= bytes.size
+    if @left.bytes < 0 { fail TooLarge {} }
+    if u64(size) > entry.totals.size { return none }
+    screener.feed(edit progress, bytes)
+    checksum = crc.crc32(checksum, bytes)
+  }
+
+  is_sound = @nest.has_ended() and u64(size) == entry.totals.size and checksum == entry.totals.crc
+  if is_sound { progress } else { none }
 }
 
-// A Mac keeps each file's attributes in a companion, which has that file's extension.
-fn add_catches(edit found: Findings, path: EntryPath, name: Str, report: Report) {
+// Adds what catches an entry, and returns whether it's an archive.
+fn judge(
+  screener: Screener,
+  edit found: Findings,
+  path: EntryPath,
+  name: Str,
+  progress: Progress,
+) -> Bool {
+  proved require screener.has_made(progress)
+  spec bytes = progress.bytes()
+  claim result == report_spec.is_archive(bytes) and found.keeps(old found)
+
+  // No rule that catches it is missed, and no other rule is blamed.
+  claim every (id, wanted) in screener.rules {
+    if report_spec.catches_entry(wanted, name, bytes) { found.has(id) }
+  }
+
+  claim before Findings.add_entry(_, rule, _, reason, matches) {
+    any (id, wanted) in screener.rules {
+      id == rule
+        and report_spec.catches_entry(wanted, name, bytes)
+        and report_spec.is_evidence(Finding { rule, reason, matches }, wanted, name, bytes)
+    }
+  }
+
+  report = screener.report(progress, name)
+  proof report_shows_start(report, screener.rules, name, bytes)
+
+  // A Mac keeps each file's attributes in a companion, which has that file's extension.
   is_companion = name.starts_with("._") and report.leading_bytes.starts_with("00051607")
-  for finding in report.findings {
+  for at, finding in report.findings {
+    invariant found.keeps(old found)
+    invariant every done in report.findings[..at] {
+      found.has(done.rule) or (is_companion and done.reason is :not_as_named)
+    }
+
     if is_companion and finding.reason is :not_as_named { continue }
     found.add_entry(finding.rule, path, finding.reason, finding.matches)
   }
+
+  report.is_of_archive()
 }

@@ -148,6 +148,12 @@ test "unpacking stops at the limits, and what was found is kept" {
   expect summary(bytes, Allowance { entries: each(0..=2), bytes: all }) == "unopened too_large"
 }
 
+test "an entry that runs past its recorded size is stopped there, and isn't too large" {
+  bomb = Item { ..deflated("a", List.filled(9_000, u8(0))), size: 5 }
+  expect summary(zip_of([bomb, deflated("b", plan)]), Allowance { entries: 2, bytes: 18 })
+    == "E inside, b forbidden; unopened inside, a damaged"
+}
+
 test allowance_for {
   0         => Allowance { entries: 10_000, bytes: 10_485_760 }
   100_000   => Allowance { entries: 10_000, bytes: 20_485_760 }

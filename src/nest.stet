@@ -19,36 +19,29 @@ const packed_bytes_per_step = 4 << 10
 
 pub fn Nest.new<F: Source>(take file: F) -> Nest<F> { Nest { file } }
 
-// Unpacks one of the innermost archive's stored or deflated entries, and passes its bytes to `add`.
-// Returns whether it ended soundly, after at most `max_bytes`. Until `leave`, it's what is read.
-pub fn Nest.enter<F: Source, E>(
-  edit self,
-  entry: Entry,
-  max_bytes: Int,
-  add: fn([u8]) fails E,
-) -> Bool {
+// Goes into one of the innermost archive's stored or deflated entries, until `leave`. It has to be
+// unpacked to its end by `next` before it's read.
+pub fn Nest.enter(edit self, entry: Entry) {
   packed_size = Int(entry.totals.packed_size)
 
   // Some programs call an empty entry deflated, and write no stream for it.
   is_deflated = entry.method is :deflated and packed_size > 0
   stream = if is_deflated { some(Stream(packed_size)) } else { none }
   @layers.push(Layer { data_at: entry.data_at, packed_size, stream })
+}
 
-  var size = 0
-  while size <= max_bytes {
-    bytes = @read(size, min(max_bytes + 1 - size, 64 << 10))
-    edit layer = @layers[@layers.size - 1]
-    if bytes.is_empty() {
-      layer.size = size
-      return layer.stream?.inflater.has_ended() else true
-    }
+// Unpacks from 1 to `max_bytes` more of the entry's bytes, or none if it has ended or is broken.
+pub fn Nest.next(edit self, max_bytes: Int) -> List<u8> {
+  bytes = @read(@size(), min(max_bytes, 64 << 10))
+  edit layer = @layers[@layers.size - 1]
+  layer.head.extend(bytes.first_items(head_bytes - layer.head.size))
+  layer.size += bytes.size
+  bytes
+}
 
-    layer.head.extend(bytes.first_items(head_bytes - layer.head.size))
-    size += bytes.size
-    add(bytes)
-  }
-
-  false
+// Once `next` has no more, this says whether the entry ended soundly.
+pub fn Nest.has_ended(self) -> Bool {
+  @layers[@layers.size - 1].stream?.inflater.has_ended() else true
 }
 
 pub fn Nest.leave(edit self) { @layers.pop() }

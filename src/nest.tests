@@ -4,11 +4,14 @@ import ./source { read_up_to }
 import ./zipping { Held, Item, deflated, stored, zip_of }
 
 // Enters the archive's last entry. Returns its bytes, and whether it ended soundly.
-fn Nest.enter_last(edit self, max_bytes: Int = 1 << 30) -> (List<u8>, Bool) {
-  entry = zip.read_entries(edit self, 10).last() else panic("the archive has an entry")
+fn Nest.enter_last(edit self) -> (List<u8>, Bool) {
+  @enter(zip.read_entries(edit self, 10).last() else panic("the archive has an entry"))
   var bytes = List<u8>()
-  has_ended = @enter(entry, max_bytes, more => bytes.extend(more))
-  (bytes, has_ended)
+  loop {
+    more = @next(1 << 20)
+    if more.is_empty() { return (bytes, @has_ended()) }
+    bytes.extend(more)
+  }
 }
 
 fn noise(size: Int) -> List<u8> {
@@ -45,11 +48,13 @@ test "an entry inside others reads the same from any offset, in any order" {
   }
 }
 
-test "unpacking stops one byte past the most that's wanted" {
+test "no more is unpacked than was asked for" {
   item = each(stored("a", "123456"), deflated("a", "123456"))
   var nest = Nest(Held { bytes: zip_of([item]) })
-  most = each(0..=7)
-  expect nest.enter_last(most) == (copy "123456".bytes.first_items(most + 1), most >= 6)
+  nest.enter(zip.read_entries(edit nest, 1)[0])
+  most = each(1..=7)
+  expect nest.next(most) == "123456".bytes.first_items(most)
+  expect nest.next(9) == "123456".bytes[min(most, 6)..]
 }
 
 test "an empty entry may have no stream, and any other has to end its own" {

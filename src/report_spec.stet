@@ -12,7 +12,9 @@ pub spec fn is_right(report: Report, rules: [(Text, Check)], name: Str, file: [u
   report.sha256 == hash_of(file)
     and report.leading_bytes == codec.hex_of(file.first_items(16))
     and (every (id, wanted) in rules {
-      not catches(wanted, name, file) or any finding in report.findings { finding.rule == id }
+      not catches(wanted, name, file) or any finding in report.findings {
+        finding.rule == id and is_evidence(finding, wanted, name, file)
+      }
     })
     and every finding in report.findings {
       any (id, wanted) in rules {
@@ -62,6 +64,13 @@ pub spec fn is_from(finding: Finding, own: [Finding]) -> Bool {
 
 pub spec fn is_only_inside(finding: Finding) -> Bool {
   finding.reason is :inside and finding.matches.is_empty() and finding.entries is not none
+}
+
+// An entry is caught as a file is, except that a Mac's companion needn't be what it's named.
+pub spec fn catches_entry(wanted: Check, name: Str, entry: [u8]) -> Bool {
+  is_companion = name.starts_with("._") and entry.starts_with([0, 5, 0x16, 7])
+  catches(wanted, name, entry)
+    and not (is_companion and wanted is :file_type(file_type) and is_named_as(name, file_type))
 }
 
 pub spec fn are_same_rules(a: [(Text, Check)], b: [(Text, Check)]) -> Bool {

@@ -15,9 +15,10 @@ const leading_bytes_shown = 16
 
 pub fn Report.is_of_archive(self) -> Bool { @leading_bytes.starts_with("504b0304") }
 
-pub proof fn report_shows_archive(report: Report, rules: [(Text, Check)], name: Str, file: [u8]) {
+pub proof fn report_shows_start(report: Report, rules: [(Text, Check)], name: Str, file: [u8]) {
   require report_spec.is_right(report, rules, name, file)
   claim report.is_of_archive() == report_spec.is_archive(file)
+  claim report.leading_bytes.starts_with("00051607") == file.starts_with([0, 5, 0x16, 7])
 
   codec.hex_digits_match_bytes(file.first_items(16))
 }
@@ -161,7 +162,9 @@ pub fn Screener.report(self, progress: Progress, name: Str) -> Report {
   for at, rule in @compiled {
     // No rule so far has been missed.
     invariant every (id, wanted) in @rules[..at] {
-      not catches(wanted, name, file) or any finding in findings { finding.rule == id }
+      not catches(wanted, name, file) or any finding in findings {
+        finding.rule == id and is_evidence(finding, wanted, name, file)
+      }
     }
 
     // No finding is made up.

@@ -26,6 +26,13 @@ pub type Verdict {
   claim state.is_report_on(@report, @judge.rules, @name, @content)
 
 pub fn Verdict.new(judge: Frozen<Judge>, file: File) -> Verdict {
+  // An archive's report is the one from opening it.
+  claim if succeeds and result.report.is_of_archive() {
+    any archive.screen<storage.FileReader>(_, _, _, _) returned opened {
+      identical(result.report, opened)
+    }
+  }
+
   var progress = judge.screener.start()
   for at, piece in file.content {
     invariant state.are_bytes_of(file.content[..at], progress.bytes())
@@ -35,7 +42,7 @@ pub fn Verdict.new(judge: Frozen<Judge>, file: File) -> Verdict {
   }
 
   var report = judge.screener.report(progress, file.name)
-  proof screener.report_shows_archive(report, judge.rules, file.name, progress.bytes())
+  proof screener.report_shows_start(report, judge.rules, file.name, progress.bytes())
   if report.is_of_archive() {
     stored = storage.vault().open_file(file.content)
     report = archive.screen(judge.screener, stored, report, archive.allowance_for(file.size()))
