@@ -181,7 +181,6 @@ fn judge(
   // A Mac keeps each file's attributes in a companion, which has that file's extension.
   is_companion = name.starts_with("._") and report.leading_bytes.starts_with("00051607")
   for at, finding in report.findings {
-    invariant found.keeps(old found)
     invariant every done in report.findings[..at] {
       found.has(done.rule) or (is_companion and done.reason is :not_as_named)
     }

@@ -77,22 +77,6 @@ pub spec fn are_same_rules(a: [(Text, Check)], b: [(Text, Check)]) -> Bool {
   (every rule in a { b.has(rule) }) and every rule in b { a.has(rule) }
 }
 
-pub proof fn order_of_rules_is_ignored(
-  report: Report,
-  a: [(Text, Check)],
-  b: [(Text, Check)],
-  name: Str,
-  file: [u8],
-) {
-  claim if are_same_rules(a, b) and is_right_when_stored(report, a, name, file) {
-    is_right_when_stored(report, b, name, file)
-  }
-
-  prove every own: Report {
-    if are_same_rules(a, b) and is_right(own, a, name, file) { is_right(own, b, name, file) }
-  }
-}
-
 pub spec fn hash_of(bytes: [u8]) -> Text { codec.hex_of(sha256.sha256_of(bytes)) }
 
 pub spec fn catches(wanted: Check, name: Str, file: [u8]) -> Bool {

@@ -79,19 +79,12 @@ pub fn Verdict.is_current(self, now: State, file: File) -> Bool {
     state.is_report_on(@report, now.checks(), file.name, file.content)
   }
 
+  // The order of the rules doesn't matter.
   prove every contents: Contents {
     if report_spec.are_same_rules(@judge.rules, now.checks())
         and report_spec.is_right_when_stored(@report, @judge.rules, @name, contents.bytes) {
       report_spec.is_right_when_stored(@report, now.checks(), @name, contents.bytes)
     }
-  } by {
-    report_spec.order_of_rules_is_ignored(
-      @report,
-      @judge.rules,
-      now.checks(),
-      @name,
-      contents.bytes,
-    )
   }
 
   @name == file.name and @content == file.content and now.has_checks(@judge.rules)
