@@ -110,8 +110,8 @@ data Stream {
   has_all_marks: Bool = false,
 }
 
-// Each takes about 42 KB, and an entry has at most two archives around it that are entries too.
-const max_marks = 400
+// Each takes about 42 KB, so three layers take 38 MB. That leaves room for the largest evidence.
+const max_marks = 300
 
 fn Stream.new(packed_size: Size) -> Stream {
   Stream { inflater: Inflater(packed_size), marks: [Inflater(packed_size)] }
