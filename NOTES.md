@@ -1,7 +1,10 @@
 # Notes
 
 ## Open questions
-None.
+- **Should there be a limit on the time that an archive takes?** There's none that one could reach,
+  since it would have to stay pending or get a reason that the rules don't give it. So a 6 MB
+  archive that's built to be slow takes about ten minutes of a core, and six at once hold up every
+  other new file. Counting work towards `too_large` would end that.
 
 ## Rules that must always hold
 1. Nobody is served a file until it has been checked against the current rules, or any byte that has
@@ -31,11 +34,12 @@ None.
 
 ## Other rules
 - Patterns match exact bytes: case matters, and nothing but a zip archive is unpacked or decoded.
-- A combination is several patterns that are all in one file or one entry, anywhere and in any order.
+- A combination is several patterns that are all in one file or one entry, anywhere and in any
+  order.
 - A file passes itself off as its name's last extension. The sender's Content-Type is ignored, and
   never passed on to staff.
-- An extension needn't be plain ASCII. So "a.pdf" followed by an invisible character, or spelled with
-  a look-alike letter, isn't held to the pdf rule. Its download may be named "a.pdf_".
+- An extension needn't be plain ASCII. So "a.pdf" followed by an invisible character, or spelled
+  with a look-alike letter, isn't held to the pdf rule. Its download may be named "a.pdf_".
 - Each rule is judged by itself. So a type's rule has to list every extension that shares its leading
   bytes, as zip's does docx, and a file has to satisfy every rule that lists its extension.
 - Extensions ignore ASCII case. A file with a type's leading bytes and no extension is disguised.
@@ -67,7 +71,8 @@ None.
 - An upload gets 507 while the disk has less than 256 MiB free.
 - There's no limit on all senders together, or on evidence. Enough addresses can fill the memory or
   the disk, and uploads then get 507. Evidence is kept in memory and counts against no quota: a tiny
-  file that matches the largest rulebook takes about 5 MB.
+  file that matches the largest rulebook takes about 5 MB, and a small archive up to 70 MB, and
+  several times that while it's being saved.
 - One address may begin 600 files a minute, make 12,000 requests a minute for their pieces, have
   1,000 unfinished uploads, and have 100,000 pieces in storage. An upload or a file with no pieces
   counts as one.
@@ -75,15 +80,24 @@ None.
   There may be 2,000 rules, with 65,535 bytes of patterns and signatures between them.
 
 ### Archives
-- An archive is a file or an entry that starts with hex 504b0304. Its stored and deflated entries are
-  taken in its directory's order, each followed by whatever it holds.
+- An archive is a file or an entry that starts with hex 504b0304. Its stored and deflated entries
+  are taken in its directory's order, each followed by whatever it holds.
 - Every rule judges each entry as a separate file, named by what follows its last slash or
   backslash. A folder isn't judged, and a Mac's companion entry is never `not_as_named`.
-- A rule has one finding for a file, which counts the entries that it catches and gives the first ten.
+- A rule has one finding for a file, which counts the entries that it catches and gives the first
+  ten.
 - The built-in rule `unopened` catches what's `encrypted`, `unsupported`, `damaged`, `too_deep` or
   `too_large`. It isn't listed, and can't be deleted.
 - An entry that isn't unpacked soundly and in full is judged by no other rule, and nor are a damaged
   archive's entries. An archive that's damaged or too deep is still judged by its own bytes.
-- The limits are three archives deep, 10,000 entries, and 512 MiB or 10 MiB plus 100 times the file's
-  size, whichever is less. Folders and entries that can't be opened count as entries, and an inner
-  archive's bytes count as well as those of its entries. Only bytes that are really unpacked count.
+- The limits are three archives deep, 10,000 entries, and 512 MiB or 10 MiB plus 100 times the
+  file's size, whichever is less. Folders and entries that can't be opened count as entries, and an
+  inner archive's bytes count as well as those of its entries. Only bytes that are really unpacked
+  count.
+- An entry is `damaged` as soon as it passes its recorded size. So is one whose own header differs
+  from the directory in its method, sizes or checksum, or that has bytes after its deflated stream.
+- A folder that has packed bytes which can't be unpacked is caught, since it may not be empty.
+- An archive may have padding between its entries, a comment, and up to 64 KiB after its end. It's
+  `damaged` if those hold an entry's header, if entries overlap, or if it's one of several volumes.
+- A directory of over 10,000 entries isn't checked for unlisted ones, since it's `too_large` anyway.
+- An entry's name is the one in its headers, read as UTF-8. One in an extra field is ignored.

@@ -1,8 +1,9 @@
 # Upload Quarantine Desk
 
 An HTTP service that takes files from the public, and screens them for disguised types and forbidden
-byte patterns before staff can download them. A file is `pending`, `quarantined` or `released`.
-Adding or removing a rule makes every file pending until it has been screened again.
+byte patterns before staff can download them, also inside zip archives. A file is `pending`,
+`quarantined` or `released`. Adding or removing a rule makes every file pending until it has been
+screened again.
 
 ## Running it
 
@@ -14,6 +15,9 @@ Those two settings create the first admin. The others are `HOST` (127.0.0.1), `P
 names, and put it behind a TLS proxy with `STET_BEHIND_PROXY=https`. Files' bytes are in
 `DATA/pieces`, beside the store, so a backup needs both. Once there's data, set `DATA_THERE=1`, and
 the server refuses to start without its store.
+
+On data from a build that didn't open archives, each stored archive is pending until it has been
+opened. That build can't start on the data afterwards, so take a backup first.
 
 This sends a file in two pieces, downloads it, and then adds a rule that catches it:
 
@@ -49,6 +53,39 @@ officer -X POST $URL/files/$FILE/download    # an EVIL plan
 
 Evidence gives each pattern's position in its rule, its count, and its first ten offsets from 0.
 
+## Archives
+
+A file or an entry that starts with hex 504b0304 is a zip archive, whatever its name, so that takes
+in docx, xlsx, odt, jar and apk. Its stored and deflated entries are opened, also if it's streamed
+or Zip64, and every rule judges each one as a separate file. Staff still download the original
+bytes.
+
+**These stay closed,** and are judged only by their own bytes: 7z, rar, tar, gzip, bzip2, xz, zstd,
+cab, disk images, PDF streams, the older Office formats, mail attachments, and a zip that has
+anything before its first entry, such as a self-extracting program. A `file_type` rule can ban them.
+
+A rule has one finding for a file. If it catches entries, the finding has their `entry_count`, and
+the first ten as `entries`. Its own `reason` is `inside` if it catches only entries.
+
+```json
+{"rule":"…","reason":"inside","matches":[],"entry_count":1,"entries":[{"path":["in.zip","a.txt"],
+  "reason":"forbidden","matches":[{"pattern":0,"count":1,"offsets":[3]}]}]}
+```
+
+A `path` has the last 255 bytes of each name, from the outermost entry inwards, and offsets count
+from the unpacked entry's start. An exception names the stored file's SHA-256, and covers its rule
+for everything inside.
+
+What can't be opened is caught by the built-in rule `unopened`. It has catches and exceptions like
+any other, but it isn't listed, and deleting it gets 409.
+
+| Reason | For |
+|-|-|
+| `encrypted`, `unsupported` | An entry that's encrypted, or else compressed by another method |
+| `damaged` | An entry that doesn't unpack to its recorded size and checksum. Or an archive whose directory is missing, or doesn't list exactly its entries under their own names |
+| `too_deep` | An archive inside three others |
+| `too_large` | The file, once it has over 10,000 entries at all depths, or they unpack to over 512 MiB, or to over 10 MiB plus 100 times its size. What was found until then is kept |
+
 ## Routes
 
 | Who | Route | |
@@ -74,18 +111,27 @@ A list takes `limit` and `from`, and returns `items` and `next`, which is the fo
 
 Proved, taking the libraries' store, sign-in and SHA-256 on trust:
 - A screening finds each pattern's true count and first ten offsets, wherever the file is cut into
-  pieces. It has a finding for just the rules that catch the file, by a combination or by its type,
-  and the file's true hash and leading bytes. src/report_spec.stet says what that means.
-- No route or job can save a screening unless it's that one, for the rules as they then stand, the
+  pieces. It has a finding for just the rules that catch the file's own bytes, by a combination or
+  by its type, and the file's true hash and leading bytes. src/report_spec.stet says what that
+  means.
+- An archive is always opened. That loses no finding for its own bytes and changes none of their
+  evidence, and any finding that it adds is `inside` or for `unopened`.
+- No route or job can save a screening unless it's such a one, for the rules as they then stand, the
   file's name, and bytes that have its pieces' recorded sizes and hashes.
+- Unless `unopened` catches the file, each entry that was read from a directory, and has any bytes,
+  was unpacked to its recorded size and checksum and then judged. Each rule that catches the
+  unpacked bytes gets a finding and no other does, with their true counts and offsets. Reading the
+  directory, unpacking, entries' names, going into inner archives, and that the entries' findings
+  reach the saved report are only tested.
 - The check on a download passes exactly when the file's screening is of the current version of the
   rules, and each rule that caught it has an exception for that rule and its SHA-256. So it passes
-  no file that a current rule catches without one. The route reads a file only after it has passed
-  that check, and only the one that was asked for.
+  no file whose own bytes a current rule catches without one. The route reads a file only after it
+  has passed that check, and only the one that was asked for.
 - An allowed download is recorded in the same change, for the member who made it. No record is ever
   removed, nor its file, and its name and first time never change.
-- When `pending` is 0, no file is pending. A file that isn't pending has a finding for a rule just
-  if that rule catches it, and a file's list of downloaders leaves out no record.
+- When `pending` is 0, no file is pending. A file that isn't pending has a finding for a rule if
+  that rule catches its own bytes, and otherwise only if it's an archive. A file's list of
+  downloaders leaves out no record.
 - Every change to the rules gives them a new version. Rules, and files' names and pieces, are never
   edited.
 - An exception releases no file with another SHA-256, and none that another rule still holds.
@@ -103,11 +149,17 @@ Checked as the server runs, and not proved:
 - No change may add an upload or a file that counts against no quota.
 - A download sends a byte only once its piece has been read through and found to have its recorded
   hash. So a piece of over 1 MiB is read twice, and the second reading is checked against the first.
+  An archive is unpacked only from bytes that were checked in the same way.
 
 Only tested:
 - That the jobs do run, so that every file gets screened again, despite crashes, disk faults and
   races.
 - That the catches route pages through all of a rule's catches, against a plain model of the server.
+- That an archive's entries are found, named, unpacked and limited as described above. That's
+  against a plain walk of drawn archives, and against what Python and zlib write.
+- That no archive crashes the desk or stays pending, and that unpacking takes under 100 MB. That's
+  on changed archives, and on the largest and slowest that we could build.
+- That an earlier build's archives are screened again, on that build's own data and despite crashes.
 - That a piece's recorded size and hash are those of the bytes that arrived.
 - That a start on a missing or an older store erases nothing that was accepted.
 - That a sender's bytes on the disk stay within their quota, against a model. A body isn't counted
@@ -117,4 +169,4 @@ Only tested:
   out timing, and a full quota, which does show that a file was deleted (see NOTES.md).
 - Who may read what, and that replies show what's stored.
 - The largest files and patterns, and damaged ones, on the built server. The scripts in test/ need
-  Python, and slow/near_misses.sh, which the gate doesn't run, tries the slowest input.
+  Python. Those in slow/, which the gate doesn't run, try the slowest inputs.

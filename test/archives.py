@@ -176,7 +176,8 @@ def try_the_slowest_stream():
     chunks = [inner[at : at + 1_000] for at in range(0, len(inner), 1_000)]
     filler = empty_blocks * ((450 if IS_FULL_SIZE else 2) * MIB // len(chunks) // len(empty_blocks))
     sizes = [struct.pack("<HH", len(chunk), len(chunk) ^ 0xFFFF) for chunk in chunks]
-    packed = b"".join(filler + b"\0" + size + chunk for size, chunk in zip(sizes, chunks)) + b"\3\0"
+    blocks = [filler + b"\0" + size + chunk for size, chunk in zip(sizes, chunks)]
+    packed = b"".join(blocks) + b"\3\0"
     padding = random.Random(1).randbytes(5 * MIB)
     assert screen(zip_of([("2.zip", zip_around(inner, packed)), ("padding", padding)])) == {}
 
