@@ -3,7 +3,7 @@
 ## Open questions
 - **Should there be a limit on the time that an archive takes?** There's none that one could reach,
   since it would have to stay pending or get a reason that the rules don't give it. So a 6 MB
-  archive that's built to be slow takes about ten minutes of a core, and six at once hold up every
+  archive that's built to be slow takes about 7 minutes of a core, and six at once hold up every
   other new file. Counting work towards `too_large` would end that.
 
 ## Rules that must always hold
