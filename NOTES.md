@@ -1,10 +1,9 @@
 # Notes
 
 ## Open questions
-- **Should there be a limit on the time that an archive takes?** There's none that one could reach,
-  since it would have to stay pending or get a reason that the rules don't give it. So a 6 MB
-  archive that's built to be slow takes about 7 minutes of a core, and six at once hold up every
-  other new file. Counting work towards `too_large` would end that.
+- **Should renaming release a file that was sent under the wrong name?** It doesn't, since any
+  member could then let out a program that was sent as `invoice.pdf`, with no officer's exception.
+  So a real PDF that was sent as `scan0001` needs an exception too, even once it's `scan0001.pdf`.
 
 ## Rules that must always hold
 1. Nobody is served a file until it has been checked against the current rules, or any byte that has
@@ -31,13 +30,23 @@
 14. No archive, however it's built, crashes the desk or stays pending because of what's in it.
 15. Unpacking takes under 100 MB of memory for each file, leaves nothing on disk, and counts against
     no quota.
+16. Renaming never changes a file's bytes or its `sent_as`.
+17. A rename that was answered with 200 survives a crash.
+18. Renaming gets no file past rules 1 and 2: a rule catches a file if it does so under its `sent_as`
+    or under its current name.
 
 ## Other rules
 - Patterns match exact bytes: case matters, and nothing but a zip archive is unpacked or decoded.
 - A combination is several patterns that are all in one file or one entry, anywhere and in any
   order.
-- A file passes itself off as its name's last extension. The sender's Content-Type is ignored, and
-  never passed on to staff.
+- A file passes itself off as its name's last extension, and as that of its `sent_as`. The sender's
+  Content-Type is ignored, and never passed on to staff.
+- Any member may rename a file, whatever its status, and any number of times. Two files may share a
+  name, and the entries inside an archive keep theirs.
+- A rename that changes the extension makes the file pending until it has been screened again. Any
+  other leaves its status as it was.
+- The names that a file had in between aren't kept or judged. So renaming it back undoes a catch
+  that a rename caused, and a list of downloaders doesn't say which name each of them got.
 - An extension needn't be plain ASCII. So "a.pdf" followed by an invisible character, or spelled
   with a look-alike letter, isn't held to the pdf rule. Its download may be named "a.pdf_".
 - Each rule is judged by itself. So a type's rule has to list every extension that shares its leading
@@ -53,12 +62,13 @@
 - A download is recorded before it's sent, so it's listed even if it broke off. One that has begun
   when a rule is added runs to its end. A removed member stays on the list.
 - A file is kept until an officer deletes it. One that anybody has downloaded can't be deleted, even
-  if its bytes are lost. After the next change to the rules such a file is pending until it's
-  restored, so no rule's `pending` reaches 0, and only its evidence lists who has it.
+  if its bytes are lost. After the next change to the rules or to its extension, such a file is
+  pending until it's restored, so no rule's `pending` reaches 0, and only its evidence lists who
+  has it.
 - A stored file that can't be read stays pending, and is tried again until it can be. If it was
   damaged after its release, its download fails or breaks off before the first damaged byte.
 - A file's name has 1 to 255 bytes. It can't have control characters, direction marks, any of
-  `/\:*?"<>|`, whitespace at either end, or a final dot.
+  `/\:*?"<>|`, whitespace at either end, or a final dot. That goes for a new name too.
 - A body gets 403 as soon as it would pass the quota, along with the sender's others that are still
   arriving.
 - A piece may be sent again with the same bytes, even at a full quota. An upload that isn't finished
@@ -94,6 +104,7 @@
   file's size, whichever is less. Folders and entries that can't be opened count as entries, and an
   inner archive's bytes count as well as those of its entries. Only bytes that are really unpacked
   count.
+- There's no limit on the time that an archive takes, so none is caught for being slow.
 - An entry is `damaged` as soon as it passes its recorded size. So is one whose own header differs
   from the directory in its method, sizes or checksum, or that has bytes after its deflated stream.
 - A folder that has packed bytes which can't be unpacked is caught, since it may not be empty.
