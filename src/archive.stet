@@ -171,12 +171,12 @@ fn judge(
     any (id, wanted) in screener.rules {
       id == rule
         and report_spec.catches_entry(wanted, name, bytes)
-        and report_spec.is_evidence(Finding { rule, reason, matches }, wanted, name, bytes)
+        and report_spec.is_evidence(Finding { rule, reason, matches }, wanted, [name], bytes)
     }
   }
 
-  report = screener.report(progress, name)
-  proof report_shows_start(report, screener.rules, name, bytes)
+  report = screener.report(progress, [name])
+  proof report_shows_start(report, screener.rules, [name], bytes)
 
   // A Mac keeps each file's attributes in a companion, which has that file's extension.
   is_companion = name.starts_with("._") and report.leading_bytes.starts_with("00051607")

@@ -20,7 +20,7 @@ fn findings_in(
   screener = Screener(sample_rules.map(((id, text)) => ("{id}", json.decode<Check>(text))))
   var progress = screener.start()
   screener.feed(edit progress, bytes)
-  own = screener.report(progress, "a.zip")
+  own = screener.report(progress, ["a.zip"])
   screen(
     screener,
     Held { bytes, piece_size },

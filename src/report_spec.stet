@@ -7,18 +7,18 @@ import ./matcher
 import ./screener { Finding, Report }
 
 // The report names the file's bytes, and has a finding for just the rules that catch it.
-pub spec fn is_right(report: Report, rules: [(Text, Check)], name: Str, file: [u8]) -> Bool {
+pub spec fn is_right(report: Report, rules: [(Text, Check)], names: [Text], file: [u8]) -> Bool {
   opaque
   report.sha256 == hash_of(file)
     and report.leading_bytes == codec.hex_of(file.first_items(16))
     and (every (id, wanted) in rules {
-      not catches(wanted, name, file) or any finding in report.findings {
-        finding.rule == id and is_evidence(finding, wanted, name, file)
+      not catches(wanted, names, file) or any finding in report.findings {
+        finding.rule == id and is_evidence(finding, wanted, names, file)
       }
     })
     and every finding in report.findings {
       any (id, wanted) in rules {
-        finding.rule == id and is_evidence(finding, wanted, name, file)
+        finding.rule == id and is_evidence(finding, wanted, names, file)
       }
     }
 }
@@ -27,19 +27,19 @@ pub spec fn is_right(report: Report, rules: [(Text, Check)], name: Str, file: [u
 pub spec fn is_right_when_stored(
   report: Report,
   rules: [(Text, Check)],
-  name: Str,
+  names: [Text],
   file: [u8],
 ) -> Bool {
   opaque
   if is_archive(file) {
     any own: Report {
-      is_right(own, rules, name, file)
+      is_right(own, rules, names, file)
         and report.sha256 == own.sha256
         and report.leading_bytes == own.leading_bytes
         and adds_to(report.findings, own.findings)
     }
   } else {
-    is_right(report, rules, name, file)
+    is_right(report, rules, names, file)
   }
 }
 
@@ -69,7 +69,7 @@ pub spec fn is_only_inside(finding: Finding) -> Bool {
 // An entry is caught as a file is, except that a Mac's companion needn't be what it's named.
 pub spec fn catches_entry(wanted: Check, name: Str, entry: [u8]) -> Bool {
   is_companion = name.starts_with("._") and entry.starts_with([0, 5, 0x16, 7])
-  catches(wanted, name, entry)
+  catches(wanted, [name], entry)
     and not (is_companion and wanted is :file_type(file_type) and is_named_as(name, file_type))
 }
 
@@ -79,16 +79,19 @@ pub spec fn are_same_rules(a: [(Text, Check)], b: [(Text, Check)]) -> Bool {
 
 pub spec fn hash_of(bytes: [u8]) -> Text { codec.hex_of(sha256.sha256_of(bytes)) }
 
-pub spec fn catches(wanted: Check, name: Str, file: [u8]) -> Bool {
+// A file that has several names is caught if it would be under any one of them.
+pub spec fn catches(wanted: Check, names: [Text], file: [u8]) -> Bool {
   match wanted {
     :forbidden(patterns) => every pattern in patterns { contains(file, bytes_of(pattern)) }
-    :file_type(file_type) => starts_as(file, file_type) != is_named_as(name, file_type)
+    :file_type(file_type) => any name in names {
+      starts_as(file, file_type) != is_named_as(name, file_type)
+    }
   }
 }
 
 // The rule catches the file, and the finding says truly why and where.
-pub spec fn is_evidence(finding: Finding, wanted: Check, name: Str, file: [u8]) -> Bool {
-  catches(wanted, name, file) and match wanted {
+pub spec fn is_evidence(finding: Finding, wanted: Check, names: [Text], file: [u8]) -> Bool {
+  catches(wanted, names, file) and match wanted {
     :forbidden(patterns) => finding.reason is :forbidden
       and finding.matches.size == patterns.size
       and every index, found in finding.matches {
@@ -97,7 +100,7 @@ pub spec fn is_evidence(finding: Finding, wanted: Check, name: Str, file: [u8]) 
           and found.count == offsets.size
           and found.offsets == offsets.first_items(10)
       }
-    :file_type(file_type) => if is_named_as(name, file_type) {
+    :file_type(file_type) => if not starts_as(file, file_type) {
       finding.reason is :not_as_named and finding.matches.is_empty()
     } else {
       finding.reason is :disguised

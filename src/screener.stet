@@ -15,8 +15,8 @@ const leading_bytes_shown = 16
 
 pub fn Report.is_of_archive(self) -> Bool { @leading_bytes.starts_with("504b0304") }
 
-pub proof fn report_shows_start(report: Report, rules: [(Text, Check)], name: Str, file: [u8]) {
-  require report_spec.is_right(report, rules, name, file)
+pub proof fn report_shows_start(report: Report, rules: [(Text, Check)], names: [Text], file: [u8]) {
+  require report_spec.is_right(report, rules, names, file)
   claim report.is_of_archive() == report_spec.is_archive(file)
   claim report.leading_bytes.starts_with("00051607") == file.starts_with([0, 5, 0x16, 7])
 
@@ -151,10 +151,10 @@ pub fn Screener.feed(self, edit progress: Progress, piece: [u8]) {
   @matcher.feed(edit progress.scan, piece)
 }
 
-// Judges the file called `name`, once all of its pieces have been fed.
-pub fn Screener.report(self, progress: Progress, name: Str) -> Report {
+// Judges a file under each of its names, once all of its pieces have been fed.
+pub fn Screener.report(self, progress: Progress, names: [Text]) -> Report {
   proved require @has_made(progress)
-  claim report_spec.is_right(result, @rules, name, progress.bytes())
+  claim report_spec.is_right(result, @rules, names, progress.bytes())
 
   found = @matcher.occurrences(progress.scan)
   spec file = progress.bytes()
@@ -162,23 +162,24 @@ pub fn Screener.report(self, progress: Progress, name: Str) -> Report {
   for at, rule in @compiled {
     // No rule so far has been missed.
     invariant every (id, wanted) in @rules[..at] {
-      not catches(wanted, name, file) or any finding in findings {
-        finding.rule == id and is_evidence(finding, wanted, name, file)
+      not catches(wanted, names, file) or any finding in findings {
+        finding.rule == id and is_evidence(finding, wanted, names, file)
       }
     }
 
     // No finding is made up.
     invariant every finding in findings {
       any (id, wanted) in @rules {
-        finding.rule == id and is_evidence(finding, wanted, name, file)
+        finding.rule == id and is_evidence(finding, wanted, names, file)
       }
     }
 
     spec wanted = @rules[at].1
     verdict = match rule.test {
       :combination(first, end) =>
-        judge_combination(rule.id, found[first..end], proof_only(wanted), name, proof_only(file))
-      :file_type(file_type) => judge_type(rule.id, file_type, progress.head, name, proof_only(file))
+        judge_combination(rule.id, found[first..end], proof_only(wanted), names, proof_only(file))
+      :file_type(file_type) =>
+        judge_type(rule.id, file_type, progress.head, names, proof_only(file))
     }
 
     if verdict is some(finding) { findings.push(finding) }
@@ -191,10 +192,10 @@ pub fn Screener.report(self, progress: Progress, name: Str) -> Report {
   }
 }
 
-spec fn is_verdict(verdict: Finding?, rule: Str, wanted: Check, name: Str, file: [u8]) -> Bool {
+spec fn is_verdict(verdict: Finding?, rule: Str, wanted: Check, names: [Text], file: [u8]) -> Bool {
   match verdict {
-    some(finding) => finding.rule == rule and is_evidence(finding, wanted, name, file)
-    none => not catches(wanted, name, file)
+    some(finding) => finding.rule == rule and is_evidence(finding, wanted, names, file)
+    none => not catches(wanted, names, file)
   }
 }
 
@@ -202,7 +203,7 @@ fn judge_combination(
   rule: Str,
   found: [Occurrences],
   wanted: ProofOnly<Check>,
-  name: Str,
+  names: [Text],
   file: ProofOnly<List<u8>>,
 ) -> Finding? {
   proved require wanted is :forbidden(patterns)
@@ -211,7 +212,7 @@ fn judge_combination(
       found[index].sums_up(matcher.offsets_of(bytes_of(pattern), file))
     }
 
-  claim is_verdict(result, rule, wanted, name, file)
+  claim is_verdict(result, rule, wanted, names, file)
 
   if found.any(pattern => pattern.count == 0) { return none }
   matches = List.filled_by(found.size, pattern => {
@@ -225,24 +226,23 @@ fn judge_type(
   rule: Str,
   file_type: FileType,
   head: [u8],
-  name: Str,
+  names: [Text],
   file: ProofOnly<List<u8>>,
 ) -> Finding? {
   proved require head == file.first_items(checks.max_pattern_bytes)
-  claim is_verdict(result, rule, :file_type(file_type), name, file)
+  claim is_verdict(result, rule, :file_type(file_type), names, file)
+
+  signature = file_type.starts_with.find_where(signature => has_signature(head, signature, file))
+  if names.all(name => is_named_as(name, file_type) == (signature is not none)) { return none }
+  pattern = signature else return Finding { rule, reason: :not_as_named, matches: [] }
+  Finding { rule, reason: :disguised, matches: [Match { pattern, count: 1, offsets: [0] }] }
+}
+
+fn is_named_as(name: Str, file_type: FileType) -> Bool {
+  claim result == report_spec.is_named_as(name, file_type)
 
   extension = file_name.extension(name)
-  is_named_so = file_type.extensions.any(listed => is_extension_of(name, extension, listed))
-  signature = file_type.starts_with.find_where(signature => has_signature(head, signature, file))
-  match (signature, is_named_so) {
-    (some(pattern), false) => Finding {
-      rule,
-      reason: :disguised,
-      matches: [Match { pattern, count: 1, offsets: [0] }],
-    }
-    (none, true) => Finding { rule, reason: :not_as_named, matches: [] }
-    (some(_), true) | (none, false) => none
-  }
+  file_type.extensions.any(listed => is_extension_of(name, extension, listed))
 }
 
 fn is_extension_of(name: Str, extension: Str, listed: checks.Extension) -> Bool {

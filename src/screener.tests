@@ -6,28 +6,30 @@ const sample_rules = [
   ("video", `{"file_type":{"starts_with":["????????66747970"],"extensions":["mp4","mov"]}}`),
 ]
 
-fn screen(name: Str, pieces: [Str]) -> Report {
+fn screen(names: [Text], pieces: [Str]) -> Report {
   screener = Screener(sample_rules.map(((id, text)) => ("{id}", json.decode<Check>(text))))
   var progress = screener.start()
   for piece in pieces { screener.feed(edit progress, piece) }
 
-  screener.report(progress, name)
+  screener.report(progress, names)
 }
 
-fn verdict(name: Str, contents: Str) -> Text {
-  screen(name, [contents]).findings.map(found => "{found.rule} {found.reason.name}").join(", ")
+fn verdict(name: Str, contents: Str) -> Text { verdict_under([name], contents) }
+
+fn verdict_under(names: [Text], contents: Str) -> Text {
+  screen(names, [contents]).findings.map(found => "{found.rule} {found.reason.name}").join(", ")
 }
 
 test "a forbidden string is caught, with its offsets" {
   matches: List<Match> = [Match { pattern: 0, count: 2, offsets: [2, 8] }]
-  expect screen("a.txt", ["a EICAR EICAR"]).findings
+  expect screen(["a.txt"], ["a EICAR EICAR"]).findings
     == [Finding { rule: "eicar", reason: :forbidden, matches }]
   expect verdict("a.txt", "eicar EICA R") == ""
 }
 
 test "a combination needs all of its patterns, in any order" {
   expect verdict("a.doc", each("AutoOpen AutoOpen", "Shell")) == ""
-  found = screen("a.doc", ["Shell AutoOpen"]).findings
+  found = screen(["a.doc"], ["Shell AutoOpen"]).findings
   expect found.map(finding => finding.rule) == ["macro"]
   expect found[0].matches.map(one => (one.pattern, one.offsets)) == [(0, [6]), (1, [0])]
 }
@@ -40,8 +42,16 @@ test "a file's name and leading bytes have to agree" {
   expect verdict("a.txt", each("", "see %PDF")) == ""
 }
 
+test "a file with two names has to agree with both, and a rule still has one finding" {
+  names: List<Text> = each(["a.pdf", "b.txt"], ["b.txt", "a.pdf"])
+  expect verdict_under(names, "%PDF-1.7") == "pdf disguised"
+  expect verdict_under(names, "EICAR") == "eicar forbidden, pdf not_as_named"
+  expect verdict_under(["a.doc", "b.txt"], "%PDF-1.7") == "pdf disguised"
+  expect verdict_under(["a.mp4", "b.mov"], "1234ftyp") == ""
+}
+
 test "a type with no extensions is banned, and the evidence says which signature matched" {
-  found = screen(each("a.exe", "a"), ["MZ.."]).findings
+  found = screen([each("a.exe", "a")], ["MZ.."]).findings
   expect found.size == 1 and found[0].matches == [Match { pattern: 1, count: 1, offsets: [0] }]
 }
 
@@ -52,15 +62,15 @@ test "passing as one type doesn't hide another" {
 
 test "the report is the same wherever the file is cut" {
   file = "MZ..ftypShell EICAR AutoOpen"
-  whole = screen("a.txt", [file])
+  whole = screen(["a.txt"], [file])
   expect whole.findings.size == 4
   first = each(0..=28)
   second = each(first..=28)
-  expect screen("a.txt", [file[..first], file[first..second], file[second..]]) == whole
+  expect screen(["a.txt"], [file[..first], file[first..second], file[second..]]) == whole
 }
 
 test "the report names the file's bytes" {
-  report = screen("a.txt", ["a", "bc"])
+  report = screen(["a.txt"], ["a", "bc"])
   expect report.sha256 == "ba7816bf8f01cfea414140de5dae2223b00361a396177a9cb410ff61f20015ad"
   expect report.leading_bytes == "616263"
 }
@@ -126,9 +136,11 @@ fn judge_plainly(rule: Str, drawn: DrawnRule, name: [Ending], file: [Symbol]) ->
   }
 }
 
+type DrawnNames = List<Endings> where 1 <= it.size <= 2
+
 test "any set of rules finds what each of them would by itself" (
   drawn: List<DrawnRule>,
-  name: Endings,
+  names: DrawnNames,
   parts: List<List<Symbol>>,
 ) {
   screener = Screener(List.filled_by(drawn.size, id => ("{id}", to_check(drawn[id]))))
@@ -140,10 +152,12 @@ test "any set of rules finds what each of them would by itself" (
   file = parts.flat_map(part => part)
   var expected = List<Finding>()
   for id, rule in drawn {
-    if judge_plainly("{id}", rule, name, file) is some(finding) { expected.push(finding) }
+    under_each = names.filter_map(name => judge_plainly("{id}", rule, name, file))
+    expected.extend(under_each.first_items(1))
   }
 
-  expect screener.report(progress, name.map(ending => ending.text).join(".")).findings == expected
+  spelled = names.map(name => name.map(ending => ending.text).join("."))
+  expect screener.report(progress, spelled).findings == expected
 }
 
 test "the longest signature is judged by its last byte, across pieces" {
@@ -153,5 +167,5 @@ test "the longest signature is judged by its last byte, across pieces" {
   var progress = screener.start()
   for piece in ["a".repeat(300), "a".repeat(211) + last] { screener.feed(edit progress, piece) }
 
-  expect screener.report(progress, "a").findings.is_empty() == not last.starts_with("!")
+  expect screener.report(progress, ["a"]).findings.is_empty() == not last.starts_with("!")
 }

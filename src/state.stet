@@ -26,17 +26,17 @@ pub spec fn are_bytes_of(content: [Piece], bytes: [u8]) -> Bool {
 
 pub spec data Contents { bytes: List<u8> }
 
-// The report is the right one for these rules, and for a file with this name and these pieces.
+// The report is the right one for these rules, and for a file with these names and pieces.
 pub spec fn is_report_on(
   report: Report,
   rules: [(Text, Check)],
-  name: Str,
+  names: [Text],
   content: [Piece],
 ) -> Bool {
   opaque
   any contents: Contents {
     are_bytes_of(content, contents.bytes)
-      and report_spec.is_right_when_stored(report, rules, name, contents.bytes)
+      and report_spec.is_right_when_stored(report, rules, names, contents.bytes)
   }
 }
 
@@ -98,6 +98,9 @@ pub ScreeningV1 is store.Row
 
 // One before the first version of the rules.
 const no_version = -1
+
+// The names that the rules judge it under.
+pub fn File.names(self) -> List<Text> { [@name] }
 
 pub fn File.size(self) -> Int { @content.sum(piece => piece.size) }
 
@@ -212,7 +215,7 @@ pub spec fn State.is_valid(self) -> Bool {
     if @files.row(id) is some(file) and file.screening is some(screening) {
       screening.rules_version < @rules_version
         or (screening.rules_version == @rules_version
-          and is_report_on(screening.report, @checks(), file.name, file.content))
+          and is_report_on(screening.report, @checks(), file.names(), file.content))
     }
   }
 }
@@ -238,7 +241,7 @@ pub proof fn served_files_are_clear(state: State, id: Text) {
   claim if state.files.row(id) is some(file) and state.may_serve(file) {
     any contents: Contents {
       are_bytes_of(file.content, contents.bytes) and every (rule, wanted) in state.checks() {
-        not report_spec.catches(wanted, file.name, contents.bytes)
+        not report_spec.catches(wanted, [file.name], contents.bytes)
           or state.exceptions.row((rule, report_spec.hash_of(contents.bytes))) is not none
       }
     }

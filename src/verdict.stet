@@ -19,11 +19,11 @@ pub fn Judge.new(take rules: List<(Text, Check)>) -> Judge {
 
 pub type Verdict {
   judge: Frozen<Judge>,
-  name: Text,
+  names: List<Text>,
   content: List<Piece>,
   pub readonly report: Report,
 }
-  claim state.is_report_on(@report, @judge.rules, @name, @content)
+  claim state.is_report_on(@report, @judge.rules, @names, @content)
 
 pub fn Verdict.new(judge: Frozen<Judge>, file: File) -> Verdict {
   // An archive's report is the one from opening it.
@@ -41,14 +41,14 @@ pub fn Verdict.new(judge: Frozen<Judge>, file: File) -> Verdict {
     prove file.content[..at + 1][..at] == file.content[..at]
   }
 
-  var report = judge.screener.report(progress, file.name)
-  proof screener.report_shows_start(report, judge.rules, file.name, progress.bytes())
+  var report = judge.screener.report(progress, file.names())
+  proof screener.report_shows_start(report, judge.rules, file.names(), progress.bytes())
   if report.is_of_archive() {
     stored = storage.vault().open_file(file.content)
     report = archive.screen(judge.screener, stored, report, archive.allowance_for(file.size()))
   }
 
-  Verdict { judge, name: file.name, content: file.content, report }
+  Verdict { judge, names: file.names(), content: file.content, report }
 }
 
 const bytes_per_turn = 64 << 10
@@ -76,16 +76,16 @@ pub fn interrupted() -> error.Error { error.other("the screening was interrupted
 // Whether it was made from this very file, and from the rules as they now stand.
 pub fn Verdict.is_current(self, now: State, file: File) -> Bool {
   claim if result {
-    state.is_report_on(@report, now.checks(), file.name, file.content)
+    state.is_report_on(@report, now.checks(), file.names(), file.content)
   }
 
   // The order of the rules doesn't matter.
   prove every contents: Contents {
     if report_spec.are_same_rules(@judge.rules, now.checks())
-        and report_spec.is_right_when_stored(@report, @judge.rules, @name, contents.bytes) {
-      report_spec.is_right_when_stored(@report, now.checks(), @name, contents.bytes)
+        and report_spec.is_right_when_stored(@report, @judge.rules, @names, contents.bytes) {
+      report_spec.is_right_when_stored(@report, now.checks(), @names, contents.bytes)
     }
   }
 
-  @name == file.name and @content == file.content and now.has_checks(@judge.rules)
+  @names == file.names() and @content == file.content and now.has_checks(@judge.rules)
 }
