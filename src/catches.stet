@@ -64,7 +64,7 @@ pub proof fn catches_are_complete(
   spec is_listed = file.is_caught_by(rule_id)
   claim any contents: Contents {
     are_bytes_of(file.content, contents.bytes)
-      and if report_spec.catches(rule.looks_for, [file.name], contents.bytes) {
+      and if report_spec.catches(rule.looks_for, [file.sent_as(), file.name], contents.bytes) {
         is_listed
       } else {
         not is_listed or report_spec.is_archive(contents.bytes)

@@ -7,6 +7,15 @@ pub fn with_server(scene: fn()) {
   scenarios.run(main.main, settings: ["ADMIN_NAME=root", "ADMIN_PASSWORD=root password"], scene)
 }
 
+// The scene starts the server, on an earlier build's data folder. It fakes the hashing of
+// passwords, so it has an admin of its own, Olga.
+pub fn with_data(folder: [(Str, [u8])], scene: fn()) {
+  named = folder.map(((name, bytes)) => ("data/{name}", bytes))
+  files = named.map(file => (file.0[..], file.1))
+  settings = ["ADMIN_NAME=olga", "ADMIN_PASSWORD=olga password"]
+  scenarios.run(main.main, autostart: false, settings: settings, files: files, scene)
+}
+
 pub fn log_in(name: Str) -> TestClient {
   as_user(name)
     .with_login(anonymous().post("/login", "name={name}&password={name}+password", :form))

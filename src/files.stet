@@ -24,6 +24,7 @@ pub fn add_routes(edit router: http.Router<Text>) {
 pub data FileView {
   id: Text,
   name: Text,
+  sent_as: Text,
   size: Int,
   sha256: Text?,
   received_at: Moment,
@@ -36,6 +37,7 @@ pub fn view(state: State, id: Str, file: File) -> FileView {
   FileView {
     id,
     name: file.name,
+    sent_as: file.sent_as(),
     size: file.size(),
     sha256: file.screening?.report.sha256,
     received_at: file.received_at,

@@ -80,7 +80,14 @@ pub data File {
   received_at: Moment,
   screening: Screening? = none,  // the latest, which may be out of date
   is_queued: Bool = false,       // whether there's a job to screen it
+  first_name: FileName? = none,  // what it was sent as, once it has been renamed
 }
+
+pub fn File.sent_as(self) -> Str { @first_name else @name }
+
+// The names that the rules judge it under. A rename mustn't hide how it was disguised as it
+// arrived, nor have it served under a name that a rule catches.
+pub fn File.names(self) -> List<Text> { [@sent_as(), @name] }
 
 pub data Screening { rules_version: Int, report: Report }
 
@@ -98,9 +105,6 @@ pub ScreeningV1 is store.Row
 
 // One before the first version of the rules.
 const no_version = -1
-
-// The names that the rules judge it under.
-pub fn File.names(self) -> List<Text> { [@name] }
 
 pub fn File.size(self) -> Int { @content.sum(piece => piece.size) }
 
@@ -235,13 +239,14 @@ pub spec fn State.may_serve(self, file: File) -> Bool {
 }
 
 // The harm that the desk is for: whatever the stored reports say, a file that may be served has
-// bytes that no current rule catches, unless that rule has an exception for those bytes.
+// bytes that no current rule catches under the name that it was sent or is served as, unless that
+// rule has an exception for those bytes.
 pub proof fn served_files_are_clear(state: State, id: Text) {
   require state.is_valid()
   claim if state.files.row(id) is some(file) and state.may_serve(file) {
     any contents: Contents {
       are_bytes_of(file.content, contents.bytes) and every (rule, wanted) in state.checks() {
-        not report_spec.catches(wanted, [file.name], contents.bytes)
+        not report_spec.catches(wanted, [file.sent_as(), file.name], contents.bytes)
           or state.exceptions.row((rule, report_spec.hash_of(contents.bytes))) is not none
       }
     }

@@ -4,7 +4,6 @@ import json
 import sha256
 import server/scenarios { TestClient, anonymous, becomes_true, kill, main_host, start, wait }
 import ./desk { excuse, fetch, forbid, hire, log_in, send, settled_status, with_server }
-import ./main
 import ./zipping { Item, Style, deflated, zip_of }
 
 const plan = "an EVIL plan"
@@ -149,14 +148,6 @@ const old_docx = "06646534f886683753dba9edcdc5bc9e"
 const old_zip = "06646534f89608846d22553579fc6ca9"
 const old_text = "06646534f8a990e1bf85fd53977e826e"
 
-// A scene fakes the hashing of passwords, so it needs an admin of its own.
-fn with_old_data(scene: fn()) {
-  named = old_data.map(((name, bytes)) => ("data/{name}", bytes))
-  files = named.map(file => (file.0[..], file.1))
-  settings = ["ADMIN_NAME=olga", "ADMIN_PASSWORD=olga password"]
-  scenarios.run(main.main, autostart: false, settings: settings, files: files, scene)
-}
-
 fn expect_old_docx_caught() {
   olga = log_in("olga")
   expect becomes_true(15m, () => {
@@ -175,7 +166,7 @@ fn expect_old_docx_caught() {
 
 test "an earlier build's archives are pending until they're opened, and no other file is"
     with scenarios {
-  with_old_data(() => {
+  desk.with_data(old_data, () => {
     // No archive can be screened while the pieces are away.
     pieces = old_data.filter(((name, _)) => name.starts_with("pieces/"))
     for (name, _) in pieces {
@@ -204,7 +195,7 @@ test "an earlier build's archives are pending until they're opened, and no other
 test "whatever fails as it first starts, an earlier build's archive is caught with its downloaders"
     with scenarios {
   set_time_limit(5m)
-  with_old_data(() => {
+  desk.with_data(old_data, () => {
     simulate(() => {
       start([])
       wait(1s)

@@ -1,0 +1,1 @@
+2Ыє†кЌУNP­Bsі‹mHХ‡ћ`ЩЭ¶1ИѓONMфи
