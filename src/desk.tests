@@ -64,6 +64,10 @@ pub fn settled_status(member: TestClient, id: Str) -> Text {
 
 pub fn fetch(member: TestClient, id: Str) -> Reply { member.post("/files/{id}/download", "") }
 
+pub fn set_name(member: TestClient, id: Str, name: Str) -> Reply {
+  member.put("/files/{id}/name", json.object().put("name", name).finish())
+}
+
 // Asks for an exception to a rule, for the bytes of a file that has been screened.
 pub fn excuse(by: TestClient, rule: Str, file: Str) -> Reply {
   sha256 = by.get("/files/{file}").text_at("sha256")

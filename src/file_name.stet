@@ -1,4 +1,5 @@
-// The name that a sender gives a file. Its extension says what the file passes itself off as.
+// The name that a sender or a member gives a file. Its extension says what the file passes itself
+// off as.
 import unicode
 
 // A name that staff will see, and save the file under. A download may have _ in place of an odd

@@ -2,16 +2,20 @@
 import error
 import json { Json }
 import server/http { Request, Response, SignedIn }
+import server/saved_state { Tx }
 import server/verbs { Verbs }
+import ./file_name { FileName }
 import ./paging { Page, PageSize }
 import ./roles { Officer }
 import ./screener { Finding }
+import ./screening
 import ./state { File, State, Status, database }
 import ./storage
 
 pub fn add_routes(edit router: http.Router<Text>) {
   router.read("GET /files", list)
   router.read("GET /files/:id", show)
+  router.write("PUT /files/:id/name", rename)
   router.write("DELETE /files/:id", delete)
 
   // An archive's evidence can take 130 MB as JSON, under the largest rulebook.
@@ -72,6 +76,24 @@ fn show(_: SignedIn<Text>, request: Request, id: Str) -> FileView {
   database.read(request, state => view(state, id, error.found(state.files.get(id))))
 }
 
+data NewName is Json { name: FileName }
+
+fn rename(caller: SignedIn<Text>, request: Request, id: Str, new: NewName) -> Response {
+  database.write(request, caller, (state, tx) => {
+    http.json_of(200, give_name(edit state, edit tx, id, new.name))
+  })
+}
+
+fn give_name(edit state: State, edit tx: Tx, id: Str, name: FileName) -> FileView {
+  var file = error.found(state.files.get(id))
+  file.rename(name)
+  shown = view(state, id, file)
+  needs_job = shown.status is :pending and not file.is_queued
+  state.files.put(id, file)
+  if needs_job { screening.queue(edit state, edit tx, id, :new_files) }
+  shown
+}
+
 pub data DownloaderView { id: Text, name: Text, first_at: Moment, last_at: Moment }
 pub DownloaderView is Json
 
@@ -95,7 +117,7 @@ data Evidence is Json {
   downloaded_by: List<DownloaderView>,
 }
 
-// Shows the latest screening, which for a pending file was under earlier rules.
+// Shows the latest screening, which for a pending file was under earlier rules or another name.
 fn show_evidence(_: Officer, request: Request, id: Str) -> Evidence {
   database.read(request, state => {
     file = error.found(state.files.get(id))

@@ -1,7 +1,10 @@
+import json
 import server/scenarios {
-  Reply, anonymous, becomes_true, count_files_containing, set_disk_fault, start,
+  Reply, TestClient, kill, power_loss, anonymous, becomes_true, count_files_containing,
+  set_disk_fault, start,
 }
-import ./desk { fetch, hire, log_in, send, settled_status, with_server }
+import ./desk { fetch, forbid, hire, log_in, send, set_name, settled_status, with_server }
+import ./zipping
 
 test "an officer deletes a file, unless someone has downloaded it" with scenarios {
   with_server(() => {
@@ -37,6 +40,126 @@ fn names_in(reply: Reply, prefix: Str = "") -> (Text, Text) {
   (reply.text_at("{prefix}name"), reply.text_at("{prefix}sent_as"))
 }
 
+test "staff rename a file, which keeps all else, even after a crash" with scenarios {
+  with_server(() => {
+    sam = hire("sam", "staff")
+    _ = forbid(log_in("root"), ["EVIL"])
+    first = send("scan0001.pdf", "%PDF-1.7")
+    expect settled_status(sam, first) == "released"
+    before = sam.get("/files/{first}")
+    expect names_in(before) == ("scan0001.pdf", "scan0001.pdf")
+
+    renamed = set_name(sam, first, "Smith claim.pdf")
+    expect renamed.status() == 200 and renamed.body == sam.get("/files/{first}").body
+    expect renamed.body == before.body.replace(`"name":"scan0001.pdf"`, `"name":"Smith claim.pdf"`)
+    expect names_in(sam.get("/files"), "items.0.") == ("Smith claim.pdf", "scan0001.pdf")
+    download = fetch(sam, first)
+    expect download.body == "%PDF-1.7"
+    expect download.header("content-disposition").contains(`filename="Smith claim.pdf"`)
+
+    for _ in 0..2 {
+      expect set_name(sam, first, "Müller claim.pdf").status() == 200
+    }
+
+    if each(true, false) { kill() } else { power_loss() }
+    start([])
+    expect names_in(sam.get("/files/{first}")) == ("Müller claim.pdf", "scan0001.pdf")
+    expect fetch(sam, first).header("content-disposition").contains("M%C3%BCller%20claim.pdf")
+
+    second = send("scan0002.pdf", "%PDF-1.7")
+    expect settled_status(sam, second) == "released"
+    expect set_name(sam, second, "Müller claim.pdf").status() == 200
+    expect sam.get("/files").body.count(`"name":"Müller claim.pdf"`) == 2
+    expect set_name(sam, first, "old.pdf").status() == 200
+    expect names_in(sam.get("/files/{second}")) == ("Müller claim.pdf", "scan0002.pdf")
+  })
+}
+
+test "a rename that's refused changes nothing" with scenarios {
+  with_server(() => {
+    (olga, sam) = (hire("olga", "officer"), hire("sam", "staff"))
+    id = send("scan0001.pdf", "%PDF-1.7")
+    expect settled_status(sam, id) == "released"
+    before = set_name(sam, id, "old.pdf")
+    longest = "a".repeat(251) + ".pdf"
+    for name in ["", "a/b.pdf", "a{longest}", "a.exe.", "photo_\u{202e}gpj.exe"] {
+      refusal = set_name(sam, id, name)
+      upload = anonymous().post("/uploads", json.object().put("name", name).finish())
+      expect refusal.status() == 400 and refusal.body == upload.body
+    }
+
+    expect set_name(anonymous(), id, "b.pdf").status() == 401
+    expect sam.get("/files/{id}").body == before.body
+    expect names_in(set_name(sam, id, longest)) == (longest, "scan0001.pdf")
+
+    unfinished = anonymous().post("/uploads", `{"name":"a.txt"}`).text_at("id")
+    expect olga.delete("/files/{id}").status() == 204
+    for missing in ["nothing", unfinished, id] {
+      expect set_name(sam, missing, "b.pdf").status() == 404
+    }
+
+    expect anonymous().post("/uploads/{unfinished}/finish", `{"size":0}`).status() == 202
+    expect names_in(sam.get("/files/{unfinished}")) == ("a.txt", "a.txt")
+  })
+}
+
+test "evidence and catches show an archive's new name, and its entries keep theirs" with scenarios {
+  with_server(() => {
+    (olga, sam) = (hire("olga", "officer"), hire("sam", "staff"))
+    rule = forbid(olga, ["EVIL"])
+    id = send("a.zip", zipping.zip_of([zipping.deflated("a.txt", "an EVIL plan")]))
+    expect settled_status(sam, id) == "quarantined"
+    expect set_name(sam, id, "suspect.zip").status() == 200
+
+    (evidence, catches) = (olga.get("/files/{id}/evidence"), olga.get("/rules/{rule}/catches"))
+    expect names_in(evidence, "file.") == ("suspect.zip", "a.zip")
+    expect names_in(catches, "items.0.file.") == ("suspect.zip", "a.zip")
+    expect evidence.json_at("findings.0.entries.0.path") == `["a.txt"]`
+    expect catches.json_at("items.0.finding.entries.0.path") == `["a.txt"]`
+  })
+}
+
+fn require_pdf(officer: TestClient) -> Text {
+  rule = `{"name":"D","looks_for":{"file_type":{"starts_with":["25504446"],"extensions":["pdf"]}}}`
+  officer.post("/rules", rule).text_at("id")
+}
+
+test "a file isn't served under a name that a rule catches" with scenarios {
+  with_server(() => {
+    (olga, sam) = (hire("olga", "officer"), hire("sam", "staff"))
+    rule = require_pdf(olga)
+    id = send("setup.exe", "MZ!")
+    expect settled_status(sam, id) == "released" and fetch(sam, id).status() == 200
+    sha256 = sam.get("/files/{id}").text_at("sha256")
+    expect set_name(sam, id, "tool.EXE").text_at("status") == "released"
+
+    renamed = set_name(sam, id, "invoice.pdf")
+    expect renamed.text_at("status") == "pending" and renamed.text_at("sha256") == sha256
+    expect settled_status(sam, id) == "quarantined" and fetch(sam, id).status() == 403
+    catches = olga.get("/rules/{rule}/catches")
+    expect catches.text_at("items.0.finding.reason") == "not_as_named"
+    expect catches.text_at("items.0.downloaded_by.0.name") == "sam"
+
+    expect set_name(sam, id, "tool.exe").status() == 200 and settled_status(sam, id) == "released"
+  })
+}
+
+test "only an exception releases a file that was sent in disguise" with scenarios {
+  with_server(() => {
+    (olga, sam) = (hire("olga", "officer"), hire("sam", "staff"))
+    (sent_as, bytes, name) = each(("a.pdf", "MZ!", "a.exe"), ("a.txt", "%PDF-1.7", "a.pdf"))
+    id = send(sent_as, bytes)
+    is_rule_first = each(true, false)
+    if not is_rule_first { expect set_name(sam, id, name).status() == 200 }
+    rule = require_pdf(olga)
+    _ = settled_status(sam, id)
+    expect set_name(sam, id, name).status() == 200
+    expect settled_status(sam, id) == "quarantined" and fetch(sam, id).status() == 403
+
+    expect desk.excuse(olga, rule, id).status() == 201 and fetch(sam, id).body == bytes
+  })
+}
+
 // The data folder of the last build that couldn't rename. It has a rule against EVIL, and has
 // released letter.txt (hello).
 const data_before_renames = embed "data_before_renames/"
@@ -50,5 +173,9 @@ test "an earlier build's file was sent as the name that it has" with scenarios {
     sam = log_in("sam")
     expect names_in(sam.get("/files/{old_letter}")) == ("letter.txt", "letter.txt")
     expect fetch(sam, old_letter).body == "hello"
+    expect names_in(set_name(sam, old_letter, "reply.txt")) == ("reply.txt", "letter.txt")
+    kill()
+    start([])
+    expect names_in(sam.get("/files/{old_letter}")) == ("reply.txt", "letter.txt")
   })
 }

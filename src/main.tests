@@ -13,6 +13,7 @@ fn set_up(name: Str) -> Customer {
   _ = settled_status(officer, file)
   _ = excuse(officer, rule, file)
   _ = fetch(staff, file)
+  _ = desk.set_name(staff, file, "{name}-renamed.txt")
   _ = send("{name}-spam.txt", "spam")
   for is_finished in [true, false] {
     upload = staff.post("/uploads", `{"name":"a.txt"}`).text_at("id")

@@ -106,6 +106,17 @@ pub ScreeningV1 is store.Row
 // One before the first version of the rules.
 const no_version = -1
 
+// Another extension puts its screening out of date, though the report stays on show until the next.
+pub fn File.rename(edit self, name: FileName) {
+  is_same_type = file_name.extension(name) == file_name.extension(@name)
+  if not is_same_type and edit @screening is some(screening) {
+    screening.rules_version = no_version
+  }
+
+  @first_name = @first_name else @name
+  @name = name
+}
+
 pub fn File.size(self) -> Int { @content.sum(piece => piece.size) }
 
 pub fn File.findings(self) -> [Finding] {
@@ -319,16 +330,30 @@ pub State is saved_state.Stored {
     is_officer = tx.role >= Role.officer.rank
 
     files_are_fixed = files.all_changes(before.files, (_, was, now) => match (was, now) {
-      (some(a), some(b)) => a.name == b.name and a.content == b.content
+      (some(a), some(b)) =>
+        a.sent_as() == b.sent_as() and a.content == b.content and a.received_at == b.received_at
       else => true
     })
 
-    kept_files_are_fixed = tx.keeps_rule("a file's name and bytes never change", files_are_fixed)
+    kept_files_are_fixed = tx.keeps_rule("what was sent, and when, never changes", files_are_fixed)
     proved require kept_files_are_fixed
+
+    members_rename = files.all_changes(before.files, (_, was, now) => match (was, now) {
+      (some(a), some(b)) => a.name == b.name or tx.user_id != ""
+      else => true
+    })
+
+    kept_members_rename = tx.keeps_rule("only members rename files", members_rename)
+    proved require kept_members_rename
 
     screened_now = files.all_changes(before.files, (_, was, now) => {
       screening = now?.screening else return true
-      was?.screening == some(screening) or screening.rules_version == rules_version
+      is_outdated_by_rename = screening.rules_version == no_version
+        and was?.name != now?.name
+        and was?.screening?.report == some(screening.report)
+      was?.screening == some(screening)
+        or screening.rules_version == rules_version
+        or is_outdated_by_rename
     })
 
     kept_screened_now =

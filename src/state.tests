@@ -53,10 +53,26 @@ fn put_rule(edit state: State, id: Str) {
   state.rules_version += 1
 }
 
-test "a file's name and bytes never change" {
+test "what was sent, and when, never changes" {
   expect is_allowed(:staff, state => state.files.put("other", file("a.exe", "bye")))
   expect not is_allowed(:admin, state => state.files.put("clean", file("a.exe", "hello")))
   expect not is_allowed(:admin, state => state.files.put("clean", file("a.txt", "bye")))
+  expect not is_allowed(:admin, state => change_file(edit state, it => it.first_name = "b.txt"))
+  expect not is_allowed(:admin, state => change_file(edit state, it => it.received_at += 1s))
+}
+
+fn change_file(edit state: State, change: fn(edit File)) {
+  expect state.files.update("clean", change)
+}
+
+test "only members rename files" {
+  user = each("sam", "")
+  before = sample()
+  var after = copy before, tx = saved_state.fake_tx(user, Moment.epoch())
+  queues.Sweeps {}.add(edit tx, queues.sweep_owner, "")
+  change_file(edit after, it => it.rename(each("b.txt", "b.exe")))
+  saved_state.run_rules(before, after, edit tx)
+  expect (tx.broken_rule is none) == (user == "sam")
 }
 
 test "every upload and file counts against a quota" {
@@ -101,6 +117,16 @@ fn screen(edit state: State, id: Str, rules_version: Int, caught_by: [Str]) {
 test "a screening is saved only for the current rules" {
   version = each(0..=2)
   expect is_allowed(:staff, state => screen(edit state, "new", version, [])) == (version == 1)
+}
+
+test "only a rename puts a screening out of date by itself, and it keeps the report" {
+  (is_renamed, caught_by) = (each(true, false), each([], ["evil"]))
+  may_outdate = is_allowed(:staff, state => {
+    if is_renamed { change_file(edit state, it => it.rename("a.exe")) }
+    screen(edit state, "clean", no_version, caught_by)
+  })
+
+  expect may_outdate == (is_renamed and caught_by.is_empty())
 }
 
 fn record_download(edit state: State, id: Str, name: Str) {
