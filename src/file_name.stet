@@ -20,3 +20,8 @@ fn is_safe(name: Str) -> Bool {
 
 // Returns what follows the last dot, in lower case, or "" if there's no dot.
 pub fn extension(name: Str) -> Text { (name.cut_last('.').1 else "").lower_ascii() }
+
+// No rule can tell such names apart.
+pub fn have_same_extensions(a: [Text], b: [Text]) -> Bool {
+  a.map(name => extension(name)) == b.map(name => extension(name))
+}

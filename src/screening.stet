@@ -123,7 +123,7 @@ fn save(edit state: State, edit tx: Tx, id: Text, outcome: Verdict?) {
   found = outcome else return
   var file = state.files.get(id) else return
   if not found.is_current(state, file) {
-    return queue(edit state, edit tx, id, :old_files)  // The rules or its name changed meanwhile.
+    return queue(edit state, edit tx, id, :old_files)  // The rules or its extension changed.
   }
 
   file.screening = Screening { rules_version: state.rules_version, report: found.report }

@@ -53,7 +53,7 @@ fn put_type_rule(edit state: State, id: Str, extension: Str) {
   state.rules_version += 1
 }
 
-type Mismatch = rule_added | rule_removed | rule_replaced | other_name | other_bytes
+type Mismatch = rule_added | rule_removed | rule_replaced | other_name | renamed | other_bytes
 
 test "a scan is saved only for its own file and rules, and otherwise the file is queued again" {
   var state = State {}, tx = saved_state.fake_tx("", Moment.epoch())
@@ -62,6 +62,10 @@ test "a scan is saved only for its own file and rules, and otherwise the file is
   found = Verdict(Frozen.of(Judge(state.list_checks())), empty_file("a.pdf"))
 
   var matching = copy state
+  if each(false, true) {
+    expect matching.files.update("a", file => file.rename("b.PDF"))
+  }
+
   save(edit matching, edit tx, "a", found)
   expect matching.files.get("a") is some(saved)
     and not saved.is_queued
@@ -72,6 +76,7 @@ test "a scan is saved only for its own file and rules, and otherwise the file is
     :rule_removed => state.rulebook.remove("type")
     :rule_replaced => put_type_rule(edit state, "type", "doc")
     :other_name => state.files.put("a", empty_file("a.txt"))
+    :renamed => expect state.files.update("a", file => file.rename("a.txt"))
     :other_bytes => state.files.put("a", File {
       ..empty_file("a.pdf"),
       content: [Piece { id: "p", size: 1, sha256: "" }],

@@ -108,13 +108,11 @@ const no_version = -1
 
 // Another extension puts its screening out of date, though the report stays on show until the next.
 pub fn File.rename(edit self, name: FileName) {
-  is_same_type = file_name.extension(name) == file_name.extension(@name)
-  if not is_same_type and edit @screening is some(screening) {
-    screening.rules_version = no_version
-  }
-
+  screened_as = @names()
   @first_name = @first_name else @name
   @name = name
+  if file_name.have_same_extensions(screened_as, @names()) { return }
+  if edit @screening is some(screening) { screening.rules_version = no_version }
 }
 
 pub fn File.size(self) -> Int { @content.sum(piece => piece.size) }

@@ -4,6 +4,7 @@ import error
 import tasks
 import ./archive
 import ./checks { Check }
+import ./file_name
 import ./report_spec
 import ./screener { Progress, Report, Screener }
 import ./state { Contents, File, Piece, State }
@@ -73,7 +74,8 @@ fn feed_piece(screener: Screener, edit progress: Progress, piece: Piece) {
 
 pub fn interrupted() -> error.Error { error.other("the screening was interrupted") }
 
-// Whether it was made from this very file, and from the rules as they now stand.
+// Whether it was made from this very file, and from the rules as they now stand. A rename that
+// keeps the extension doesn't waste a scan, which may have taken minutes.
 pub fn Verdict.is_current(self, now: State, file: File) -> Bool {
   claim if result {
     state.is_report_on(@report, now.checks(), file.names(), file.content)
@@ -87,5 +89,7 @@ pub fn Verdict.is_current(self, now: State, file: File) -> Bool {
     }
   }
 
-  @names == file.names() and @content == file.content and now.has_checks(@judge.rules)
+  file_name.have_same_extensions(@names, file.names())
+    and @content == file.content
+    and now.has_checks(@judge.rules)
 }
