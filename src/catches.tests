@@ -57,11 +57,14 @@ test "whatever fails, whoever gets a file as a rule is being added is listed" wi
 type Word = evil | worm
 type Words = List<Word> where it.size <= 2
 type Reader = ann | bo
+type Ending = txt | pdf
 
 // A number picks one of the files or rules that there are by then.
 type Action =
-  | send(Words)
+  | send(Words, Ending)
+  | rename(u8, Ending)
   | add_rule(Word)
+  | add_type(Word)
   | remove_rule(u8)
   | excuse(rule: u8, file: u8)
   | download(Reader, u8)
@@ -71,9 +74,23 @@ type Action =
 
 type Actions = List<Action> where it.size <= 16
 
-data ModelFile { id: Text, words: List<Word>, readers: List<Text> = [] }
-data ModelRule { id: Text, word: Word, excused: List<List<Word>> = [] }
+data ModelFile {
+  id: Text,
+  words: List<Word>,
+  sent_as: Ending,
+  name: Ending,
+  readers: List<Text> = [],
+}
+
+// A type's rule says that a PDF starts with the word, and any other forbids it.
+data ModelRule { id: Text, word: Word, is_type: Bool = false, excused: List<List<Word>> = [] }
 data Model { files: List<ModelFile> = [], rules: List<ModelRule> = [] }
+
+fn ModelRule.catches(self, file: ModelFile) -> Bool {
+  if not @is_type { return file.words.has(@word) }
+  right = if file.words.first() == some(@word) { Ending.pdf } else { Ending.txt }
+  file.sent_as != right or file.name != right
+}
 
 fn spell(words: [Word]) -> Text { words.map(word => word.name).join(" ") }
 
@@ -81,13 +98,13 @@ fn pick<T>(items: [T], number: u8) -> Int? {
   if items.is_empty() { none } else { Int(number) % items.size }
 }
 
-fn Model.send(edit self, words: [Word]) {
-  @files.push(ModelFile { id: send("a.txt", spell(words)), words })
+fn Model.send(edit self, words: [Word], name: Ending = :txt) {
+  @files.push(ModelFile { id: send("a.{name.name}", spell(words)), words, sent_as: name, name })
 }
 
 fn Model.download(edit self, member: TestClient, index: Int) {
   edit file = @files[index]
-  is_held = @rules.any(rule => file.words.has(rule.word) and not rule.excused.has(file.words))
+  is_held = @rules.any(rule => rule.catches(file) and not rule.excused.has(file.words))
   var reply = fetch(member, file.id)
   if reply.status() == 409 {
     _ = settled_status(member, file.id)
@@ -97,13 +114,23 @@ fn Model.download(edit self, member: TestClient, index: Int) {
   expect reply.status() == if is_held { 403 } else { 200 }
   if not is_held {
     expect reply.body == spell(file.words)
+    expect reply.header("content-disposition").contains(".{file.name.name}")
     file.readers.push_unique(member.name)
   }
 }
 
 fn Model.act(edit self, root: TestClient, staff: [TestClient], action: Action) {
   match action {
-    :send(words) => @send(words)
+    :send(words, name) => @send(words, name)
+    :rename(number, name) => {
+      edit file = @files[pick(@files, number) else return]
+      reply = desk.set_name(staff[0], file.id, "{number}.{name.name}")
+      expect reply.text_at("sent_as") == "a.{file.sent_as.name}"
+      file.name = name
+    }
+    :add_type(word) => {
+      @rules.push(ModelRule { id: desk.require_pdf(root, word.name), word, is_type: true })
+    }
     :add_rule(word) => @rules.push(ModelRule { id: forbid(root, [word.name]), word })
     :remove_rule(number) => if pick(@rules, number) is some(index) {
       expect root.delete("/rules/{@rules.remove(index).id}").status() == 204
@@ -149,7 +176,7 @@ fn all_catches(officer: TestClient, rule: Str) -> List<(Text, List<Text>)>? {
 fn Model.check_catches(self, officer: TestClient) -> Bool {
   @rules.all(rule => {
     caught = all_catches(officer, rule.id) else return false
-    expected = @files.filter(file => file.words.has(rule.word))
+    expected = @files.filter(file => rule.catches(file))
     expect caught == expected.map(file => (file.id, file.readers.sorted()))
     true
   })

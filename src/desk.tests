@@ -1,4 +1,5 @@
 // Helpers for the tests that run the real server on a simulated network, disk and clock.
+import codec
 import json
 import server/scenarios { Reply, TestClient, anonymous, as_user, becomes_true }
 import ./main
@@ -52,6 +53,12 @@ pub fn forbid(officer: TestClient, texts: [Str]) -> Text {
   reply = try_to_forbid(officer, texts)
   expect reply.status() == 201
   reply.text_at("id")
+}
+
+// Adds a rule that just the files that start with `prefix` are named .pdf, and returns its id.
+pub fn require_pdf(officer: TestClient, prefix: Str = "%PDF") -> Text {
+  rule = `{"name":"pdf","looks_for":{"file_type":{"starts_with":["HEX"],"extensions":["pdf"]}}}`
+  officer.post("/rules", rule.replace("HEX", codec.hex(prefix))).text_at("id")
 }
 
 pub fn status(member: TestClient, id: Str) -> Text { member.get("/files/{id}").text_at("status") }

@@ -1,7 +1,8 @@
 import json
+import tasks
 import server/scenarios {
   Reply, TestClient, kill, power_loss, anonymous, becomes_true, count_files_containing,
-  set_disk_fault, start,
+  set_disk_fault, start, wait,
 }
 import ./desk { fetch, forbid, hire, log_in, send, set_name, settled_status, with_server }
 import ./zipping
@@ -119,15 +120,10 @@ test "evidence and catches show an archive's new name, and its entries keep thei
   })
 }
 
-fn require_pdf(officer: TestClient) -> Text {
-  rule = `{"name":"D","looks_for":{"file_type":{"starts_with":["25504446"],"extensions":["pdf"]}}}`
-  officer.post("/rules", rule).text_at("id")
-}
-
 test "a file isn't served under a name that a rule catches" with scenarios {
   with_server(() => {
     (olga, sam) = (hire("olga", "officer"), hire("sam", "staff"))
-    rule = require_pdf(olga)
+    rule = desk.require_pdf(olga)
     id = send("setup.exe", "MZ!")
     expect settled_status(sam, id) == "released" and fetch(sam, id).status() == 200
     sha256 = sam.get("/files/{id}").text_at("sha256")
@@ -151,12 +147,44 @@ test "only an exception releases a file that was sent in disguise" with scenario
     id = send(sent_as, bytes)
     is_rule_first = each(true, false)
     if not is_rule_first { expect set_name(sam, id, name).status() == 200 }
-    rule = require_pdf(olga)
+    rule = desk.require_pdf(olga)
     _ = settled_status(sam, id)
     expect set_name(sam, id, name).status() == 200
     expect settled_status(sam, id) == "quarantined" and fetch(sam, id).status() == 403
 
     expect desk.excuse(olga, rule, id).status() == 201 and fetch(sam, id).body == bytes
+  })
+}
+
+test "whatever fails as members rename and download a file, no rename is lost or gets past a rule"
+    with scenarios {
+  set_time_limit(5m)
+  with_server(() => {
+    (root, sam) = (log_in("root"), hire("sam", "staff"))
+    _ = desk.require_pdf(root)
+    id = send("a.txt", "hello")
+    expect settled_status(sam, id) == "released"
+    (to_pdf, to_doc, download) = simulate(() => {
+      replies = tasks.all(
+        () => set_name(root, id, "b.pdf"),
+        () => set_name(sam, id, "c.doc"),
+        () => fetch(sam, id),
+      )
+      wait(1s)
+      replies
+    })
+
+    if download.end is :status(200) {
+      expect not download.header("content-disposition").contains("b.pdf")
+    }
+
+    expect becomes_true(15m, () => desk.status(sam, id) != "pending")
+    (name, sent_as) = names_in(sam.get("/files/{id}"))
+    expect sent_as == "a.txt" and name is "a.txt" | "b.pdf" | "c.doc"
+    if to_pdf.end is :status(200) or to_doc.end is :status(200) { expect name != "a.txt" }
+
+    last = fetch(sam, id)
+    expect if name == "b.pdf" { last.status() == 403 } else { last.body == "hello" }
   })
 }
 
