@@ -15,12 +15,13 @@ import ./storage
 pub fn add_routes(edit router: http.Router<Text>) {
   router.read("GET /files", list)
   router.read("GET /files/:id", show)
-  router.write("PUT /files/:id/name", rename)
   router.write("DELETE /files/:id", delete)
 
-  // An archive's evidence can take 130 MB as JSON, under the largest rulebook.
+  // An archive's evidence can take 130 MB as JSON, under the largest rulebook. A rename saves all
+  // of it again, since it's in the file's row.
   router.with(http.Options { cpu: 10s, memory: 1 << 30 }, group => {
     group.read("GET /files/:id/evidence", show_evidence)
+    group.write("PUT /files/:id/name", rename)
   })
 }
 

@@ -205,6 +205,14 @@ def try_the_most_evidence():
     assert findings[0]["entry_count"] >= len(entries)
     assert len(call("GET", f"/rules/{rules[0]}/catches")["items"]) == len(files)
     assert len(call("GET", "/files?status=quarantined")["items"]) == len(files)
+    for new_name, status in (("b.zip", "quarantined"), ("b" * 250 + ".docx", "pending")):
+        assert call("PUT", f"/files/{files[0]}/name", {"name": new_name})["status"] == status
+    server.kill()
+    server.wait()
+    server = start()
+    wait_for_screening()
+    renamed = call("GET", f"/files/{files[0]}")
+    assert (renamed["name"], renamed["sent_as"]) == (new_name, "a.zip")
     call("POST", f"/files/{files[0]}/download", status=403)
     call("DELETE", f"/files/{files[0]}", status=204)
 
