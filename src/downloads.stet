@@ -28,6 +28,11 @@ fn download(caller: SignedIn<Text>, edit out: http.Stream, id: Str) {
     any hand_out(_, checked, _, _, _) returned allowed { checked == id and sent == allowed.content }
   }
 
+  // It's given the name that it had when it passed, whatever it has been renamed since.
+  claim before http.download(given, _) {
+    any hand_out(_, _, _, _, _) returned allowed { given == allowed.name }
+  }
+
   // No other file is checked, or recorded as downloaded.
   claim before hand_out(_, checked, _, _, _) { checked == id }
 

@@ -6,6 +6,7 @@ import server/saved_state { Tx }
 import server/verbs { Verbs }
 import ./file_name { FileName }
 import ./paging { Page, PageSize }
+import ./proofs/renaming { only_extensions_matter }
 import ./roles { Officer }
 import ./screener { Finding }
 import ./screening
@@ -86,8 +87,27 @@ fn rename(caller: SignedIn<Text>, request: Request, id: Str, new: NewName) -> Re
 }
 
 fn give_name(edit state: State, edit tx: Tx, id: Str, name: FileName) -> FileView {
+  // Any stored file can be renamed, and no other changes.
+  claim succeeds == (old state).files.has(id)
+  claim state.files.differs_only_at((old state).files, id)
+  claim if succeeds {
+    state.files.row(id) is some(now) and now.name == name and result == view(state, id, now)
+  }
+
+  // No rename lets a file out, and one that keeps the extension leaves its status alone.
+  claim if (old state).is_valid()
+      and (old state).files.row(id) is some(was)
+      and state.files.row(id) is some(now) {
+    (not state.may_serve(now) or (old state).may_serve(was))
+      and now.screening?.report == was.screening?.report
+      and (file_name.extension(name) != file_name.extension(was.name)
+        or state.status(now) == (old state).status(was))
+  }
+
   var file = error.found(state.files.get(id))
+  spec screened_as = file.names()
   file.rename(name)
+  proof only_extensions_matter(state.checks(), screened_as, file.names(), file.content)
   shown = view(state, id, file)
   needs_job = shown.status is :pending and not file.is_queued
   state.files.put(id, file)

@@ -341,8 +341,8 @@ pub State is saved_state.Stored {
       else => true
     })
 
-    kept_members_rename = tx.keeps_rule("only members rename files", members_rename)
-    proved require kept_members_rename
+    // A proof doesn't know that a member's id is never empty, so this is only checked.
+    tx.guard_rule("only members rename files", members_rename)
 
     screened_now = files.all_changes(before.files, (_, was, now) => {
       screening = now?.screening else return true

@@ -5,6 +5,7 @@ import tasks
 import ./archive
 import ./checks { Check }
 import ./file_name
+import ./proofs/renaming { only_extensions_matter }
 import ./report_spec
 import ./screener { Progress, Report, Screener }
 import ./state { Contents, File, Piece, State }
@@ -89,6 +90,7 @@ pub fn Verdict.is_current(self, now: State, file: File) -> Bool {
     }
   }
 
+  proof only_extensions_matter(now.checks(), @names, file.names(), @content)
   file_name.have_same_extensions(@names, file.names())
     and @content == file.content
     and now.has_checks(@judge.rules)
