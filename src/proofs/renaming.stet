@@ -77,24 +77,6 @@ proof fn are_caught_alike(wanted: Check, a: [Text], b: [Text], file: [u8]) {
   if wanted is :file_type(file_type) {
     prove every at in 0..a.size {
       is_named_as(a[at], file_type) == is_named_as(b[at], file_type)
-    } by {
-      are_named_alike(a[at], b[at], file_type)
     }
   }
-}
-
-proof fn are_named_alike(a: Str, b: Str, file_type: FileType) {
-  require extension(a) == extension(b)
-  claim is_named_as(a, file_type) == is_named_as(b, file_type)
-
-  prove every listed in file_type.extensions {
-    has_extension(a, listed) == has_extension(b, listed)
-  } by {
-    extension_decides(a, listed)
-    extension_decides(b, listed)
-  }
-}
-
-proof fn extension_decides(name: Str, listed: Extension) {
-  claim has_extension(name, listed) == listed.equals_no_case_ascii(extension(name))
 }
