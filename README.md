@@ -17,7 +17,8 @@ names, and put it behind a TLS proxy with `STET_BEHIND_PROXY=https`. Files' byte
 the server refuses to start without its store.
 
 On data from a build that didn't open archives, each stored archive is pending until it has been
-opened. That build can't start on the data afterwards, so take a backup first.
+opened. That build can't start on the data afterwards, so take a backup first. Nor can a build that
+couldn't rename files, once one has been renamed.
 
 This sends a file in two pieces, downloads it, and then adds a rule that catches it:
 
@@ -53,6 +54,15 @@ officer -X POST $URL/files/$FILE/download    # an EVIL plan
 
 Evidence gives each pattern's position in its rule, its count, and its first ten offsets from 0.
 
+## Renaming
+
+Any member can give a file a new `name`, which it's then shown and downloaded under. It keeps the
+one that it arrived with as `sent_as`.
+
+A `file_type` rule judges both names, and catches the file if either is wrong for its bytes. So a
+rename that changes the extension makes the file pending until it has been screened again, and may
+get it quarantined. A file that was caught as it was sent stays caught, whatever it's renamed to.
+
 ## Archives
 
 A file or an entry that starts with hex 504b0304 is a zip archive, whatever its name, so that takes
@@ -86,6 +96,11 @@ any other, but it isn't listed, and deleting it gets 409.
 | `too_deep` | An archive inside three others |
 | `too_large` | The file, once it has over 10,000 entries at all depths, or they unpack to over 512 MiB, or to over 10 MiB plus 100 times its size. What was found until then is kept |
 
+**There's no limit on the time that an archive takes.** The slowest that we could build has 6 MB,
+and takes about 7 minutes of a core. It's pending meanwhile, and costs that again after each change
+to the rules or to its extension. Six such archives at once hold up every other new file. As a guard
+against a bug, a scan starts over after 3 hours of CPU or 24 hours in all.
+
 ## Routes
 
 | Who | Route | |
@@ -96,7 +111,8 @@ any other, but it isn't listed, and deleting it gets 409.
 | | `POST /uploads/:id/finish` `{size}` | Hands the file in |
 | | `POST /login` `{name, password}` | Returns a bearer `token` |
 | | `GET /healthz` | |
-| Staff | `GET /files?status=`, `GET /files/:id` | Name, size, `sha256` and `status` |
+| Staff | `GET /files?status=`, `GET /files/:id` | `name`, `sent_as`, size, `sha256` and `status` |
+| | `PUT /files/:id/name` `{name}` | Renames a file, whatever its status, and returns it |
 | | `POST /files/:id/download` | The bytes, 409 `pending` or 403 `quarantined` |
 | | `PUT /me/password` `{password, new_password}`, `POST /logout` | |
 | Officers | `GET /rules`, `POST /rules` `{name, looks_for}`, `DELETE /rules/:id` | |
@@ -117,7 +133,7 @@ Proved, taking the libraries' store, sign-in and SHA-256 on trust:
 - An archive is always opened. That loses no finding for its own bytes and changes none of their
   evidence, and any finding that it adds is `inside` or for `unopened`.
 - No route or job can save a screening unless it's such a one, for the rules as they then stand, the
-  file's name, and bytes that have its pieces' recorded sizes and hashes.
+  file's `name` and `sent_as`, and bytes that have its pieces' recorded sizes and hashes.
 - Unless `unopened` catches the file, each entry that was read from a directory, and has any bytes,
   was unpacked to its recorded size and checksum and then judged. Each rule that catches the
   unpacked bytes gets a finding and no other does, with their true counts and offsets. Reading the
@@ -125,15 +141,18 @@ Proved, taking the libraries' store, sign-in and SHA-256 on trust:
   reach the saved report are only tested.
 - The check on a download passes exactly when the file's screening is of the current version of the
   rules, and each rule that caught it has an exception for that rule and its SHA-256. So it passes
-  no file whose own bytes a current rule catches without one. The route reads a file only after it
-  has passed that check, and only the one that was asked for.
+  no file whose own bytes a current rule catches without one, under its `name` or its `sent_as`. The
+  route reads a file only after it has passed that check, and only the one that was asked for. It
+  names the download as the file was named then.
 - An allowed download is recorded in the same change, for the member who made it. No record is ever
   removed, nor its file, and its name and first time never change.
 - When `pending` is 0, no file is pending. A file that isn't pending has a finding for a rule if
   that rule catches its own bytes, and otherwise only if it's an archive. A file's list of
   downloaders leaves out no record.
-- Every change to the rules gives them a new version. Rules, and files' names and pieces, are never
-  edited.
+- Every change to the rules gives them a new version. Rules are never edited, and nor are a file's
+  pieces, `sent_as` and time of arrival.
+- A rename gives that file the new name, keeps its report, and changes no other file. It doesn't
+  itself release the file, and leaves its status alone if the extension is the same.
 - An exception releases no file with another SHA-256, and none that another rule still holds.
 - Only officers and admins change rules or exceptions, or delete files.
 - Finishing an upload gets the same receipt or refusal whatever the files, screenings, rules and
@@ -146,6 +165,7 @@ takes on trust any that an earlier build saved, until the rules next change.
 Checked as the server runs, and not proved:
 - No change may leave an out-of-date file that's neither queued nor has a sweep coming, or leave
   fewer jobs than queued files. That counts the jobs, and doesn't look at which file each is for.
+- Only a signed-in member's change may rename a file.
 - No change may add an upload or a file that counts against no quota.
 - A download sends a byte only once its piece has been read through and found to have its recorded
   hash. So a piece of over 1 MiB is read twice, and the second reading is checked against the first.
@@ -160,6 +180,7 @@ Only tested:
 - That no archive crashes the desk or stays pending, and that unpacking takes under 100 MB. That's
   on changed archives, and on the largest and slowest that we could build.
 - That an earlier build's archives are screened again, on that build's own data and despite crashes.
+- That a rename survives a crash, and that an earlier build's files get their `sent_as`.
 - That a piece's recorded size and hash are those of the bytes that arrived.
 - That a start on a missing or an older store erases nothing that was accepted.
 - That a sender's bytes on the disk stay within their quota, against a model. A body isn't counted
