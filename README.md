@@ -125,42 +125,48 @@ A list takes `limit` and `from`, and returns `items` and `next`, which is the fo
 
 ## What's proved, and what's only tested
 
-Proved, taking the libraries' store, sign-in and SHA-256 on trust:
+Proved, taking the libraries' store, sign-in and SHA-256 on trust. A file's "own bytes" are those
+that were sent, with nothing unpacked.
 - A screening finds each pattern's true count and first ten offsets, wherever the file is cut into
-  pieces. It has a finding for just the rules that catch the file's own bytes, by a combination or
-  by its type, and the file's true hash and leading bytes. src/report_spec.stet says what that
-  means.
-- An archive is always opened. That loses no finding for its own bytes and changes none of their
-  evidence, and any finding that it adds is `inside` or for `unopened`.
-- No route or job can save a screening unless it's such a one, for the rules as they then stand, the
-  file's `name` and `sent_as`, and bytes that have its pieces' recorded sizes and hashes.
-- Unless `unopened` catches the file, each entry that was read from a directory, and has any bytes,
-  was unpacked to its recorded size and checksum and then judged. Each rule that catches the
-  unpacked bytes gets a finding and no other does, with their true counts and offsets. Reading the
-  directory, unpacking, entries' names, going into inner archives, and that the entries' findings
-  reach the saved report are only tested.
-- The check on a download passes exactly when the file's screening is of the current version of the
-  rules, and each rule that caught it has an exception for that rule and its SHA-256. So it passes
-  no file whose own bytes a current rule catches without one, under its `name` or its `sent_as`. The
-  route reads a file only after it has passed that check, and only the one that was asked for. It
-  names the download as the file was named then.
+  pieces. It reports just the rules that catch the file's own bytes, by a combination or by its
+  type, and the file's true hash and leading bytes. src/report_spec.stet says what that means.
+- A saved screening counts as current only if it's right in that way for the rules as they stand,
+  the file's `name` and `sent_as`, and bytes that have its pieces' recorded sizes and hashes.
+- The desk tries to open every file that starts with hex 504b0304. That keeps the findings and
+  evidence for its own bytes, and any finding that it adds is `inside` or for `unopened`.
+- Unless `unopened` catches the file, each entry that the desk found, and that isn't empty, was
+  unpacked to its recorded size and checksum. Each rule that catches it gets a finding, and no other
+  rule is blamed for it. The counts and offsets that are given for it are true.
+- A download is allowed exactly when the file's screening is current, and each rule that caught it
+  has an exception for its SHA-256. So without an exception, nobody gets a file whose own bytes a
+  current rule catches, under its `name` or its `sent_as`.
+- A download reads only the file that was asked for, and only once it's allowed. It's given the name
+  that the file had then.
 - An allowed download is recorded in the same change, for the member who made it. No record is ever
-  removed, nor its file, and its name and first time never change.
-- When `pending` is 0, no file is pending. A file that isn't pending has a finding for a rule if
-  that rule catches its own bytes, and otherwise only if it's an archive. A file's list of
-  downloaders leaves out no record.
+  removed, nor its file, and the member's name and first time in it never change.
+- When a rule's catches show `pending` as 0, no file is pending. A file that isn't pending has a
+  finding for a rule if that rule catches its own bytes, and otherwise only if it's an archive. A
+  file's list of downloaders leaves out no record.
 - Every change to the rules gives them a new version. Rules are never edited, and nor are a file's
   pieces, `sent_as` and time of arrival.
-- A rename gives that file the new name, keeps its report, and changes no other file. It doesn't
-  itself release the file, and leaves its status alone if the extension is the same.
+- A rename gives that file the new name, keeps its evidence, and changes no other file. With the
+  same extension, its status stays the same. With another, it's never released by the rename alone.
 - An exception releases no file with another SHA-256, and none that another rule still holds.
 - Only officers and admins change rules or exceptions, or delete files.
 - Finishing an upload gets the same receipt or refusal whatever the files, screenings, rules and
   exceptions are.
 
-These don't say that a screening ever ends: a file whose screening fails or panics stays pending.
-The proof about saved screenings starts from an empty store, and nothing tests it at run time. So it
-takes on trust any that an earlier build saved, until the rules next change.
+What those leave out:
+- **It isn't proved that a released archive has nothing forbidden in it.** Finding every entry,
+  naming and unpacking it, going into inner archives, and saving the entries' findings are only
+  tested. REVIEWS.md has archives that get through.
+- No other rule judges an entry that can't be opened. So an exception for `unopened` releases the
+  archive whatever those entries hold.
+- Only a file's `sent_as` and current `name` are judged. So if a rename got it caught, any member
+  can rename it back, and the next screening releases it and takes it off that rule's catches.
+- It isn't proved that a screening ever ends. A file whose screening fails or panics stays pending.
+- The proof about saved screenings starts from an empty store, and nothing tests it at run time. So
+  it takes on trust any that an earlier build saved, until the rules next change.
 
 Checked as the server runs, and not proved:
 - No change may leave an out-of-date file that's neither queued nor has a sweep coming, or leave
