@@ -1,3 +1,4 @@
+import codec
 import json
 import ./checks { Check }
 import ./screener { CaughtEntry, Finding, Match, Reason }
@@ -133,6 +134,37 @@ test "a damaged archive's entries aren't judged" {
   expect summary(zip_of(items)) == "unopened damaged"
   expect summary(zip_of([zipped("in.zip", items), deflated("c", plan)]))
     == "E inside, c forbidden; unopened inside, in.zip damaged"
+}
+
+// A common program unpacks the plan from each of these.
+const inside_zip64_end =
+  "UEsDBBQAAAAIAAAAIQCGphA2BwAAAAUAAAAFAAAAYS50eHTLSM3JyQcAUEsBAhQAFAAAAAgAAAAhAIamEDYHAAAA"
+    + "BQAAAAUAAAAAAAAAAAAAAAAAAAAAAGEudHh0UEsGBsgAAAAAAAAALQAtAAAAAAAAAAAAAQAAAAAAAAABAAAAAAAA"
+    + "ADMAAAAAAAAAKgAAAAAAAABQSwMEFAAAAAgAAAAhADe1RxYOAAAADAAAAAUAAABiLnR4dEvMU3AN8/RRKMhJzAMA"
+    + "UEsBAhQAFAAAAAgAAAAhADe1RxYOAAAADAAAAAUAAAAAAAAAAAAAAAAAlQAAAGIudHh0UEsGBiwAAAAAAAAALQAt"
+    + "AAAAAAAAAAAAAQAAAAAAAAABAAAAAAAAADMAAAAAAAAAxgAAAAAAAABQSwYHAAAAAF0AAAAAAAAAAQAAAFBLBQYA"
+    + "AAAA////////////////AAA="
+
+const behind_two_sizes =
+  "UEsDBC0AAAAAAAAAIQAc30Qh//////////8FACgAYS50eHQBABAAPgAAAAAAAAA+AAAAAAAAAAEAEAAJAAAAAAAA"
+    + "AAkAAAAAAAAAaGVsbG+GphA2UEsDBC0AAAAIAAAAIQA3tUcWDgAAAAwAAAAFAAAAYi50eHRLzFNwDfP0USjIScwD"
+    + "AFifNElQSwECFAAtAAAAAAAAACEAHN9EIT4AAAA+AAAABQAAAAAAAAAAAAAAAAAAAAAAYS50eHRQSwUGAAAAAAEA"
+    + "AQAzAAAAiQAAAAAA"
+
+const said_to_be_empty =
+  "UEsDBC0AAAAIAAAAIQAAAAAAAAAAAAAAAAAFAAAAYS50eHRLzFNwDfP0USjIScwDAFBLAQIUAC0AAAAIAAAAIQAA"
+    + "AAAAAAAAAAAAAAAFAAAAAAAAAAAAAAAAAAAAAABhLnR4dFBLBQYAAAAAAQABADMAAAAxAAAAAAA="
+
+test "an archive is damaged if some programs find more in it than its directory lists" {
+  (encoded, alone, nested) = each(
+    (inside_zip64_end, "unopened damaged", "in.zip"),
+    (behind_two_sizes, "unopened inside, a.txt damaged", "in.zip>a.txt"),
+    (said_to_be_empty, "unopened inside, a.txt damaged", "in.zip>a.txt"),
+  )
+
+  bytes = codec.from_base64(encoded) else panic("it's base64")
+  expect summary(bytes) == alone
+  expect summary(zip_of([deflated("in.zip", bytes)])) == "unopened inside, {nested} damaged"
 }
 
 test "unpacking stops at the limits, and what was found is kept" {
