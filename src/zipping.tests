@@ -13,6 +13,17 @@ pub data Item {
   flags: u16 = 0,
   is_listed: Bool = true,
   gap: List<u8> = [],  // follows the entry
+  own_sizes: (Int, Int)? = none,  // a size and a packed size, for its own header to give instead
+  own_extra: List<u8> = [],
+  listed_extra: List<u8> = [],
+  comment: List<u8> = [],
+}
+
+// One of a header's extra fields.
+pub fn extra_field(id: Int, bytes: [u8]) -> List<u8> {
+  var out = List<u8>()
+  put_numbers(edit out, 2, [id, bytes.size])
+  out + bytes
 }
 
 pub fn stored(name: [u8], bytes: [u8]) -> Item {
@@ -32,36 +43,48 @@ pub data Style {
   is_reversed: Bool = false,  // whether the entries lie in the reverse of the directory's order
 }
 
-fn put_numbers(edit out: List<u8>, width: Int, numbers: [Int]) {
+pub fn put_numbers(edit out: List<u8>, width: Int, numbers: [Int]) {
   for number in numbers { out.extend(u64(number).le_bytes()[..width]) }
 }
 
 // The fields that both of an entry's headers have. `numbers` is its size, packed size and offset.
-fn put_fields(edit out: List<u8>, item: Item, style: Style, checksum: Int, numbers: [Int]) {
+fn put_fields(
+  edit out: List<u8>,
+  item: Item,
+  style: Style,
+  checksum: Int,
+  numbers: [Int],
+  extra: [u8],
+) {
   flags = Int(item.flags) + if style.stream is none { 0 } else { 8 }
   put_numbers(edit out, 2, [45, flags, item.method, 0, 33])
   put_numbers(edit out, 4, [checksum, narrow(numbers[1], style), narrow(numbers[0], style)])
-  put_numbers(edit out, 2, [item.name.size, if style.is_zip64 { 9 + 8 * numbers.size } else { 0 }])
+  zip64_size = if style.is_zip64 { 9 + 8 * numbers.size } else { 0 }
+  put_numbers(edit out, 2, [item.name.size, zip64_size + extra.size])
 }
 
 fn narrow(number: Int, style: Style) -> Int {
   if style.is_zip64 { 0xffff_ffff } else { number }
 }
 
-fn put_name(edit out: List<u8>, item: Item, style: Style, numbers: [Int]) {
+fn put_name(edit out: List<u8>, item: Item, style: Style, numbers: [Int], extra: [u8]) {
   out.extend(item.name)
   if style.is_zip64 {
     out.extend([0x55, 0x54, 1, 0, 0])  // Another extra field comes first.
     put_numbers(edit out, 2, [1, 8 * numbers.size])
     put_numbers(edit out, 8, numbers)
   }
+
+  out.extend(extra)
 }
 
 fn put_entry(edit out: List<u8>, item: Item, style: Style) {
-  sizes = if style.stream is none { [item.size, item.packed.size] } else { [0, 0] }
+  (size, packed_size) =
+    item.own_sizes else if style.stream is none { (item.size, item.packed.size) } else { (0, 0) }
+  checksum = if style.stream is none { item.crc } else { 0 }
   put_numbers(edit out, 4, [0x04034b50])
-  put_fields(edit out, item, style, if style.stream is none { item.crc } else { 0 }, sizes)
-  put_name(edit out, item, style, sizes)
+  put_fields(edit out, item, style, checksum, [size, packed_size], item.own_extra)
+  put_name(edit out, item, style, [size, packed_size], item.own_extra)
   out.extend(item.packed)
   if style.stream is some(stream) {
     if stream is :signed { put_numbers(edit out, 4, [0x08074b50]) }
@@ -72,7 +95,8 @@ fn put_entry(edit out: List<u8>, item: Item, style: Style) {
   out.extend(item.gap)
 }
 
-pub fn zip_of(items: [Item], style: Style = Style {}, comment: [u8] = []) -> List<u8> {
+// `zip64_data` is the extensible data of Zip64's end.
+pub fn zip_of(items: [Item], style: Style = Style {}, comment: [u8] = [], zip64_data: [u8] = []) -> List<u8> {
   var out = List<u8>(), offsets = List.filled(items.size, 0)
   for turn in 0..items.size {
     index = if style.is_reversed { items.size - 1 - turn } else { turn }
@@ -85,16 +109,18 @@ pub fn zip_of(items: [Item], style: Style = Style {}, comment: [u8] = []) -> Lis
     if not item.is_listed { continue }
     numbers = [item.size, item.packed.size, offsets[index]]
     put_numbers(edit out, 2, [0x4b50, 0x0201, 45])
-    put_fields(edit out, item, style, item.crc, numbers)
-    put_numbers(edit out, 2, [0, 0, 0, 0, 0])
+    put_fields(edit out, item, style, item.crc, numbers, item.listed_extra)
+    put_numbers(edit out, 2, [item.comment.size, 0, 0, 0, 0])
     put_numbers(edit out, 4, [narrow(offsets[index], style)])
-    put_name(edit out, item, style, numbers)
+    put_name(edit out, item, style, numbers, item.listed_extra)
+    out.extend(item.comment)
   }
 
   (count, end) = (items.count(item => item.is_listed), out.size)
   if style.is_zip64 {
-    put_numbers(edit out, 4, [0x06064b50, 44, 0, 0x2d002d, 0, 0])
+    put_numbers(edit out, 4, [0x06064b50, 44 + zip64_data.size, 0, 0x2d002d, 0, 0])
     put_numbers(edit out, 8, [count, count, end - start, start])
+    out.extend(zip64_data)
     put_numbers(edit out, 4, [0x07064b50, 0, end, 0, 1])
   }
 
