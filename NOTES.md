@@ -106,9 +106,14 @@
   count.
 - There's no limit on the time that an archive takes, so none is caught for being slow.
 - An entry is `damaged` as soon as it passes its recorded size. So is one whose own header differs
-  from the directory in its method, sizes or checksum, or that has bytes after its deflated stream.
+  from the directory in its method, sizes or checksum, however its Zip64 fields are read, or that
+  has bytes after its deflated stream.
+- An entry is also `damaged` if a program that reads from the front would end it somewhere else. So
+  what follows a deflated entry with no packed bytes mustn't be able to begin a stream, and stored
+  bytes that are streamed mustn't hold a descriptor for those before it.
 - A folder that has packed bytes which can't be unpacked is caught, since it may not be empty.
-- An archive may have padding between its entries, a comment, and up to 64 KiB after its end. It's
-  `damaged` if those hold an entry's header, if entries overlap, or if it's one of several volumes.
+- An archive may have padding between its entries, comments, extra fields, data in its Zip64 end,
+  and up to 64 KiB after its end. It's `damaged` if those hold an entry's header, if its ends could
+  lead a program to another directory, if entries overlap, or if it's one of several volumes.
 - A directory of over 10,000 entries isn't checked for unlisted ones, since it's `too_large` anyway.
 - An entry's name is the one in its headers, read as UTF-8. One in an extra field is ignored.

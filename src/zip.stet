@@ -1,5 +1,6 @@
 // Reads a zip archive's directory, and checks it against what the archive holds. Some programs go
 // by the directory and others by each entry's own header, so any difference could hide something.
+import crc
 import sha256
 import ./source { Source, read_up_to }
 
@@ -28,7 +29,7 @@ pub data Entry {
   method: Method,
   is_encrypted: Bool,
   totals: Totals,
-  is_consistent: Bool,  // whether its own header has the same method and totals as the directory
+  is_consistent: Bool,  // whether it has the directory's method and totals when read from the front
 }
 
 // Returns the entries in the directory's order. If there are more than `max_entries`, it returns
@@ -113,6 +114,7 @@ fn find_directory<S: Source>(edit archive: S) -> Directory {
       }
     }
 
+    check_zip64_end(edit archive, locator, record_at, end, fields[4])
     fields = wide_fields
     end = record_at
   }
@@ -121,6 +123,29 @@ fn find_directory<S: Source>(edit archive: S) -> Directory {
     else fail Damaged {}
   if count_here != count or start + size != end { fail Damaged {} }
   Directory { start, end, count, comment_at: tail_at + found + 22 }
+}
+
+// Some programs look for Zip64's end only just before the locator, or only if that counts one disk.
+// If they miss it, they take the directory to be the `plain_size` bytes before the plain end.
+fn check_zip64_end<S: Source>(
+  edit archive: S,
+  locator: [u8],
+  record_at: Int,
+  plain_end_at: Int,
+  plain_size: u64,
+) {
+  usual_at = plain_end_at - 20 - 56
+  if record_at == usual_at and locator.load_le32(4) == 0 and locator.load_le32(16) == 1 { return }
+
+  check_gap(edit archive, record_at + 56, plain_end_at - 20)
+  if record_at != usual_at and read_up_to(edit archive, usual_at, 4) == end64_signature {
+    fail Damaged {}
+  }
+
+  other_start = plain_end_at - Int(plain_size)
+  if other_start >= 0 and read_up_to(edit archive, other_start, 4) == listing_signature {
+    fail Damaged {}
+  }
 }
 
 // A comment may have the end's signature in its text. But if any program could follow what comes
@@ -142,8 +167,14 @@ fn read_listing<S: Source>(edit archive: S, edit at: Int) -> Listing {
   record = read_record(edit archive, at, 46, listing_signature)
   name_size = Int(record.load_le16(28))
   rest = read_exactly(edit archive, at + 46, name_size + Int(record.load_le16(30)))
+  extra_at = at + 46 + name_size
   at += 46 + rest.size + Int(record.load_le16(32))
-  numbers = widen([24, 20, 42].map(field => record.load_le32(field)), rest[name_size..])
+  check_gap(edit archive, extra_at, at)
+
+  narrow = [24, 20, 42].map(field => record.load_le32(field))
+  wide = extra_fields(rest[name_size..], zip64_id)
+  numbers = widen(narrow, wide.first() else [])
+  if wide.any(field => widen(narrow, field) != numbers) { fail Damaged {} }
   Listing {
     header_at: bounded(numbers[2], archive.size()),
     name_hash: sha256.sha256(rest[..name_size]),
@@ -153,9 +184,8 @@ fn read_listing<S: Source>(edit archive: S, edit at: Int) -> Listing {
   }
 }
 
-// Takes each number that's left to Zip64 from that one of a header's extra fields, if it's there.
-fn widen(numbers: [u32], extra: [u8]) -> List<u64> {
-  field = zip64_field(extra)
+// Takes each number that's left to Zip64 from that extra field, if it's there.
+fn widen(numbers: [u32], field: [u8]) -> List<u64> {
   var wide = List<u64>(), at = 0
   for number in numbers {
     if number == see_zip64 and field.le64(at) is some(found) {
@@ -169,14 +199,31 @@ fn widen(numbers: [u32], extra: [u8]) -> List<u64> {
   wide
 }
 
-fn zip64_field(extra: [u8]) -> [u8] {
-  var at = 0
+const zip64_id = 1
+
+// A header may repeat a field, and programs differ in which one they take.
+fn extra_fields(extra: [u8], id: u16) -> List<[u8]> {
+  var fields = List<[u8]>(), at = 0
   while extra.le16(at + 2) is some(size) {
-    if extra.load_le16(at) == 1 { return extra[at + 4..].first_items(size) }
+    if extra.load_le16(at) == id { fields.push(extra[at + 4..].first_items(size)) }
     at += 4 + Int(size)
   }
 
-  []
+  fields
+}
+
+// Every way to read the totals in an entry's own header. If either size is left to Zip64, some
+// programs take both from there.
+fn own_totals(header: [u8], extra: [u8]) -> List<Totals> {
+  narrow = [22, 18].map(field => header.load_le32(field))
+  wide = extra_fields(extra, zip64_id)
+  var sizes = if wide.is_empty() { [widen(narrow, [])] } else { List<List<u64>>() }
+  for field in wide {
+    sizes.push(widen(narrow, field))
+    if narrow.has(see_zip64) and field.size >= 16 { sizes.push(widen([see_zip64; 2], field)) }
+  }
+
+  sizes.map(both => Totals { crc: header.load_le32(14), packed_size: both[1], size: both[0] })
 }
 
 // Returns the entry, and where it ends.
@@ -187,24 +234,35 @@ fn read_entry<S: Source>(edit archive: S, listing: Listing) -> (Entry, Int) {
   rest = read_exactly(edit archive, name_at, name_size + Int(header.load_le16(28)))
   if sha256.sha256(rest[..name_size]) != listing.name_hash { fail Damaged {} }
 
-  flags = header.load_le16(6)
-  sizes = widen([22, 18].map(field => header.load_le32(field)), rest[name_size..])
-  own = Totals { crc: header.load_le32(14), packed_size: sizes[1], size: sizes[0] }
-  totals = listing.totals
   data_at = name_at + rest.size
-  var end = data_at + bounded(totals.packed_size, archive.size()), agrees = own == totals
+  check_gap(edit archive, name_at + name_size, data_at)
+
+  flags = header.load_le16(6)
+  method = method_of(listing.method)
+  is_encrypted = ((flags | listing.flags) & encrypted_flag) != 0
+  totals = listing.totals
+  packed_size = bounded(totals.packed_size, archive.size())
+  readings = own_totals(header, rest[name_size..])
+  var end = data_at + packed_size, agrees = readings.all(own => own == totals)
   if (flags & streamed_flag) != 0 {
+    ends_early = method is :stored and has_early_descriptor(edit archive, data_at, packed_size)
     descriptor = descriptor_size(read_up_to(edit archive, end, 24), totals)
-    agrees = descriptor is not none and own.is_part_of(totals)
+    agrees =
+      descriptor is not none and not ends_early and readings.all(own => own.is_part_of(totals))
     if descriptor is some(size) { end += size }
+  }
+
+  if packed_size == 0 and method is not :stored {
+    after = read_up_to(edit archive, data_at, 5)
+    if could_begin_stream(after, method is :deflated and not is_encrypted) { agrees = false }
   }
 
   entry = Entry {
     name_at,
     name_size,
     data_at,
-    method: method_of(listing.method),
-    is_encrypted: ((flags | listing.flags) & encrypted_flag) != 0,
+    method,
+    is_encrypted,
     totals,
     is_consistent: agrees and header.load_le16(8) == listing.method,
   }
@@ -245,7 +303,39 @@ fn descriptor_size(after: [u8], totals: Totals) -> Int? {
 
 const gap_step = 64 << 10
 
-// Bytes that belong to no entry, such as padding or an APK's signature, mustn't hold one's header.
+// From the front, stored bytes that are streamed seem to end at the first descriptor that has the
+// checksum or the size of what comes before it.
+fn has_early_descriptor<S: Source>(edit archive: S, data_at: Int, size: Int) -> Bool {
+  var checksum = u32(0)
+  for at in 0..size by gap_step {
+    step = min(size - at, gap_step)
+    bytes = read_up_to(edit archive, data_at + at, step + 11)
+    var summed = 0
+    for found in bytes.first_items(step + 3).find_all_bytes(descriptor_signature) {
+      checksum = crc.crc32(checksum, bytes[summed..found])
+      summed = found
+      if bytes.le32(found + 4) == some(checksum) { return true }
+      if bytes.le32(found + 8) is some(packed_size) and packed_size == at + found { return true }
+    }
+
+    checksum = crc.crc32(checksum, bytes.first_items(step)[summed..])
+  }
+
+  false
+}
+
+// Some programs write no stream for an empty entry, but others unpack whatever follows its header.
+// Neither a record nor zeros can begin a DEFLATE stream. For any other kind, only a record will do.
+fn could_begin_stream(bytes: [u8], is_deflate: Bool) -> Bool {
+  if not is_deflate or bytes.size < 5 { return not bytes.starts_with("PK") }
+  match (bytes[0] >> 1) & 3 {
+    0 => bytes.load_le16(1) == ~bytes.load_le16(3)  // A stored block gives its size twice.
+    3 => false                                      // No block has this type.
+    else => true
+  }
+}
+
+// Spare bytes, such as padding, a comment or an extra field, mustn't hold an entry's header.
 fn check_gap<S: Source>(edit archive: S, start: Int, end: Int) {
   for at in start..end by gap_step {
     bytes = read_up_to(edit archive, at, min(end - at, gap_step) + signature.size - 1)

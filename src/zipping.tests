@@ -12,7 +12,7 @@ pub data Item {
   method: u16,
   flags: u16 = 0,
   is_listed: Bool = true,
-  gap: List<u8> = [],  // follows the entry
+  gap: List<u8> = [],             // follows the entry
   own_sizes: (Int, Int)? = none,  // a size and a packed size, for its own header to give instead
   own_extra: List<u8> = [],
   listed_extra: List<u8> = [],
@@ -79,8 +79,8 @@ fn put_name(edit out: List<u8>, item: Item, style: Style, numbers: [Int], extra:
 }
 
 fn put_entry(edit out: List<u8>, item: Item, style: Style) {
-  (size, packed_size) =
-    item.own_sizes else if style.stream is none { (item.size, item.packed.size) } else { (0, 0) }
+  (size, packed_size) = item.own_sizes
+    else if style.stream is none { (item.size, item.packed.size) } else { (0, 0) }
   checksum = if style.stream is none { item.crc } else { 0 }
   put_numbers(edit out, 4, [0x04034b50])
   put_fields(edit out, item, style, checksum, [size, packed_size], item.own_extra)
@@ -96,7 +96,12 @@ fn put_entry(edit out: List<u8>, item: Item, style: Style) {
 }
 
 // `zip64_data` is the extensible data of Zip64's end.
-pub fn zip_of(items: [Item], style: Style = Style {}, comment: [u8] = [], zip64_data: [u8] = []) -> List<u8> {
+pub fn zip_of(
+  items: [Item],
+  style: Style = Style {},
+  comment: [u8] = [],
+  zip64_data: [u8] = [],
+) -> List<u8> {
   var out = List<u8>(), offsets = List.filled(items.size, 0)
   for turn in 0..items.size {
     index = if style.is_reversed { items.size - 1 - turn } else { turn }
