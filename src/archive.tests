@@ -2,7 +2,7 @@ import codec
 import json
 import ./checks { Check }
 import ./screener { CaughtEntry, Finding, Match, Reason }
-import ./zipping { Held, Item, Style, deflated, stored, zip_of }
+import ./zipping { Held, Item, Style, deflated, stored, unicode_path, zip_of }
 
 const sample_rules = [
   ("C", `{"forbidden":[{"text":"ALPHA"},{"text":"OMEGA"}]}`),
@@ -11,14 +11,21 @@ const sample_rules = [
   ("P", `{"file_type":{"starts_with":["4d5a"],"extensions":[]}}`),
 ]
 
+// These leave a program alone if it's named as one.
+const type_rules = [
+  ("D", `{"file_type":{"starts_with":["25504446"],"extensions":["pdf"]}}`),
+  ("X", `{"file_type":{"starts_with":["4d5a"],"extensions":["exe"]}}`),
+]
+
 const plan = "an EVIL plan"
 
 fn findings_in(
   bytes: [u8],
   allowance: Allowance? = none,
   piece_size: Int = 1 << 16,
+  rules: [(Str, Str)] = sample_rules,
 ) -> List<Finding> {
-  screener = Screener(sample_rules.map(((id, text)) => ("{id}", json.decode<Check>(text))))
+  screener = Screener(rules.map(((id, text)) => ("{id}", json.decode<Check>(text))))
   var progress = screener.start()
   screener.feed(edit progress, bytes)
   own = screener.report(progress, ["a.zip"])
@@ -94,6 +101,37 @@ test "a path has the last 255 bytes of each name, as valid text" {
   expect summary(zip_of([deflated("é".repeat(30_000) + ".pdf", "")]))
     == "D inside, {"é".repeat(125)}.pdf not_as_named"
   expect summary(zip_of([deflated("._{"a".repeat(300)}.pdf", [0, 5, 0x16, 7])])) == ""
+}
+
+test "an entry is caught if programs disagree about its name" {
+  program = stored("a.exe", "MZxx")
+  field = unicode_path("a.exe", each("invoice.pdf", "invoice.pdf\u{0}.exe"))
+  page_name = each("pdf.", "pdf ", "pdf::$DATA", "pdf;1", "p\u{1}df", "pdf/.")
+  item = each(
+    stored("invoice.pdf\u{0}.exe", "MZxx"),
+    Item { ..program, own_extra: field },
+    Item { ..program, listed_extra: field },
+    stored("invoice.{page_name}", "<html>"),
+  )
+
+  path = json.encode([item.name.utf8_lossy()])
+  expect json.encode(findings_in(zip_of([item]), rules: type_rules))
+    == `[{"rule":"unopened","reason":"inside","matches":[],"entry_count":1,"entries":[{"path":`
+      + path
+      + `,"reason":"unclear_name","matches":[]}]}]`
+}
+
+test "ordinary names are clear, and a folder's name doesn't matter" {
+  muller = concat(["M", [0x81], "ller.pdf"])
+  field = unicode_path(muller, each("Müller.pdf", "Müller.PDF", ""))
+  item = each(
+    stored(each("./docs/a.pdf", "Acme Inc./a.pdf", "Notes 10:30?.pdf"), "%PDF-1.7"),
+    Item { ..stored(muller, "%PDF-1.7"), own_extra: field, listed_extra: field },
+    stored(each("docs/Icon\r", "Icon\r", "__MACOSX/docs/._Icon\r", "a.b:c/README"), ""),
+    each(stored("a\u{0}./", ""), deflated("a\u{0}./", "")),
+  )
+
+  expect summary(zip_of([item])) == ""
 }
 
 test "an archive inside three others isn't opened, but its own bytes are judged" {

@@ -26,6 +26,11 @@ pub fn extra_field(id: Int, bytes: [u8]) -> List<u8> {
   out + bytes
 }
 
+// The extra field that gives the entry called `name` another one.
+pub fn unicode_path(name: [u8], other: [u8]) -> List<u8> {
+  extra_field(0x7075, concat([[1], crc.crc32(0, name).le_bytes(), other]))
+}
+
 pub fn stored(name: [u8], bytes: [u8]) -> Item {
   Item { name, packed: bytes, size: bytes.size, crc: crc.crc32(0, bytes), method: 0 }
 }
