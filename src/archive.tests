@@ -134,6 +134,58 @@ test "ordinary names are clear, and a folder's name doesn't matter" {
   expect summary(zip_of([item])) == ""
 }
 
+table Bit     | text: Str {
+  pdf         | ".pdf"
+  exe         | ".EXE"
+  letter      | "d"
+  dot         | "."
+  space       | " "
+  slash       | "/"
+  zero        | "\u{0}"
+  control     | "\u{1f}"
+  delete      | "\u{7f}"
+  line_end    | "\r"
+  version     | ";1"
+  data_stream | "::$DATA"
+}
+
+type Bits = List<Bit> where it.size <= 4
+
+// What various programs and file systems do to a name as they unpack it.
+type Habit = ends_at_zero | drops_controls | drops_version | drops_stream | drops_dot_part | trims
+
+fn Habit.apply(self, name: Str) -> Text {
+  match self {
+    :ends_at_zero => name.cut('\u{0}').0
+    :drops_controls => name.bytes.filter(byte => ' ' <= byte <= '~').into_text_lossy()
+    :drops_version => name.trim_suffix(";1")
+    :drops_stream => name.trim_suffix("::$DATA")
+    :drops_dot_part => name.trim_suffix("/.")
+    :trims => name[..(name.bytes.find_last_where(byte => byte is not ('.' | ' ')) else -1) + 1]
+  }
+}
+
+test "an entry that's released isn't in disguise, whichever way it's unpacked" (
+  bits: Bits,
+  other: (Bits, Bool)?,
+  habits: List<Habit>,
+) {
+  var name = "a{each("", ".pdf")}" + bits.map(bit => bit.text).join("")
+  contents = each("%PDF", "MZ", "<html>")
+  var item = stored(name, contents)
+  if other is some((other_bits, is_listed)) {
+    name = "b" + other_bits.map(bit => bit.text).join("")
+    field = unicode_path(item.name, name)
+    if is_listed { item.listed_extra = field } else { item.own_extra = field }
+  }
+
+  if not findings_in(zip_of([item]), rules: type_rules).is_empty() { return }
+  for habit in habits { name = habit.apply(name) }
+
+  expect name.ends_with(".pdf") == (contents == "%PDF")
+  expect name.ends_with(".EXE") == (contents == "MZ")
+}
+
 test "an archive inside three others isn't opened, but its own bytes are judged" {
   three_deep = each(
     (deflated("a.txt", plan), "E inside, 2.zip>3.zip>a.txt forbidden"),
