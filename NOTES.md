@@ -22,9 +22,9 @@
 10. Every upload and file counts against its sender's quota, and so does every byte from when it
     arrives.
 11. Slow senders can't use up the files that the server may open.
-12. No archive is served while a rule catches anything in it, or an entry went unscreened, unless an
-    officer has made an exception for that rule (`unopened` for the unscreened) and that archive's
-    exact bytes. That includes archives that were stored before the desk opened any.
+12. No archive is served while a rule catches anything in it, or an entry went unscreened or has an
+    unclear name, unless an officer has made an exception for that rule (`unopened` for those two)
+    and that archive's exact bytes. That includes archives that an earlier build stored.
 13. A pattern in an entry is found at its true offset, however the entry was deflated and wherever
     the upload was cut.
 14. No archive, however it's built, crashes the desk or stays pending because of what's in it.
@@ -97,7 +97,7 @@
 - A rule has one finding for a file, which counts the entries that it catches and gives the first
   ten.
 - The built-in rule `unopened` catches what's `encrypted`, `unsupported`, `damaged`, `too_deep` or
-  `too_large`. It isn't listed, and can't be deleted.
+  `too_large`, or has an `unclear_name`. It isn't listed, and can't be deleted.
 - An entry that isn't unpacked soundly and in full is judged by no other rule, and nor are a damaged
   archive's entries. An archive that's damaged or too deep is still judged by its own bytes.
 - The limits are three archives deep, 10,000 entries, and 512 MiB or 10 MiB plus 100 times the
@@ -116,4 +116,5 @@
   and up to 64 KiB after its end. It's `damaged` if those hold an entry's header, if its ends could
   lead a program to another directory, if entries overlap, or if it's one of several volumes.
 - A directory of over 10,000 entries isn't checked for unlisted ones, since it's `too_large` anyway.
-- An entry's name is the one in its headers, read as UTF-8. One in an extra field is ignored.
+- An entry's name is the one in its headers, read as UTF-8. A Unicode path field can only make it
+  unclear, which it does whatever its version and checksum are. An empty one is ignored.

@@ -86,8 +86,8 @@ A `path` has the last 255 bytes of each name, from the outermost entry inwards, 
 from the unpacked entry's start. An exception names the stored file's SHA-256, and covers its rule
 for everything inside.
 
-What can't be opened is caught by the built-in rule `unopened`. It has catches and exceptions like
-any other, but it isn't listed, and deleting it gets 409.
+What can't be opened, or has an unclear name, is caught by the built-in rule `unopened`. It has
+catches and exceptions like any other, but it isn't listed, and deleting it gets 409.
 
 | Reason | For |
 |-|-|
@@ -95,6 +95,14 @@ any other, but it isn't listed, and deleting it gets 409.
 | `damaged` | An entry that doesn't unpack to its recorded size and checksum. Or an archive whose directory is missing, or doesn't list exactly its entries under their own names |
 | `too_deep` | An archive inside three others |
 | `too_large` | The file, once it has over 10,000 entries at all depths, or they unpack to over 512 MiB, or to over 10 MiB plus 100 times its size. What was found until then is kept |
+| `unclear_name` | An entry that isn't a folder, if none of the above applies to it and unpacking programs disagree about its name. The other rules still judge it, and whatever it holds |
+
+A name is unclear if:
+- it holds an ASCII control character, except the final carriage return of a Mac's `Icon` or `._Icon`
+- it ends in a dot or a space, or has `:` or `;` in its extension
+- a Unicode path field (0x7075) in either header gives the entry such a name, or another extension
+
+**Other names may still change when they're unpacked,** depending on the program and the file system.
 
 **There's no limit on the time that an archive takes.** The slowest that we could build has 6 MB,
 and takes about 7 minutes of a core. It's pending meanwhile, and costs that again after each change

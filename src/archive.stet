@@ -1,6 +1,7 @@
 // Screens what's inside a zip archive. Each entry is judged as a file of its own, and whatever
 // can't be is caught by the rule `unopened`.
 import crc
+import ./entry_name { last_part }
 import ./findings { Findings }
 import ./nest { Nest }
 import ./report_spec
@@ -45,13 +46,23 @@ pub fn screen<F: Source>(
   var found = Findings(own.findings)
   var walk = Walk { nest: Nest(file), max_entries: allowance.entries, left: allowance }
   path = Frozen.of(List<Text>())
-  walk.open(screener, edit found, path) catch TooLarge(_) { found.add_unopened(path, :too_large) }
+  walk.open(screener, edit found, path, has_clear_name: true) catch TooLarge(_) {
+    found.add_unopened(path, :too_large)
+  }
+
   Report { ..own, findings: found.finish() }
 }
 
 // Screens the entries of the innermost archive, which is at `path`.
-fn Walk.open(edit self, screener: Screener, edit found: Findings, path: EntryPath) {
+fn Walk.open(
+  edit self,
+  screener: Screener,
+  edit found: Findings,
+  path: EntryPath,
+  has_clear_name: Bool,
+) {
   claim found.keeps(old found)
+  claim if succeeds and not has_clear_name { found.has(unopened) }
 
   // Unless something is caught as unopened, each entry in the directory has had its turn.
   claim if succeeds and not found.has(unopened) {
@@ -67,6 +78,8 @@ fn Walk.open(edit self, screener: Screener, edit found: Findings, path: EntryPat
     return found.add_unopened(path, :damaged)
   }
 
+  // This comes after any other reason to catch it, and before what it holds.
+  if not has_clear_name { found.add_unopened(path, :unclear_name) }
   for at, entry in entries {
     invariant every done in entries[..at] { Walk<F>.screen_entry(entry: done) returned _ }
 
@@ -87,10 +100,12 @@ fn Walk.screen_entry(
 ) {
   claim found.keeps(old found)
 
-  // No entry with any bytes is passed over: it's unpacked soundly and judged, or else it's caught.
+  // No entry with any bytes is passed over: it's unpacked soundly and judged under a clear name, or
+  // else it's caught.
   claim if succeeds and entry.totals.size > 0 and not found.has(unopened) {
     any Walk<F>.unpack(_, _, unpacked) returned some(progress) {
       unpacked == entry
+        and entry.has_clear_name
         and any judge(_, _, _, _, judged) returned _ { judged.bytes() == progress.bytes() }
     }
   }
@@ -109,16 +124,15 @@ fn Walk.screen_entry(
     none => found.add_unopened(path, :damaged)
     some(progress) => if not is_folder {
       is_archive = judge(screener, edit found, path, last_part(full_name), progress)
-      if is_archive { @open(screener, edit found, path) }
+      if is_archive {
+        @open(screener, edit found, path, entry.has_clear_name)
+      } else if not entry.has_clear_name {
+        found.add_unopened(path, :unclear_name)
+      }
     }
   }
 
   @nest.leave()
-}
-
-fn last_part(full_name: Str) -> Str {
-  slash = full_name.bytes.find_last_where(byte => byte is '/' | '\\') else return full_name
-  full_name[slash + 1..]
 }
 
 // Enters the entry, and scans it. Returns none unless it has its recorded size and checksum.

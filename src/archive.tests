@@ -134,6 +134,16 @@ test "ordinary names are clear, and a folder's name doesn't matter" {
   expect summary(zip_of([item])) == ""
 }
 
+test "an unclear name is the last reason to catch an entry, and other rules still judge it" {
+  expect summary(zip_of([deflated("a.txt.", plan)]))
+    == "E inside, a.txt. forbidden; unopened inside, a.txt. unclear_name"
+  expect summary(zip_of([zipped("in.zip.", [deflated("a ", plan)])]))
+    == "E inside, in.zip.>a  forbidden; unopened inside, in.zip. unclear_name, in.zip.>a  unclear_name"
+  expect summary(zip_of([Item { ..deflated("a.txt.", plan), flags: 1 }]))
+    == "unopened inside, a.txt. encrypted"
+  expect summary(zip_of([deflated("in.zip.", zip.signature)])) == "unopened inside, in.zip. damaged"
+}
+
 table Bit     | text: Str {
   pdf         | ".pdf"
   exe         | ".EXE"
@@ -287,6 +297,7 @@ table Name | full: Str   | is_pdf: Bool | is_dotted: Bool {
   text     | "a.pdf/b"   | false        | false
   pdf      | "a\\b.PDF"  | true         | false
   dotted   | "a/._b.pdf" | true         | true
+  unclear  | "a.pdf;1"   | false        | false
 }
 
 table Word | text: Str {
@@ -383,6 +394,9 @@ fn Model.open(edit self, outer: [Text], contents: Contents, most: Allowance) -> 
       some(flaw) => @note("unopened", path, Reason.from_name(flaw.name) else panic("it's a reason"))
       none => {
         @judge(path, node.name, bytes)
+        has_other_reason =
+          node.contents is :cut_archive(_) or (node.contents is :archive(_, _) and path.size == 3)
+        if node.name is :unclear and not has_other_reason { @note("unopened", path, :unclear_name) }
         if not @open(path, node.contents, most) { return false }
       }
     }

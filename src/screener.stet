@@ -53,6 +53,7 @@ pub type Reason =
   | damaged
   | too_deep
   | too_large
+  | unclear_name
 
 // The built-in rule that catches whatever can't be opened. It isn't in the rulebook.
 pub const unopened = "unopened"

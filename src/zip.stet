@@ -2,6 +2,7 @@
 // by the directory and others by each entry's own header, so any difference could hide something.
 import crc
 import sha256
+import ./entry_name
 import ./source { Source, read_up_to }
 
 // Each entry's own header begins with this, and so does an archive.
@@ -30,6 +31,7 @@ pub data Entry {
   is_encrypted: Bool,
   totals: Totals,
   is_consistent: Bool,  // whether it has the directory's method and totals when read from the front
+  has_clear_name: Bool,  // in both of its headers
 }
 
 // Returns the entries in the directory's order. If there are more than `max_entries`, it returns
@@ -161,7 +163,14 @@ const encrypted_flag = 1
 const streamed_flag = 8
 
 // What the directory says of an entry.
-data Listing { header_at: Int, name_hash: [u8; 32], flags: u16, method: u16, totals: Totals }
+data Listing {
+  header_at: Int,
+  name_hash: [u8; 32],
+  has_clear_name: Bool,
+  flags: u16,
+  method: u16,
+  totals: Totals,
+}
 
 fn read_listing<S: Source>(edit archive: S, edit at: Int) -> Listing {
   record = read_record(edit archive, at, 46, listing_signature)
@@ -178,6 +187,7 @@ fn read_listing<S: Source>(edit archive: S, edit at: Int) -> Listing {
   Listing {
     header_at: bounded(numbers[2], archive.size()),
     name_hash: sha256.sha256(rest[..name_size]),
+    has_clear_name: is_name_clear(rest[..name_size], rest[name_size..]),
     flags: record.load_le16(8),
     method: record.load_le16(10),
     totals: Totals { crc: record.load_le32(16), packed_size: numbers[1], size: numbers[0] },
@@ -200,6 +210,7 @@ fn widen(numbers: [u32], field: [u8]) -> List<u64> {
 }
 
 const zip64_id = 1
+const unicode_path_id = 0x7075
 
 // A header may repeat a field, and programs differ in which one they take.
 fn extra_fields(extra: [u8], id: u16) -> List<[u8]> {
@@ -210,6 +221,13 @@ fn extra_fields(extra: [u8], id: u16) -> List<[u8]> {
   }
 
   fields
+}
+
+// A Unicode path follows a version and a checksum, which not every program checks. An empty one
+// leaves the name as it is.
+fn is_name_clear(name: [u8], extra: [u8]) -> Bool {
+  paths = extra_fields(extra, unicode_path_id).filter(field => field.size > 5)
+  entry_name.is_clear(name.utf8_lossy(), paths.map(field => field[5..].utf8_lossy()))
 }
 
 // Every way to read the totals in an entry's own header. If either size is left to Zip64, some
@@ -265,6 +283,7 @@ fn read_entry<S: Source>(edit archive: S, listing: Listing) -> (Entry, Int) {
     is_encrypted,
     totals,
     is_consistent: agrees and header.load_le16(8) == listing.method,
+    has_clear_name: listing.has_clear_name and is_name_clear(rest[..name_size], rest[name_size..]),
   }
 
   (entry, end)

@@ -200,6 +200,8 @@ def try_the_most_evidence():
     server = start()
     wait_for_screening()
     findings = call("GET", f"/files/{files[0]}/evidence")["findings"]
+    *findings, unclear = findings
+    assert unclear["rule"] == "unopened" and unclear["entry_count"] == 12
     assert [finding["rule"] for finding in findings] == rules
     assert all(len(finding["entries"]) == 10 for finding in findings)
     assert findings[0]["entry_count"] >= len(entries)
