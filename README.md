@@ -16,9 +16,8 @@ names, and put it behind a TLS proxy with `STET_BEHIND_PROXY=https`. Files' byte
 `DATA/pieces`, beside the store, so a backup needs both. Once there's data, set `DATA_THERE=1`, and
 the server refuses to start without its store.
 
-On data from a build that didn't open archives, each stored archive is pending until it has been
-opened. That build can't start on the data afterwards, so take a backup first. Nor can a build that
-couldn't rename files, once one has been renamed.
+On data from a build that had no `unclear_name`, each stored archive is pending until it has been
+screened again. That build can't start on the data afterwards, so take a backup first.
 
 This sends a file in two pieces, downloads it, and then adds a rule that catches it:
 

@@ -91,12 +91,23 @@ pub fn File.names(self) -> List<Text> { [@sent_as(), @name] }
 
 pub data Screening { rules_version: Int, report: Report }
 
-// Version 1 didn't look inside archives, so theirs are out of date whatever the rules are.
+// Version 2 missed hidden entries and unclear names, and version 1 didn't look inside archives. So
+// an archive's is out of date whatever the rules are.
 pub Screening is store.Row {
-  version = 2
-  fn upgrade(take old: ScreeningV1) -> Screening {
+  version = 3
+  fn upgrade(take old: ScreeningV2) -> Screening {
     rules_version = if old.report.is_of_archive() { no_version } else { old.rules_version }
     Screening { rules_version, report: old.report }
+  }
+}
+
+data ScreeningV2 { rules_version: Int, report: Report }
+
+pub ScreeningV2 is store.Row {
+  version = 2
+  fn upgrade(take old: ScreeningV1) -> ScreeningV2 {
+    rules_version = if old.report.is_of_archive() { no_version } else { old.rules_version }
+    ScreeningV2 { rules_version, report: old.report }
   }
 }
 

@@ -205,3 +205,41 @@ test "whatever fails as it first starts, an earlier build's archive is caught wi
     expect_old_docx_caught()
   })
 }
+
+// The data folder of the last build that missed hidden entries and unclear names. It has a rule
+// against EVIL, and rules for pdf and exe. It has released these four, which Sam has downloaded,
+// and has a job to screen one more.
+const data_with_hidden_entries = embed "data_with_hidden_entries/"
+
+const released_letter = "06647619fc08109f136b42aa93f4f1fb"
+const sound_zip = "06647619fc13c8c66ff8adcd790a3558"
+const hidden_zip = "06647619fc1f803a2eff4bae45eabeec"
+const unclear_zip = "06647619fc2b383eae76c125812a08dc"
+const queued_letter = "06647619fc3ad8509b4303be75c5248b"
+
+test "whatever fails, archives that an earlier build wrongly released are never served again"
+    with scenarios {
+  set_time_limit(5m)
+  desk.with_data(data_with_hidden_entries, () => {
+    simulate(() => {
+      start([])
+      wait(1s)
+    })
+
+    start([])
+    olga = log_in("olga")
+    for id in [hidden_zip, unclear_zip] { expect fetch(olga, id).status() is 409 | 403 }
+
+    expect desk.status(olga, released_letter) == "released"
+    expect becomes_true(15m, () => olga.get("/rules/unopened/catches").int_at("pending") == 0)
+    for id in [sound_zip, queued_letter] { expect desk.status(olga, id) == "released" }
+
+    catches = olga.get("/rules/unopened/catches")
+    expect catches.int_at("items.size") == 2
+    for at, (id, reason) in [(hidden_zip, "damaged"), (unclear_zip, "unclear_name")] {
+      expect catches.text_at("items.{at}.file.id") == id and fetch(olga, id).status() == 403
+      expect catches.text_at("items.{at}.finding.entries.0.reason") == reason
+      expect catches.text_at("items.{at}.downloaded_by.0.name") == "sam"
+    }
+  })
+}
