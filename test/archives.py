@@ -29,8 +29,15 @@ def start():
     return server
 
 
-def call(method, path, body=None, status=200):
-    connection = http.client.HTTPConnection("127.0.0.1", PORT, timeout=120)
+def restart():
+    global server
+    server.kill()
+    server.wait()
+    server = start()
+
+
+def call(method, path, body=None, status=200, address="127.0.0.1"):
+    connection = http.client.HTTPConnection("127.0.0.1", PORT, 120, (address, 0))
     if isinstance(body, dict):
         as_json = {"content-type": "application/json"}
         connection.request(method, path, json.dumps(body), headers | as_json)
@@ -166,7 +173,7 @@ def try_large_inner_archives():
     assert not has_proc or megabytes("VmHWM") - before < 100, (before, megabytes("VmHWM"))
 
 
-def try_the_slowest_stream():
+def slowest_archive(filler_mib):
     """An inner archive, with its entries in no order, among blocks that each need a new code."""
     empty_blocks = bytes.fromhex(
         "04c081000000000010ffd524000e040000000080f8af260170200000000000c47f35098003010000000020feab"
@@ -174,17 +181,51 @@ def try_the_slowest_stream():
     )
     inner = zip_of([(str(number), bytes(1_500)) for number in range(9_990)], 0, is_shuffled=True)
     chunks = [inner[at : at + 1_000] for at in range(0, len(inner), 1_000)]
-    filler = empty_blocks * ((450 if IS_FULL_SIZE else 2) * MIB // len(chunks) // len(empty_blocks))
+    filler = empty_blocks * (filler_mib * MIB // len(chunks) // len(empty_blocks))
     sizes = [struct.pack("<HH", len(chunk), len(chunk) ^ 0xFFFF) for chunk in chunks]
     blocks = [filler + b"\0" + size + chunk for size, chunk in zip(sizes, chunks)]
     packed = b"".join(blocks) + b"\3\0"
     padding = random.Random(1).randbytes(5 * MIB)
-    assert screen(zip_of([("2.zip", zip_around(inner, packed)), ("padding", padding)])) == {}
+    return zip_of([("2.zip", zip_around(inner, packed)), ("padding", padding)])
+
+
+def try_the_slowest_stream():
+    assert screen(slowest_archive(450 if IS_FULL_SIZE else 2)) == {}
+
+
+def try_a_stranger():
+    """One address's slow archives, which each take minutes, don't hold up another's letter."""
+    slow, archives, rules = slowest_archive(450), [], []
+
+    def send_archives():
+        for _ in range(10):
+            archives.append(call("POST", "/files?name=a.zip", slow, 202, "127.0.0.2")["id"])
+
+    def expect_letter_released(since):
+        while call("GET", f"/files/{letter}")["status"] != "released":
+            assert time.monotonic() - since < 10, "the letter was held up"
+            time.sleep(0.02)
+
+    send_archives()
+    letter = call("POST", "/files?name=letter.txt", b"hello", 202)["id"]
+    expect_letter_released(time.monotonic())
+
+    rules.append(forbid([b"WORSE"]))
+    since = time.monotonic()
+    send_archives()
+    expect_letter_released(since)
+
+    restart()
+    rules.append(forbid([b"WORST"]))
+    expect_letter_released(time.monotonic())
+
+    assert all(call("GET", f"/files/{file}")["status"] == "pending" for file in archives)
+    for path in [f"/files/{file}" for file in archives + [letter]] + [f"/rules/{id}" for id in rules]:
+        call("DELETE", path, status=204)
 
 
 def try_the_most_evidence():
     """Every pattern of the largest rulebook is all over entries that have the longest paths."""
-    global server
     rules = [forbid([b"!!"] * 16) for _ in range(1_999)]
     name = "\1" * 255
     far_in = bytes(3 * MIB) + b"!" * 11
@@ -195,9 +236,7 @@ def try_the_most_evidence():
     files = [send(zip_of([(name, inner), ("padding", padding)])) for _ in range(3)]
 
     call("DELETE", f"/rules/{evil}", status=204)  # All of them are screened and saved again.
-    server.kill()
-    server.wait()
-    server = start()
+    restart()
     wait_for_screening()
     findings = call("GET", f"/files/{files[0]}/evidence")["findings"]
     *findings, unclear = findings
@@ -209,9 +248,7 @@ def try_the_most_evidence():
     assert len(call("GET", "/files?status=quarantined")["items"]) == len(files)
     for new_name, status in (("b.zip", "quarantined"), ("b" * 250 + ".docx", "pending")):
         assert call("PUT", f"/files/{files[0]}/name", {"name": new_name})["status"] == status
-    server.kill()
-    server.wait()
-    server = start()
+    restart()
     wait_for_screening()
     renamed = call("GET", f"/files/{files[0]}")
     assert (renamed["name"], renamed["sent_as"]) == (new_name, "a.zip")
@@ -229,6 +266,7 @@ try:
         try_every_way_to_deflate,
         try_the_limits,
         try_the_slowest_stream,
+        try_a_stranger,
         try_the_most_evidence,
     ):
         began = time.monotonic()
