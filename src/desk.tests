@@ -4,9 +4,16 @@ import json
 import server/scenarios { Reply, TestClient, anonymous, as_user, becomes_true }
 import ./main
 
-pub fn with_server(scene: fn()) {
-  scenarios.run(main.main, settings: ["ADMIN_NAME=root", "ADMIN_PASSWORD=root password"], scene)
+const root_settings = ["ADMIN_NAME=root", "ADMIN_PASSWORD=root password"]
+
+pub fn with_server(scene: fn()) { scenarios.run(main.main, settings: root_settings, scene) }
+
+// Behind a proxy, senders can have different addresses.
+pub fn with_proxy(scene: fn()) {
+  scenarios.run(main.main, settings: root_settings, behind_proxy: true, scene)
 }
+
+pub fn sender_at(address: Str) -> TestClient { anonymous().with_header("x-forwarded-for", address) }
 
 // The scene starts the server, on an earlier build's data folder. It fakes the hashing of
 // passwords, so it has an admin of its own, Olga.

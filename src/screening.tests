@@ -158,3 +158,58 @@ test "entries weigh on a sweep too, even with no matches" {
   expect weigh(File { ..empty_file("a.zip"), screening: Screening { rules_version: 1, report } })
     >= sweep_weight
 }
+
+type Arrival = whole | in_pieces | empty
+
+// Returns the method, path and body of the request that will hand a file in.
+fn prepare(sender: TestClient, arrival: Arrival) -> scenarios.Call {
+  if arrival is :whole {
+    return sender.new_request("POST", "/files?name=a.txt", "hello", :text)
+  }
+
+  path = "/uploads/{sender.post("/uploads", `{"name":"a.txt"}`).text_at("id")}"
+  if arrival is :empty {
+    return sender.new_request("POST", "{path}/finish", `{"size":0}`)
+  }
+
+  expect sender.put("{path}/pieces/0", "hello", :text).status() == 204
+  sender.new_request("POST", "{path}/finish", `{"size":5}`)
+}
+
+// The ways for a file to become pending.
+type Cause = arrived | renamed | rule_added
+
+const backlog = 150
+
+// Scans take no simulated time, so here they wait for a slow disk to save them.
+test "however a stranger's files and another's came to be pending, the other doesn't wait for them"
+    with scenarios {
+  set_time_limit(5m)
+  (arrival, cause) = (each(Arrival.all), each(Cause.all))
+  desk.with_proxy(() => {
+    root = desk.log_in("root")
+    calls = List.filled_by(backlog, _ => prepare(desk.sender_at("10.0.0.1"), arrival))
+    last_call = prepare(desk.sender_at("10.0.0.2"), arrival)
+    if cause is :arrived { scenarios.set_disk_fault(:slow(100ms)) }
+    ids = tasks.map_index(backlog, at => calls[at].send().text_at("id"))
+    letter = last_call.send().text_at("id")
+    if cause is not :arrived {
+      expect becomes_true(1m, () => count(root, "pending") == 0)
+      scenarios.set_disk_fault(:slow(100ms))
+    }
+
+    match cause {
+      :arrived => {}
+      :renamed => {
+        _ = tasks.map_index(backlog, at => desk.set_name(root, ids[at], "a.doc"))
+        _ = desk.set_name(root, letter, "a.doc")
+      }
+      :rule_added => _ = forbid(root, ["EVIL"])
+    }
+
+    while desk.status(root, letter) == "pending" { wait(10ms) }
+
+    expect count(root, "pending") > backlog / 3
+    expect becomes_true(5m, () => count(root, "pending") == 0)
+  })
+}
