@@ -34,6 +34,8 @@
 17. A rename that was answered with 200 survives a crash.
 18. Renaming gets no file past rules 1 and 2: a rule catches a file if it does so under its `sent_as`
     or under its current name.
+19. However many slow archives one address has sent, another's small file is screened within 10
+    seconds, on arrival and after the rules change.
 
 ## Other rules
 - Patterns match exact bytes: case matters, and nothing but a zip archive is unpacked or decoded.

@@ -105,8 +105,13 @@ A name is unclear if:
 
 **There's no limit on the time that an archive takes.** The slowest that we could build has 6 MB,
 and takes about 7 minutes of a core. It's pending meanwhile, and costs that again after each change
-to the rules or to its extension. Six such archives at once hold up every other new file. As a guard
-against a bug, a scan starts over after 3 hours of CPU or 24 hours in all.
+to the rules or to its extension. As a guard against a bug, a scan starts over after 3 hours of CPU
+or 24 hours in all.
+
+**One address can't hold up another's files, but two together can.** Addresses take turns. Eight new
+or renamed files are screened at once, and eight more after a change to the rules, and one address
+may have six of each eight. So six slow archives hold up their own address's other files, and eight
+from two addresses hold up everyone's.
 
 ## Routes
 

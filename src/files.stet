@@ -109,7 +109,7 @@ fn give_name(edit state: State, edit tx: Tx, id: Str, name: FileName) -> FileVie
   file.rename(name)
   proof only_extensions_matter(state.checks(), screened_as, file.names(), file.content)
   shown = view(state, id, file)
-  needs_job = shown.status is :pending and not file.is_queued
+  needs_job = shown.status is :pending and file.line is none
   state.files.put(id, file)
   if needs_job { screening.queue(edit state, edit tx, id, :new_files) }
   shown

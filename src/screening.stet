@@ -6,16 +6,20 @@ import server/http
 import server/jobs { Queue }
 import server/rules
 import server/saved_state { Tx }
-import ./queues { Lane, Scans, Sweeps, sweep_owner }
+import ./queues { Lane, Line, Rescans, Scans, Sweeps, sweep_owner }
 import ./screener { Finding }
 import ./state { File, Screening, State, database }
 import ./verdict { Judge, Verdict }
 
 // Queues a file to be screened. It mustn't already have a job.
 pub fn queue(edit state: State, edit tx: Tx, id: Str, lane: Lane) {
-  if state.files.update(id, file => { file.is_queued = true }) {
-    Scans {}.add(edit tx, lane.name, id)
-  }
+  claim if succeeds and (old state).files.has(id) { Line.add_job(id: id) returned _ }
+
+  var file = state.files.get(id) else return
+  line = Line { lane, sender: state.sender_of(id, file) }
+  line.add_job(edit tx, id)
+  file.line = line
+  state.files.put(id, file)
 }
 
 const sweep_batch = 100
@@ -35,6 +39,7 @@ pub fn sweep_after_upgrade() {
   if not database.state().needs_sweep() { return }
   database.change(rules.no_caller(), (_, tx) => {
     tx.allow_when_full()
+    queues.drop_earlier_jobs(edit tx)
     start_sweep(edit tx)
   })
 }
@@ -76,14 +81,21 @@ pub fn add_jobs(edit router: http.Router<Text>) {
   router.background(() => {
     // A file that can't be read is tried for ever, since nothing else would queue it again. One
     // that ran out of time would stay pending too, and the slowest archives take many minutes each.
+    // So no sender may have all of a lane's places.
     options = jobs.Options {
       give_up: :not_ever,
       max_concurrent: 8,
+      max_concurrent_per_owner: 6,
       try_timeout: 24h,
       limits: tasks.Limits { cpu: :total(3h) },
     }
 
-    with Compiled = Cache {} { Scans {}.run(database, :exact, screen, save, options) }
+    with Compiled = Cache {} {
+      _ = tasks.all(
+        () => Scans {}.run(database, :exact, screen, save, options),
+        () => Rescans {}.run(database, :exact, screen, save, options),
+      )
+    }
   })
 }
 
@@ -120,13 +132,15 @@ fn screen(job: jobs.Job<Text>) -> Verdict? {
 }
 
 fn save(edit state: State, edit tx: Tx, id: Text, outcome: Verdict?) {
-  found = outcome else return
-  var file = state.files.get(id) else return
-  if not found.is_current(state, file) {
-    return queue(edit state, edit tx, id, :old_files)  // The rules or its extension changed.
-  }
+  // This job is ending, so a file that's left queued needs another.
+  claim if succeeds and state.files.row(id)?.line is not none { queue(id: id) returned _ }
 
-  file.screening = Screening { rules_version: state.rules_version, report: found.report }
-  file.is_queued = false
-  state.files.put(id, file)
+  var file = state.files.get(id) else return
+  if outcome is some(found) and found.is_current(state, file) {
+    file.screening = Screening { rules_version: state.rules_version, report: found.report }
+    file.line = none
+    state.files.put(id, file)
+  } else {
+    queue(edit state, edit tx, id, :old_files)  // The rules or its extension changed.
+  }
 }

@@ -37,7 +37,12 @@ test "a disguised upload is quarantined" with scenarios {
 }
 
 fn empty_file(name: Str) -> File {
-  File { name, content: [], received_at: Moment.epoch(), is_queued: true }
+  File {
+    name,
+    content: [],
+    received_at: Moment.epoch(),
+    line: Line { lane: :new_files, sender: "unknown" },
+  }
 }
 
 fn put_type_rule(edit state: State, id: Str, extension: Str) {
@@ -68,7 +73,7 @@ test "a scan is saved only for its own file and rules, and otherwise the file is
 
   save(edit matching, edit tx, "a", found)
   expect matching.files.get("a") is some(saved)
-    and not saved.is_queued
+    and saved.line is none
     and matching.status(saved) is :quarantined
 
   match each(Mismatch.all) {
@@ -84,8 +89,10 @@ test "a scan is saved only for its own file and rules, and otherwise the file is
   }
 
   save(edit state, edit tx, "a", found)
-  expect state.files.get("a") is some(file) and file.screening is none and file.is_queued
-  expect Scans {}.count_for(tx, "old_files") == 1
+  expect state.files.get("a") is some(file)
+    and file.screening is none
+    and file.line?.lane == some(:old_files)
+  expect Rescans {}.count_for(tx, "unknown") == 1
 }
 
 fn count(member: TestClient, status: Str) -> Int {
@@ -145,7 +152,7 @@ test "a sweep takes fewer files at a time if they're full of evidence" {
 
   for batches in 1..=2 {
     sweep(edit state, edit tx)
-    expect Scans {}.count_for(tx, "old_files") == batches
+    expect Rescans {}.count_for(tx, "unknown") == batches
     expect Sweeps {}.count_for(tx, sweep_owner) == batches
   }
 }

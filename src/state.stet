@@ -3,7 +3,7 @@ import server/saved_state { Tx }
 import server/store
 import ./checks { Check }
 import ./file_name { FileName }
-import ./queues
+import ./queues { Line }
 import ./report_spec
 import ./roles { Role }
 import ./screener { Finding, Report }
@@ -79,9 +79,11 @@ pub data File {
   content: List<Piece>,
   received_at: Moment,
   screening: Screening? = none,  // the latest, which may be out of date
-  is_queued: Bool = false,       // whether there's a job to screen it
+  line: Line? = none,            // where the job to screen it is, if it's queued
   first_name: FileName? = none,  // what it was sent as, once it has been renamed
 }
+
+pub File is store.Row { removed = ["is_queued"] }
 
 pub fn File.sent_as(self) -> Str { @first_name else @name }
 
@@ -141,9 +143,10 @@ pub spec fn File.is_caught_by(self, rule: Str) -> Bool {
 fn File.screened_version(self) -> Int { @screening?.rules_version else no_version }
 
 pub data FileIndexes {
-  screened: store.Index<Int>,    // by `screened_version`
-  idle: store.Index<Int>,        // the same, for only the files that aren't queued
-  caught_by: store.Index<Text>,  // by rule
+  screened: store.Index<Int>,         // by `screened_version`
+  idle: store.Index<Int>,             // the same, for only the files that aren't queued
+  queued: store.Index<(Text, Text)>,  // by line
+  caught_by: store.Index<Text>,       // by rule
 }
 
 pub FileIndexes is store.Indexes<Text, File> {
@@ -158,11 +161,15 @@ pub FileIndexes is store.Indexes<Text, File> {
 
     claim every version: Int {
       @idle.has(version)
-        == ((old @idle).has(version) or (version == file.screened_version() and not file.is_queued))
+        == ((old @idle).has(version) or (version == file.screened_version() and file.line is none))
     }
 
     @screened.add(file.screened_version())
-    if not file.is_queued { @idle.add(file.screened_version()) }
+    match file.line {
+      none => @idle.add(file.screened_version())
+      some(line) => @queued.add(line.key())
+    }
+
     for finding in file.findings() { @caught_by.add(finding.rule) }
   }
 }
@@ -314,6 +321,11 @@ fn State.is_charged(self, id: Str, content: [Piece]) -> Bool {
   @charges.has(content.last()?.id else id)
 }
 
+// Who sent a file. Any that an early build didn't charge for count as one sender's.
+pub fn State.sender_of(self, id: Str, file: File) -> Text {
+  @charges.get(file.content.last()?.id else id)?.sender else "unknown"
+}
+
 // The name of the member who is making a change. Rows keep it, since accounts can be removed.
 pub fn author_name(tx: Tx) -> Text {
   tx.members.get(tx.user_id)?.name else panic("the store checks that the caller is still a member")
@@ -436,16 +448,22 @@ pub State is saved_state.Stored {
 
     tx.guard_rule("every upload and file counts against a quota", uploads_count and files_count)
 
-    // A proof can't see the queues, so these two are only checked. They cover the whole table, by
-    // counts that don't visit its rows.
+    // A proof can't see the queues, so these are only checked, by counts that don't visit the rows.
     tx.guard_rule(
       "an out-of-date file is queued, or has a sweep coming",
       not after.needs_sweep() or queues.has_sweep(tx),
     )
 
-    // There may be more jobs, since one can outlast its file.
-    queued = files.size() - files.all_by(it => it.idle).count()
-    tx.guard_rule("there's a job for each queued file", queues.count_scans(tx) >= queued)
+    // There may be more jobs, since one can outlast its file. `screening.save` has the claim for a
+    // job that ends.
+    has_jobs = files.all_changes(before.files, (id, _, now) => {
+      file = now else return true
+      line = file.line else return true
+      line.sender == after.sender_of(id, file)
+        and line.count_jobs(tx) >= files.count_by(it => it.queued, line.key())
+    })
+
+    tx.guard_rule("there's a job for each queued file, in its own sender's line", has_jobs)
 
     // Only a screening could test this, so it's proved for every route and job and never runs.
     if not tx.skips_proof {

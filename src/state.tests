@@ -181,13 +181,17 @@ test "only officers delete files, and never one that was downloaded" {
   expect not is_allowed(:officer, state => state.files.remove("clean"))
 }
 
-// The same for an officer's change that ends with this many scans and no sweep.
-fn is_allowed_with_scans(count: Int, make_edit: fn(edit State)) -> Bool {
+const someones_line = Line { lane: :new_files, sender: "someone" }
+
+// The same for an officer's change that ends with this many scans in a line, and no sweep.
+fn is_allowed_with_scans(
+  count: Int,
+  line: Line = someones_line,
+  make_edit: fn(edit State),
+) -> Bool {
   var before = sample(), tx = saved_state.fake_tx("olga", Moment.epoch(), role: Role.officer.rank)
   screen(edit before, "new", 1, [])
-  for _ in 0..count {
-    queues.Scans {}.add(edit tx, each(queues.Lane.all).name, "a file")
-  }
+  for _ in 0..count { line.add_job(edit tx, "a file") }
 
   var after = copy before
   make_edit(edit after)
@@ -201,13 +205,15 @@ test "an out-of-date file is queued, or has a sweep coming" {
   expect not is_allowed_with_scans(1, state => state.files.put("other", file("a.txt", "bye")))
 }
 
-test "there's a job for each queued file" {
-  count = each(0..=3)
-  is_enough = is_allowed_with_scans(count, state => {
-    for id in ["a", "b"] {
-      state.files.put(id, File { ..file("a.txt", "bye"), is_queued: true })
-    }
+fn any_line() -> Line {
+  Line { lane: each(queues.Lane.all), sender: each("someone", "another") }
+}
+
+test "there's a job for each queued file, in its own sender's line" {
+  (count, line, jobs_line) = (each(0..=3), any_line(), any_line())
+  is_enough = is_allowed_with_scans(count, jobs_line, state => {
+    for id in ["a", "b"] { state.files.put(id, File { ..file("a.txt", "bye"), line }) }
   })
 
-  expect is_enough == (count >= 2)
+  expect is_enough == (count >= 2 and line == jobs_line and line.sender == "someone")
 }
