@@ -1,6 +1,8 @@
 import tasks
 import server/scenarios { TestClient, becomes_true, kill, start, wait }
-import ./desk { fetch, forbid, hire, log_in, send, settled_status, try_to_forbid, with_server }
+import ./desk {
+  fetch, forbid, hire, log_in, send, set_name, settled_status, try_to_forbid, with_server,
+}
 
 fn exposed(officer: TestClient, rule: Str) -> List<Text> {
   catches = officer.get("/rules/{rule}/catches")
@@ -51,6 +53,50 @@ test "whatever fails, whoever gets a file as a rule is being added is listed" wi
       if reply.body.contains("WORM") { expect names.has(staff[index].name) }
       if reply.end is :status(403 | 409) { expect not names.has(staff[index].name) }
     }
+  })
+}
+
+test "renaming a file back doesn't hide a download under a name that a rule catches"
+    with scenarios {
+  with_server(() => {
+    (root, sam) = (log_in("root"), hire("sam", "staff"))
+    (page, early, slip) =
+      (send("page.txt", "<html>1"), send("early.txt", "<html>2"), send("slip.txt", "<html>3"))
+    for (id, name) in [(page, "page.png"), (early, "early.png"), (slip, "slip.png")] {
+      expect set_name(sam, id, name).status() == 200 and settled_status(sam, id) == "released"
+    }
+
+    for id in [page, early] { expect fetch(sam, id).status() == 200 }
+
+    expect set_name(sam, early, "early.txt").status() == 200
+    png = `{"name":"G","looks_for":{"file_type":{"starts_with":["89504e47"],"extensions":["png"]}}}`
+    rule = root.post("/rules", png).text_at("id")
+    for id in [page, early, slip] {
+      expect settled_status(sam, id) == "quarantined"
+      expect root.get("/files/{id}/evidence").text_at("findings.0.reason") == "not_as_named"
+    }
+
+    for (id, name) in [(page, "page.txt"), (slip, "slip.txt")] {
+      expect set_name(sam, id, name).status() == 200
+    }
+
+    kill()
+    start([])
+    expect [page, early, slip].map(id => settled_status(sam, id))
+      == ["quarantined", "quarantined", "released"]
+    catches = root.get("/rules/{rule}/catches")
+    expect catches.int_at("pending") == 0 and catches.int_at("items.size") == 2
+    for at, (id, names) in [(page, `["page.png"]`), (early, `["early.png"]`)] {
+      expect catches.text_at("items.{at}.file.id") == id
+      expect catches.text_at("items.{at}.downloaded_by.0.name") == "sam"
+      expect catches.json_at("items.{at}.downloaded_by.0.downloaded_as") == names
+    }
+
+    expect desk.excuse(root, rule, page).status() == 201
+    for _ in 0..2 { expect fetch(sam, page).status() == 200 }
+
+    expect root.get("/files/{page}/evidence").json_at("downloaded_by.0.downloaded_as")
+      == `["page.png","page.txt"]`
   })
 }
 
@@ -124,7 +170,7 @@ fn Model.act(edit self, root: TestClient, staff: [TestClient], action: Action) {
     :send(words, name) => @send(words, name)
     :rename(number, name) => {
       edit file = @files[pick(@files, number) else return]
-      reply = desk.set_name(staff[0], file.id, "{number}.{name.name}")
+      reply = set_name(staff[0], file.id, "{number}.{name.name}")
       expect reply.text_at("sent_as") == "a.{file.sent_as.name}"
       file.name = name
     }
