@@ -55,6 +55,10 @@ fn hand_out(edit state: State, id: Str, member: Str, name: Str, now: Moment) -> 
       == some((old state).downloads.row((id, member))?.name else name)
   }
 
+  claim if succeeds {
+    state.downloads.row((id, member)) is some(row) and row.downloaded_as.has(result.name)
+  }
+
   file = error.found(state.files.get(id))
   match state.status(file) {
     :pending => fail files.still_pending()
@@ -62,7 +66,10 @@ fn hand_out(edit state: State, id: Str, member: Str, name: Str, now: Moment) -> 
     :released => {}
   }
 
-  record = state.downloads.get((id, member)) else Downloader { name, first_at: now, last_at: now }
-  state.downloads.put((id, member), Downloader { ..record, last_at: now })
+  var record = state.downloads.get((id, member))
+    else Downloader { name, first_at: now, last_at: now }
+  record.last_at = now
+  record.downloaded_as.push_unique(file.name)
+  state.downloads.put((id, member), record)
   file
 }

@@ -10,7 +10,7 @@ import ./proofs/renaming { only_extensions_matter }
 import ./roles { Officer }
 import ./screener { Finding }
 import ./screening
-import ./state { File, State, Status, database }
+import ./state { Downloader, File, State, Status, database }
 import ./storage
 
 pub fn add_routes(edit router: http.Router<Text>) {
@@ -115,18 +115,30 @@ fn give_name(edit state: State, edit tx: Tx, id: Str, name: FileName) -> FileVie
   shown
 }
 
-pub data DownloaderView { id: Text, name: Text, first_at: Moment, last_at: Moment }
+pub data DownloaderView {
+  id: Text,
+  name: Text,
+  first_at: Moment,
+  last_at: Moment,
+  downloaded_as: List<Text>,
+}
+
 pub DownloaderView is Json
 
 pub fn downloaders(state: State, file_id: Str) -> List<DownloaderView> {
   claim every member: Text {
     if state.downloads.row((file_id, member)) is some(row) {
-      any listed in result { listed.id == member and listed.name == row.name }
+      any listed in result {
+        listed.id == member
+          and listed.name == row.name
+          and listed.downloaded_as == row.downloaded_as
+      }
     }
   }
 
   state.downloads.all().under(file_id).to_list().map((((_, id), row)) => {
-    DownloaderView { id, name: row.name, first_at: row.first_at, last_at: row.last_at }
+    Downloader { name, first_at, last_at, downloaded_as } = row
+    DownloaderView { id, name, first_at, last_at, downloaded_as }
   })
 }
 

@@ -180,7 +180,14 @@ pub data Rule { name: RuleName, looks_for: Check, added_by: Text, added_at: Mome
 pub type Justification = Text where 1 <= it.size <= 2_000
 pub data Exception { reason: Justification, granted_by: Text, granted_at: Moment }
 
-pub data Downloader { name: Text, first_at: Moment, last_at: Moment }
+// `downloaded_as` has the different names that they got the file under, oldest first. Earlier
+// builds didn't record those.
+pub data Downloader {
+  name: Text,
+  first_at: Moment,
+  last_at: Moment,
+  downloaded_as: List<Text> = [],
+}
 
 pub type State {
   // by piece, or by its own id for an upload or a file that has no pieces
@@ -406,6 +413,17 @@ pub State is saved_state.Stored {
     kept_own_downloads =
       tx.keeps_rule("a download is recorded for its member, as it happens", own_downloads)
     proved require kept_own_downloads
+
+    named_downloads = downloads.all_changes(before.downloads, ((id, _), was, now) => {
+      record = now else return true
+      file = files.get(id) else return false
+      earlier = was?.downloaded_as else []
+      record.downloaded_as == if earlier.has(file.name) { earlier } else { earlier + [file.name] }
+    })
+
+    kept_named_downloads =
+      tx.keeps_rule("a download adds the file's name to those that its member got", named_downloads)
+    proved require kept_named_downloads
 
     safely_deleted = files.all_changes(before.files, (id, _, now) => {
       now is not none or (is_officer and downloads.count_under(id) == 0)

@@ -134,6 +134,7 @@ fn record_download(edit state: State, id: Str, name: Str) {
     name,
     first_at: Moment.epoch(),
     last_at: Moment.epoch(),
+    downloaded_as: [state.files.get(id)?.name else "gone.txt"],
   })
 }
 
@@ -155,16 +156,56 @@ fn may_rewrite_download(now: Downloader) -> Bool {
 }
 
 test "a second download changes only the time of the last one" {
-  again = Downloader { name: "sam", first_at: Moment.epoch(), last_at: Moment.epoch() + 1h }
+  again = Downloader {
+    name: "sam",
+    first_at: Moment.epoch(),
+    last_at: Moment.epoch() + 1h,
+    downloaded_as: ["a.txt"],
+  }
+
   expect may_rewrite_download(again)
   expect not may_rewrite_download(Downloader { ..again, name: "ann" })
   expect not may_rewrite_download(Downloader { ..again, first_at: again.last_at })
   expect not may_rewrite_download(Downloader { ..again, last_at: again.last_at + 1h })
 }
 
+test "a download adds the file's name to those that its member got" {
+  earlier: List<Text> = each([], ["a.txt", "b.txt"], ["b.txt"])
+  names: List<Text> = each([], ["a.txt"], ["b.txt"], ["a.txt", "b.txt"], ["b.txt", "a.txt"])
+  var before = sample(), tx = sams_change(:staff, Moment.epoch() + 1h)
+  record = Downloader {
+    name: "sam",
+    first_at: Moment.epoch(),
+    last_at: Moment.epoch(),
+    downloaded_as: earlier,
+  }
+
+  before.downloads.put(("clean", "sam"), record)
+  var after = copy before
+  after.downloads.put(("clean", "sam"), Downloader {
+    ..record,
+    last_at: tx.now,
+    downloaded_as: names,
+  })
+
+  saved_state.run_rules(before, after, edit tx)
+  expect (tx.broken_rule is none)
+    == (names.join(" ") == match earlier.size {
+      0 => "a.txt"
+      1 => "b.txt a.txt"
+      else => "a.txt b.txt"
+    })
+}
+
 test "a download is recorded for its member, as it happens" {
   expect not is_allowed(:admin, state => record_download(edit state, "clean", "bo"))
-  backdated = Downloader { name: "sam", first_at: Moment.epoch() - 1h, last_at: Moment.epoch() }
+  backdated = Downloader {
+    name: "sam",
+    first_at: Moment.epoch() - 1h,
+    last_at: Moment.epoch(),
+    downloaded_as: ["a.txt"],
+  }
+
   expect not is_allowed(:admin, state => state.downloads.put(("clean", "sam"), backdated))
 }
 

@@ -240,6 +240,7 @@ test "whatever fails, archives that an earlier build wrongly released are never 
       expect catches.text_at("items.{at}.file.id") == id and fetch(olga, id).status() == 403
       expect catches.text_at("items.{at}.finding.entries.0.reason") == reason
       expect catches.text_at("items.{at}.downloaded_by.0.name") == "sam"
+      expect catches.json_at("items.{at}.downloaded_by.0.downloaded_as") == "[]"
     }
   })
 }
