@@ -73,3 +73,23 @@ pub proof fn catches_are_complete(
 
   prove every (id, wanted) in state.checks() { id != rule_id or identical(wanted, rule.looks_for) }
 }
+
+// Whatever a file has been renamed to, a rule lists it if someone has a copy whose name it catches.
+pub proof fn downloaded_copies_stay_caught(
+  state: State,
+  file_id: Text,
+  file: File,
+  member: Text,
+  name: Text,
+  rule_id: Text,
+  rule: Rule,
+) {
+  require state.is_valid() and identical(state.rulebook.row(rule_id), some(rule))
+  require identical(state.files.row(file_id), some(file)) and state.status(file) is not :pending
+  require state.downloads.row((file_id, member)) is some(row) and row.downloaded_as.has(name)
+
+  claim file.is_caught_by(rule_id) or any contents: Contents {
+    are_bytes_of(file.content, contents.bytes)
+      and not report_spec.catches(rule.looks_for, [name], contents.bytes)
+  }
+}

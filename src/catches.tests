@@ -114,6 +114,7 @@ type Action =
   | remove_rule(u8)
   | excuse(rule: u8, file: u8)
   | download(Reader, u8)
+  | download_as(Reader, u8, Ending)
   | delete(u8)
   | crash
   | pause
@@ -125,7 +126,23 @@ data ModelFile {
   words: List<Word>,
   sent_as: Ending,
   name: Ending,
-  readers: List<Text> = [],
+  stem: Text = "a",
+  copies: List<Saved> = [],
+}
+
+// One download.
+data Saved { reader: Text, stem: Text, name: Ending }
+
+// Each reader, and the different names that they got it under.
+type Readers = List<(Text, List<Text>)>
+
+fn ModelFile.readers(self) -> Readers {
+  var names = Map<Text, List<Text>>()
+  for one in @copies {
+    names.get_or_insert(one.reader, []).push_unique("{one.stem}.{one.name.name}")
+  }
+
+  names.map((reader, got) => (copy reader, copy got)).sorted()
 }
 
 // A type's rule says that a PDF starts with the word, and any other forbids it.
@@ -135,7 +152,7 @@ data Model { files: List<ModelFile> = [], rules: List<ModelRule> = [] }
 fn ModelRule.catches(self, file: ModelFile) -> Bool {
   if not @is_type { return file.words.has(@word) }
   right = if file.words.first() == some(@word) { Ending.pdf } else { Ending.txt }
-  file.sent_as != right or file.name != right
+  file.sent_as != right or file.name != right or file.copies.any(one => one.name != right)
 }
 
 fn spell(words: [Word]) -> Text { words.map(word => word.name).join(" ") }
@@ -161,7 +178,7 @@ fn Model.download(edit self, member: TestClient, index: Int) {
   if not is_held {
     expect reply.body == spell(file.words)
     expect reply.header("content-disposition").contains(".{file.name.name}")
-    file.readers.push_unique(member.name)
+    file.copies.push(Saved { reader: member.name, stem: file.stem, name: file.name })
   }
 }
 
@@ -172,7 +189,7 @@ fn Model.act(edit self, root: TestClient, staff: [TestClient], action: Action) {
       edit file = @files[pick(@files, number) else return]
       reply = set_name(staff[0], file.id, "{number}.{name.name}")
       expect reply.text_at("sent_as") == "a.{file.sent_as.name}"
-      file.name = name
+      (file.stem, file.name) = ("{number}", name)
     }
     :add_type(word) => {
       @rules.push(ModelRule { id: desk.require_pdf(root, word.name), word, is_type: true })
@@ -190,8 +207,14 @@ fn Model.act(edit self, root: TestClient, staff: [TestClient], action: Action) {
       rule.excused.push(file.words)
     }
     :download(reader, number) => @download(staff[Int(reader)], pick(@files, number) else return)
+    :download_as(reader, number, name) => {  // The file is renamed for just as long as that takes.
+      was = @files[pick(@files, number) else return].name
+      for step in [Action.rename(number, name), :download(reader, number), :rename(number, was)] {
+        @act(root, staff, step)
+      }
+    }
     :delete(number) => if pick(@files, number) is some(index) {
-      is_kept = not @files[index].readers.is_empty()
+      is_kept = not @files[index].copies.is_empty()
       expect root.delete("/files/{@files[index].id}").status() == if is_kept { 409 } else { 204 }
       if not is_kept { @files.remove(index) }
     }
@@ -204,14 +227,16 @@ fn Model.act(edit self, root: TestClient, staff: [TestClient], action: Action) {
 }
 
 // Reads a rule's catches a file at a time. Returns none if any page says that files are pending.
-fn all_catches(officer: TestClient, rule: Str) -> List<(Text, List<Text>)>? {
-  var caught = List<(Text, List<Text>)>(), from = ""
+fn all_catches(officer: TestClient, rule: Str) -> List<(Text, Readers)>? {
+  var caught = List<(Text, Readers)>(), from = ""
   loop {
     reply = officer.get("/rules/{rule}/catches?limit=1&from={from.percent_encode()}")
     page = json.decode<Catches>(reply.body) catch _ { panic("the reply is a page of catches") }
     if page.pending != 0 { return none }
     for item in page.items {
-      caught.push((item.file.id, item.downloaded_by.map(member => member.name).sorted()))
+      caught.push(
+        (item.file.id, item.downloaded_by.map(one => (one.name, one.downloaded_as)).sorted())
+      )
     }
 
     from = page.next else return caught
@@ -223,7 +248,7 @@ fn Model.check_catches(self, officer: TestClient) -> Bool {
   @rules.all(rule => {
     caught = all_catches(officer, rule.id) else return false
     expected = @files.filter(file => rule.catches(file))
-    expect caught == expected.map(file => (file.id, file.readers.sorted()))
+    expect caught == expected.map(file => (file.id, file.readers()))
     true
   })
 }
@@ -238,7 +263,7 @@ test "downloads and catches agree with a plain list of files and rules" (actions
     model.send([:evil, :worm])
     model.send([:worm])
     model.download(staff[0], 0)
-    for action in actions + [Action.add_rule(:worm)] {
+    for action in actions + [Action.add_rule(:worm), :add_type(:evil)] {
       model.act(root, staff, action)
       _ = model.check_catches(root)
     }

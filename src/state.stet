@@ -246,10 +246,19 @@ pub fn State.has_checks(self, checks: [(Text, Check)]) -> Bool {
   true
 }
 
+// The rules judge each file under every name that anyone has downloaded it under.
+spec fn State.judges_downloaded_names(self) -> Bool {
+  every id: Text, member: Text {
+    if @downloads.row((id, member)) is some(row) {
+      @files.row(id) is some(file) and every name in row.downloaded_as { file.names().has(name) }
+    }
+  }
+}
+
 // No screening has a later version than the rules, and one of their version is right for its file
 // and for those rules.
 pub spec fn State.is_valid(self) -> Bool {
-  @rules_version >= 0 and every id: Text {
+  @rules_version >= 0 and @judges_downloaded_names() and every id: Text {
     if @files.row(id) is some(file) and file.screening is some(screening) {
       screening.rules_version < @rules_version
         or (screening.rules_version == @rules_version
