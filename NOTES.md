@@ -1,9 +1,7 @@
 # Notes
 
 ## Open questions
-- **Should renaming release a file that was sent under the wrong name?** It doesn't, since any
-  member could then let out a program that was sent as `invoice.pdf`, with no officer's exception.
-  So a real PDF that was sent as `scan0001` needs an exception too, even once it's `scan0001.pdf`.
+None.
 
 ## Rules that must always hold
 1. Nobody is served a file until it has been checked against the current rules, or any byte that has
@@ -12,7 +10,7 @@
 3. A forbidden pattern is found at its true offset, even when it straddles two pieces.
 4. An exception covers only the named rule and those exact bytes, which are a whole stored file's.
 5. When a rule catches a file, everyone who has already downloaded it is listed. A download's
-   member, name and first time are never changed.
+   member, name and first time are never changed, and no name that they got it under is dropped.
 6. Every stored file is screened again after the rules change, even if the server crashes.
 7. Only officers change the rules or the exceptions, and the public can only send files.
 8. Senders are never told how screening went. The one exception is a full quota: deleting a file
@@ -32,8 +30,9 @@
     no quota.
 16. Renaming never changes a file's bytes or its `sent_as`.
 17. A rename that was answered with 200 survives a crash.
-18. Renaming gets no file past rules 1 and 2: a rule catches a file if it does so under its `sent_as`
-    or under its current name.
+18. Renaming gets no file past rules 1 and 2, and takes no download off a rule's catches: a rule
+    catches a file if it does so under its `sent_as`, its current name, or any name that someone has
+    downloaded it under.
 19. However many slow archives one address has sent, another's small file is screened within 10
     seconds, on arrival and after the rules change.
 
@@ -41,14 +40,14 @@
 - Patterns match exact bytes: case matters, and nothing but a zip archive is unpacked or decoded.
 - A combination is several patterns that are all in one file or one entry, anywhere and in any
   order.
-- A file passes itself off as its name's last extension, and as that of its `sent_as`. The sender's
+- A file passes itself off as the last extension of each name that it's judged under. The sender's
   Content-Type is ignored, and never passed on to staff.
 - Any member may rename a file, whatever its status, and any number of times. Two files may share a
   name, and the entries inside an archive keep theirs.
 - A rename that changes the extension makes the file pending until it has been screened again. Any
   other leaves its status as it was.
-- The names that a file had in between aren't kept or judged. So renaming it back undoes a catch
-  that a rename caused, and a list of downloaders doesn't say which name each of them got.
+- Renaming doesn't release a file that was sent under the wrong name. So a real PDF that was sent as
+  `scan0001` needs an exception, even once it's `scan0001.pdf`.
 - An extension needn't be plain ASCII. So "a.pdf" followed by an invisible character, or spelled
   with a look-alike letter, isn't held to the pdf rule. Its download may be named "a.pdf_".
 - Each rule is judged by itself. So a type's rule has to list every extension that shares its leading

@@ -58,9 +58,15 @@ Evidence gives each pattern's position in its rule, its count, and its first ten
 Any member can give a file a new `name`, which it's then shown and downloaded under. It keeps the
 one that it arrived with as `sent_as`.
 
-A `file_type` rule judges both names, and catches the file if either is wrong for its bytes. So a
-rename that changes the extension makes the file pending until it has been screened again, and may
-get it quarantined. A file that was caught as it was sent stays caught, whatever it's renamed to.
+A `file_type` rule judges both names, and every name that anyone has downloaded the file under. It
+catches the file if any of them is wrong for its bytes. So a rename that changes the extension makes
+the file pending until it has been screened again, and may get it quarantined. A file that's caught
+as it was sent or downloaded stays caught, whatever it's renamed to. Any other name is forgotten, so
+a mistaken rename can be undone.
+
+Each member in `downloaded_by` has `downloaded_as`: the different names that they got the file under,
+oldest first. **Downloads from before the desk kept that list add no name,** so it may be empty, and
+no rule judges the names that those were made under.
 
 ## Archives
 

@@ -23,5 +23,13 @@ pub fn extension(name: Str) -> Text { (name.cut_last('.').1 else "").lower_ascii
 
 // No rule can tell such names apart.
 pub fn have_same_extensions(a: [Text], b: [Text]) -> Bool {
-  a.map(name => extension(name)) == b.map(name => extension(name))
+  claim result
+    == ((every one in a {
+      any other in b { extension(one) == extension(other) }
+    })
+      and every other in b {
+        any one in a { extension(one) == extension(other) }
+      })
+
+  Set.of(a.map(name => extension(name))) == Set.of(b.map(name => extension(name)))
 }

@@ -104,9 +104,18 @@ fn give_name(edit state: State, edit tx: Tx, id: Str, name: FileName) -> FileVie
         or state.status(now) == (old state).status(was))
   }
 
+  // A name that nobody downloaded it under is forgotten, unless it was sent so.
+  claim if (old state).files.row(id) is some(was) and state.files.row(id) is some(now) {
+    every judged in now.names() {
+      judged == name or judged == was.sent_as() or was.kept_names.has(judged) or any member: Text {
+        state.downloads.row((id, member)) is some(row) and row.downloaded_as.has(judged)
+      }
+    }
+  }
+
   var file = error.found(state.files.get(id))
   spec screened_as = file.names()
-  file.rename(name)
+  file.rename(name, state.was_downloaded_as(id, file.name))
   proof only_extensions_matter(state.checks(), screened_as, file.names(), file.content)
   shown = view(state, id, file)
   needs_job = shown.status is :pending and file.line is none

@@ -58,6 +58,7 @@ fn sweep(edit state: State, edit tx: Tx) {
 
 fn weigh(file: File) -> Int {
   file.content.size
+    + file.kept_names.size
     + file.findings().sum(finding => 1 + finding.matches.size + weigh_entries(finding))
 }
 

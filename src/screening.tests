@@ -68,7 +68,10 @@ test "a scan is saved only for its own file and rules, and otherwise the file is
 
   var matching = copy state
   if each(false, true) {
-    expect matching.files.update("a", file => file.rename("b.PDF"))
+    expect matching.files.update(
+      "a",
+      file => file.rename("b.PDF", was_downloaded: each(false, true)),
+    )
   }
 
   save(edit matching, edit tx, "a", found)
@@ -81,7 +84,7 @@ test "a scan is saved only for its own file and rules, and otherwise the file is
     :rule_removed => state.rulebook.remove("type")
     :rule_replaced => put_type_rule(edit state, "type", "doc")
     :other_name => state.files.put("a", empty_file("a.txt"))
-    :renamed => expect state.files.update("a", file => file.rename("a.txt"))
+    :renamed => expect state.files.update("a", file => file.rename("a.txt", was_downloaded: false))
     :other_bytes => state.files.put("a", File {
       ..empty_file("a.pdf"),
       content: [Piece { id: "p", size: 1, sha256: "" }],

@@ -81,6 +81,7 @@ pub data File {
   screening: Screening? = none,  // the latest, which may be out of date
   line: Line? = none,            // where the job to screen it is, if it's queued
   first_name: FileName? = none,  // what it was sent as, once it has been renamed
+  kept_names: List<Text> = [],   // those that it was downloaded under, and then renamed from
 }
 
 pub File is store.Row { removed = ["is_queued"] }
@@ -88,8 +89,11 @@ pub File is store.Row { removed = ["is_queued"] }
 pub fn File.sent_as(self) -> Str { @first_name else @name }
 
 // The names that the rules judge it under. A rename mustn't hide how it was disguised as it
-// arrived, nor have it served under a name that a rule catches.
-pub fn File.names(self) -> List<Text> { [@sent_as(), @name] }
+// arrived or was downloaded, nor have it served under a name that a rule catches.
+pub fn File.names(self) -> List<Text> {
+  first_and_last: List<Text> = [@sent_as(), @name]
+  first_and_last + @kept_names
+}
 
 pub data Screening { rules_version: Int, report: Report }
 
@@ -120,11 +124,13 @@ pub ScreeningV1 is store.Row
 const no_version = -1
 
 // Another extension puts its screening out of date, though the report stays on show until the next.
-pub fn File.rename(edit self, name: FileName) {
-  screened_as = @names()
+// `was_downloaded` says whether anyone has it under the name that it's losing.
+pub fn File.rename(edit self, name: FileName, was_downloaded: Bool) {
+  keeps_extension = file_name.extension(name) == file_name.extension(@name)
+  if was_downloaded { @kept_names.push_unique(@name) }
   @first_name = @first_name else @name
   @name = name
-  if file_name.have_same_extensions(screened_as, @names()) { return }
+  if keeps_extension { return }
   if edit @screening is some(screening) { screening.rules_version = no_version }
 }
 
@@ -335,6 +341,14 @@ pub fn State.needs_sweep(self) -> Bool {
 // Whether an upload or a file counts against a quota, by its pieces or else by its own id.
 fn State.is_charged(self, id: Str, content: [Piece]) -> Bool {
   @charges.has(content.last()?.id else id)
+}
+
+pub fn State.was_downloaded_as(self, id: Str, name: Str) -> Bool {
+  claim result == any member: Text {
+    @downloads.row((id, member)) is some(row) and row.downloaded_as.has(name)
+  }
+
+  @downloads.all().under(id).to_list().any(((_, row)) => row.downloaded_as.has(name))
 }
 
 // Who sent a file. Any that an early build didn't charge for count as one sender's.

@@ -70,7 +70,7 @@ test "only members rename files" {
   before = sample()
   var after = copy before, tx = saved_state.fake_tx(user, Moment.epoch())
   queues.Sweeps {}.add(edit tx, queues.sweep_owner, "")
-  change_file(edit after, it => it.rename(each("b.txt", "b.exe")))
+  change_file(edit after, it => it.rename(each("b.txt", "b.exe"), was_downloaded: true))
   saved_state.run_rules(before, after, edit tx)
   expect (tx.broken_rule is none) == (user == "sam")
 }
@@ -122,7 +122,10 @@ test "a screening is saved only for the current rules" {
 test "only a rename puts a screening out of date by itself, and it keeps the report" {
   (is_renamed, caught_by) = (each(true, false), each([], ["evil"]))
   may_outdate = is_allowed(:staff, state => {
-    if is_renamed { change_file(edit state, it => it.rename("a.exe")) }
+    if is_renamed {
+      change_file(edit state, it => it.rename("a.exe", was_downloaded: true))
+    }
+
     screen(edit state, "clean", no_version, caught_by)
   })
 

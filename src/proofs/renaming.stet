@@ -75,8 +75,11 @@ proof fn are_caught_alike(wanted: Check, a: [Text], b: [Text], file: [u8]) {
   claim catches(wanted, a, file) == catches(wanted, b, file)
 
   if wanted is :file_type(file_type) {
-    prove every at in 0..a.size {
-      is_named_as(a[at], file_type) == is_named_as(b[at], file_type)
+    prove every one in a {
+      every other in b {
+        extension(one) != extension(other)
+          or is_named_as(one, file_type) == is_named_as(other, file_type)
+      }
     }
   }
 }
