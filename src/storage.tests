@@ -217,6 +217,42 @@ test "a start without the store erases no file" with scenarios {
   })
 }
 
+// Begins an upload with one piece, and returns its id.
+fn begin_with(text: Str) -> Text {
+  id = anonymous().post("/uploads", `{"name":"a.txt"}`).text_at("id")
+  expect anonymous().put("/uploads/{id}/pieces/0", text, :text).status() == 204
+  id
+}
+
+fn finish(id: Str, size: Int) -> scenarios.Reply {
+  anonymous().post("/uploads/{id}/finish", "\{\"size\":{size}}")
+}
+
+// Runs on the backup for a minute, and then goes back to the newer store.
+fn try_backup(backup: SavedFiles) {
+  newer = take_store()
+  start_on(backup)
+  scenarios.wait(1m)
+  _ = take_store()
+  start_on(newer)
+}
+
+test "a backup from between a file's pieces erases none of them, even a day later" with scenarios {
+  with_server(() => {
+    id = begin_with("first")
+    _ = begin_with("first")
+    backup = take_store()
+    start_on(backup)
+    expect anonymous().put("/uploads/{id}/pieces/1", "second", :text).status() == 204
+    expect finish(id, 11).status() == 202
+    scenarios.wait(25h, jumps: 10)
+    expect bytes_in_vault() == 11
+
+    try_backup(backup)
+    expect fetch(log_in("root"), id).body == "firstsecond"
+  })
+}
+
 type Event =
   | whole_file
   | file_in_pieces
