@@ -308,6 +308,99 @@ test "whichever store it starts on, nothing is erased that was accepted or isn't
   })
 }
 
+// One of two senders' next steps, or something that happens between them.
+type Step = piece(Bool) | finish(Bool) | wrong_finish(Bool) | backup | half_a_day
+type Steps = List<Step> where it.size <= 8
+
+data Sent { id: Text, pieces: List<Text>, is_accepted: Bool = false }
+
+fn Sent.size(self) -> Int { @pieces.sum(piece => piece.size) }
+
+test "whichever stores it runs on later, just the uploads that were never finished are erased" (
+  steps: Steps,
+) with scenarios {
+  set_time_limit(5m)
+  with_server(() => {
+    var all = ["a", "b"].map(text => Sent {
+      id: begin_with("start of {text}"),
+      pieces: ["start of {text}"],
+    })
+
+    var backups = List<SavedFiles>()
+    for number, step in [Step.backup] + steps + [Step.finish(true)] {
+      match step {
+        :piece(is_first) => {
+          edit sent = all[if is_first { 0 } else { 1 }]
+          text = "contents {number}."
+          reply = anonymous().put("/uploads/{sent.id}/pieces/{sent.pieces.size}", text, :text)
+          if reply.status() == 204 { sent.pieces.push(text) }
+        }
+        :finish(is_first) | :wrong_finish(is_first) => {
+          edit sent = all[if is_first { 0 } else { 1 }]
+          size = sent.size() + if step is :finish(_) { 0 } else { 1 }
+          if finish(sent.id, size).status() == 202 { sent.is_accepted = true }
+        }
+        :backup => {
+          backups.push(take_store())
+          start_on(backups[backups.size - 1])
+        }
+        :half_a_day => scenarios.wait(13h, jumps: 5)
+      }
+    }
+
+    newer = take_store()
+    scenarios.move_clock(25h)
+    for store in backups + [newer] {
+      start_on(store)
+      scenarios.wait(1m)
+      _ = take_store()
+    }
+
+    for sent in all {
+      for text in sent.pieces {
+        expect count_files_containing(text) == if sent.is_accepted { 1 } else { 0 }
+      }
+    }
+  })
+}
+
+test "whatever fails, a file that was accepted outlasts a start on an older store" with scenarios {
+  set_time_limit(5m)
+  is_whole = each(false, true)
+  with_server(() => {
+    id = begin_with("first")
+    backup = take_store()
+    start_on(backup)
+    reply = simulate(() => {
+      if is_whole {
+        return anonymous().post("/files?name=a.txt", "firstsecond", :text)
+      }
+
+      _ = anonymous().put("/uploads/{id}/pieces/1", "second", :text)
+      finish(id, 11)
+    })
+
+    // Only an accepted file has to be safe before the server has run on its own store again.
+    if reply.end is not :status(202) {
+      start([])
+      scenarios.wait(1m)
+    }
+
+    power_loss()
+    scenarios.move_clock(25h)
+    try_backup(backup)
+    scenarios.wait(1m)
+    root = log_in("root")
+    listed = root.get("/files")
+    if listed.int_at("items.size") == 0 {
+      expect reply.end is not :status(202) and bytes_in_vault() == 0
+    } else {
+      expect fetch(root, listed.text_at("items.0.id")).body == "firstsecond"
+      expect bytes_in_vault() == 11
+    }
+  })
+}
+
 const letter = "Dear Sir!"
 
 // Reads the letter in blocks. Its file is overwritten with `replacement` once `intact_for` bytes
