@@ -15,8 +15,9 @@ None.
 7. Only officers change the rules or the exceptions, and the public can only send files.
 8. Senders are never told how screening went. The one exception is a full quota: deleting a file
    frees its share, so a sender who has filled theirs can tell that an officer deleted something.
-9. Starting on a missing or an older store erases no piece that was accepted, and nothing in
-   `DATA/pieces` that the server didn't write.
+9. Starting on a missing or an older store erases no piece of an accepted file, no other piece before
+   its upload's 24 hours are up, and nothing in `DATA/pieces` that the server didn't write. A file is
+   accepted once its sender gets 202. That leaves out uploads that an earlier build finished.
 10. Every upload and file counts against its sender's quota, and so does every byte from when it
     arrives.
 11. Slow senders can't use up the files that the server may open.
@@ -77,8 +78,10 @@ None.
 - A finish may be repeated for 24 hours, even if the file has been deleted. After that it gets 404.
 - A whole file that's sent twice is stored twice, and `POST /files` refuses an idempotency key. To
   retry safely, send it in pieces.
-- After an older store is restored, the pieces that arrived since stay on disk, and nothing lists
-  or erases them.
+- After an older store is restored, the pieces that arrived since stay on disk, and so do all those
+  of an upload that was finished since. Nothing lists or erases them.
+- A file whose sender got a 5xx or no reply may still have been stored. An older store can erase its
+  pieces, until the server has started again on the store that has it.
 - An upload gets 507 while the disk has less than 256 MiB free.
 - There's no limit on all senders together, or on evidence. Enough addresses can fill the memory or
   the disk, and uploads then get 507. Evidence is kept in memory and counts against no quota: a tiny

@@ -184,7 +184,7 @@ fn delete(officer: Officer, request: Request, id: Str) -> Response {
     }
 
     state.files.remove(id)
-    storage.release(edit state, edit tx, id, file.content)
+    storage.release_file(edit state, edit tx, id, file.content)
     http.empty(204)
   })
 }

@@ -17,11 +17,22 @@ test "an officer deletes a file, unless someone has downloaded it" with scenario
     spam = anonymous().post("/uploads", `{"name":"spam.txt"}`).text_at("id")
     expect anonymous().put("/uploads/{spam}/pieces/0", "cheap watches", :text).status() == 204
     set_disk_fault(:slow(1s))  // so that the file is deleted while it's pending
-    expect anonymous().post("/uploads/{spam}/finish", `{"size":13}`).status() == 202
-    expect olga.get("/files?status=pending").text_at("items.0.id") == spam
-    expect sam.delete("/files/{spam}").status() == 403
-    expect olga.delete("/files/{spam}").status() == 204
+    (_, receipt) = tasks.all(
+      () => {
+        while olga.get("/files/{spam}").status() == 404 { wait(10ms) }
+
+        expect olga.get("/files?status=pending").text_at("items.0.id") == spam
+        expect sam.delete("/files/{spam}").status() == 403
+        expect olga.delete("/files/{spam}").status() == 204
+      },
+      () => anonymous().post("/uploads/{spam}/finish", `{"size":13}`),
+    )
+
+    expect receipt.status() == 202
     expect becomes_true(10m, () => count_files_containing("cheap watches") == 0)
+    wait(1m)
+    expect scenarios.main_host()
+      .edit_disk(disk => not disk.files.any((path, _) => path.contains(spam)))
     expect olga.get("/files").int_at("items.size") == 1
   })
 }

@@ -4,6 +4,7 @@
 import codec
 import error
 import io
+import json { Json }
 import settings
 import sha256 { Sha256 }
 import tasks
@@ -31,23 +32,44 @@ pub fn vault() -> Vault { settings.Given<Vault>.get().value }
 // missing, or be an older backup.
 const arriving_suffix = ".arriving"
 
+// An empty file with this suffix marks an upload from when it's finished until its file is deleted.
+// Expiring isn't enough to erase its pieces, since the store may be a backup from before the
+// finish.
+const finished_suffix = ".finished"
+
+// Once this returns, no store can take the upload's pieces for strays or for an unfinished one's.
+pub fn Vault.mark_finished(self, upload: Str, pieces: [Piece]) {
+  for piece in pieces {
+    mark: Path = "{@folder}/{piece.id}{arriving_suffix}"
+    if io.exists(mark) { io.remove(mark, durable: false) }
+  }
+
+  io.open_to_write("{@folder}/{upload}{finished_suffix}", durable: false).close()
+  sync(@folder)
+}
+
 // Settles the pieces that were arriving at a crash. Call it before serving any request.
 pub fn Vault.prepare(self) {
   io.make_folders(@folder)
   for name in io.list_names(@folder) {
     if name.strip_suffix(arriving_suffix) is some(id) { @settle(id) }
   }
+
+  sync(@folder)  // A mark that was removed just before the crash mustn't come back.
 }
 
 // Erases a marked piece unless it was adopted, and then its mark.
-fn Vault.settle(self, id: Str) {
+fn Vault.settle(self, id: Str) -> ignorable Bool {
   {
     @erase_if_stray(id)
     io.remove("{@folder}/{id}{arriving_suffix}", durable: false)
     sync(@folder)
   } catch failure {
     Log.line("piece {id} is left for the next start to settle: {failure}")
+    return false
   }
+
+  true
 }
 
 fn Vault.erase_if_stray(self, id: Str) {
@@ -76,11 +98,12 @@ pub fn Vault.receive(
   piece = @store_body(request, edit out, sender)
   response = save(piece) catch failure {
     // A change whose outcome is unknown may yet turn out to have adopted it.
-    if failure.had_no_effect() { as_cleanup(() => @settle(piece.id)) }
+    if failure.had_no_effect() { _ = as_cleanup(() => @settle(piece.id)) }
     fail failure
   }
 
-  as_cleanup(() => @settle(piece.id))
+  // It isn't accepted while it has its mark, since a start on an older store would erase it.
+  if not as_cleanup(() => @settle(piece.id)) { fail error.other("piece {piece.id} isn't settled") }
   out.send(response)
 }
 
@@ -282,26 +305,61 @@ fn over_quota() -> error.Error {
   error.new(403, "You've sent as much as we can keep for you.", code: "over_quota")
 }
 
-// Each job holds a piece's id.
+// Each job holds the name of a piece or a mark.
 data Erasures {}
 Erasures is jobs.Queue { name = "erasures" }
 
-// Frees all that an upload or a file counts for, and has its pieces erased.
-pub fn release(edit state: State, edit tx: Tx, id: Str, pieces: [Piece]) {
-  state.charges.remove(id)
+// Frees all that a file counts for, and has its pieces erased.
+pub fn release_file(edit state: State, edit tx: Tx, id: Str, pieces: [Piece]) {
+  drop_charges(edit state, id, pieces)
+  for piece in pieces { Erasures {}.add(edit tx, "vault", piece.id) }
+
+  Erasures {}.add(edit tx, "vault", "{id}{finished_suffix}")
+}
+
+data ExpiredPiece { upload: Text, id: Text }
+ExpiredPiece is Json { is_saved = true }
+
+data Expiries {}
+
+Expiries is jobs.Queue {
+  name = "expiries"
+  Value = ExpiredPiece
+}
+
+// The same for an upload that has expired. Its pieces stay if it was finished in another store.
+pub fn release_upload(edit state: State, edit tx: Tx, upload: Str, pieces: [Piece]) {
+  drop_charges(edit state, upload, pieces)
   for piece in pieces {
-    state.charges.remove(piece.id)
-    Erasures {}.add(edit tx, "vault", piece.id)
+    Expiries {}.add(edit tx, "vault", ExpiredPiece { upload, id: piece.id })
   }
 }
 
+fn drop_charges(edit state: State, id: Str, pieces: [Piece]) {
+  state.charges.remove(id)
+  for piece in pieces { state.charges.remove(piece.id) }
+}
+
+fn Vault.erase_if_unfinished(self, piece: ExpiredPiece) {
+  if not io.exists("{@folder}/{piece.upload}{finished_suffix}") { @erase_if_stray(piece.id) }
+}
+
 pub fn add_jobs(edit router: http.Router<Text>) {
-  // It's tried for ever, since nothing else would erase the piece.
+  // They're tried for ever, since nothing else would erase the piece.
   router.background(
     () => Erasures {}.run_calls(
       database,
       :exact,
       job => vault().erase_if_stray(job.value) catch failure { fail failure.error() },
+      jobs.Options { give_up: :not_ever },
+    )
+  )
+
+  router.background(
+    () => Expiries {}.run_calls(
+      database,
+      :exact,
+      job => vault().erase_if_unfinished(job.value) catch failure { fail failure.error() },
       jobs.Options { give_up: :not_ever },
     )
   )

@@ -2,7 +2,7 @@
 import error
 import json { Json }
 import server/http { Accepted, Anyone, Reply, Request, Response }
-import server/jobs
+import server/jobs { Queue }
 import server/rate
 import server/rules
 import server/saved_state { Tx }
@@ -34,6 +34,14 @@ pub fn add_routes(edit router: http.Router<Text>) {
 
   router.background(() => {
     jobs.when_due(database, state => state.handovers.times(it => it.expiry), forget_handover)
+  })
+
+  // A sender is waiting for each of these, so it's soon tried again.
+  router.background(() => {
+    Marks {}.run(database, :exact, mark, note_mark, jobs.Options {
+      waits: [1s],
+      give_up: :not_ever,
+    })
   })
 }
 
@@ -145,9 +153,39 @@ fn check_repeat(earlier: Piece, sha256: Str) {
 data Finished is Json { size: Int }
 
 fn finish(_: Anyone<Pieces>, request: Request, upload: Str, finished: Finished) -> Response {
-  database.write(request, rules.no_caller(), (state, tx) => {
+  response = database.write(request, rules.no_caller(), (state, tx) => {
     Accepted(hand_in(edit state, edit tx, upload, finished.size)).respond()
   })
+
+  if response.status == 202 { wait_for_mark(upload) }
+  response
+}
+
+// Each job holds a finished upload's id. The mark follows the change, so that an upload whose
+// finish was refused or lost is still erased. The receipt waits for the mark.
+data Marks {}
+Marks is jobs.Queue { name = "marks" }
+
+fn mark(job: jobs.Job<Text>) {
+  content = database.state().files.read(job.value, file => copy file.content) else return
+  storage.vault().mark_finished(job.value, content) catch failure { fail failure.error() }
+}
+
+fn note_mark(edit state: State, edit tx: Tx, id: Text, _: ()) {
+  // A file that was deleted meanwhile may have had its mark erased before that was made.
+  if not state.files.has(id) { storage.release_file(edit state, edit tx, id, []) }
+  _ = state.handovers.update(id, handover => { handover.needs_mark = false })
+}
+
+fn is_marked(state: State, id: Str) -> Bool { state.handovers.get(id)?.needs_mark != some(true) }
+
+fn wait_for_mark(id: Str) {
+  while not is_marked(database.state(), id) {
+    news = database.watch(state => is_marked(state, id))
+    if not news.key.wait_until(forever, () => news.is_due()) {
+      fail error.other("the upload isn't marked as finished yet")
+    }
+  }
 }
 
 // The file keeps the upload's id. A repeat gets the same receipt.
@@ -160,7 +198,13 @@ fn hand_in(edit state: State, edit tx: Tx, id: Str, size: Int) -> Receipt {
   }
 
   state.uploads.remove(id)
-  state.handovers.put(id, Handover { size, expires_at: tx.now + time_to_repeat_finish })
+  state.handovers.put(id, Handover {
+    size,
+    expires_at: tx.now + time_to_repeat_finish,
+    needs_mark: true,
+  })
+
+  Marks {}.add(edit tx, unfinished.sender, id)
   file = File { name: unfinished.name, content: unfinished.content, received_at: tx.now }
   accept(edit state, edit tx, id, file)
 }
@@ -193,7 +237,7 @@ fn forget_handover(edit state: State, edit _tx: Tx, id: Str) { state.handovers.r
 
 fn expire(edit state: State, edit tx: Tx, id: Str) {
   upload = state.uploads.get(id) else panic("a row that's due is there")
-  storage.release(edit state, edit tx, id, upload.content)
+  storage.release_upload(edit state, edit tx, id, upload.content)
   state.uploads.remove(id)
 }
 
