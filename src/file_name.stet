@@ -22,14 +22,17 @@ fn is_safe(name: Str) -> Bool {
 pub fn extension(name: Str) -> Text { (name.cut_last('.').1 else "").lower_ascii() }
 
 // No rule can tell such names apart.
+pub spec fn are_alike(a: [Text], b: [Text]) -> Bool {
+  (every one in a {
+    any other in b { extension(one) == extension(other) }
+  })
+    and every other in b {
+      any one in a { extension(one) == extension(other) }
+    }
+}
+
 pub fn have_same_extensions(a: [Text], b: [Text]) -> Bool {
-  claim result
-    == ((every one in a {
-      any other in b { extension(one) == extension(other) }
-    })
-      and every other in b {
-        any one in a { extension(one) == extension(other) }
-      })
+  claim result == are_alike(a, b)
 
   Set.of(a.map(name => extension(name))) == Set.of(b.map(name => extension(name)))
 }

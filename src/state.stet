@@ -91,7 +91,19 @@ pub fn File.sent_as(self) -> Str { @first_name else @name }
 
 // The names that the rules judge it under. A rename mustn't hide how it was disguised as it
 // arrived or was downloaded, nor have it served under a name that a rule catches.
-pub fn File.names(self) -> List<Text> {
+pub spec fn File.names(self) -> [Text] {
+  opaque
+
+  claim every name: Text {
+    result.has(name) == (name == @sent_as() or name == @name or @kept_names.has(name))
+  }
+
+  [@first_name else @name, @name] + @kept_names
+}
+
+pub fn File.list_names(self) -> List<Text> {
+  claim identical(result, @names())
+
   first_and_last: List<Text> = [@sent_as(), @name]
   first_and_last + @kept_names
 }
@@ -257,7 +269,8 @@ pub fn State.has_checks(self, checks: [(Text, Check)]) -> Bool {
 spec fn State.judges_downloaded_names(self) -> Bool {
   every id: Text, member: Text {
     if @downloads.row((id, member)) is some(row) {
-      @files.row(id) is some(file) and every name in row.downloaded_as { file.names().has(name) }
+      @files.row(id) is some(file)
+        and every name in row.downloaded_as { name == file.name or file.kept_names.has(name) }
     }
   }
 }
@@ -349,7 +362,12 @@ pub fn State.was_downloaded_as(self, id: Str, name: Str) -> Bool {
     @downloads.row((id, member)) is some(row) and row.downloaded_as.has(name)
   }
 
-  @downloads.all().under(id).to_list().any(((_, row)) => row.downloaded_as.has(name))
+  for ((_, member), row) in @downloads.all().under(id).to_list() {
+    prove identical(@downloads.row((id, member)), some(row))
+    if row.downloaded_as.has(name) { return true }
+  }
+
+  false
 }
 
 // Who sent a file. Any that an early build didn't charge for count as one sender's.

@@ -43,14 +43,15 @@ pub fn Verdict.new(judge: Frozen<Judge>, file: File) -> Verdict {
     prove file.content[..at + 1][..at] == file.content[..at]
   }
 
-  var report = judge.screener.report(progress, file.names())
-  proof screener.report_shows_start(report, judge.rules, file.names(), progress.bytes())
+  names = file.list_names()
+  var report = judge.screener.report(progress, names)
+  proof screener.report_shows_start(report, judge.rules, names, progress.bytes())
   if report.is_of_archive() {
     stored = storage.vault().open_file(file.content)
     report = archive.screen(judge.screener, stored, report, archive.allowance_for(file.size()))
   }
 
-  Verdict { judge, names: file.names(), content: file.content, report }
+  Verdict { judge, names, content: file.content, report }
 }
 
 const bytes_per_turn = 64 << 10
@@ -91,7 +92,7 @@ pub fn Verdict.is_current(self, now: State, file: File) -> Bool {
   }
 
   proof only_extensions_matter(now.checks(), @names, file.names(), @content)
-  file_name.have_same_extensions(@names, file.names())
+  file_name.have_same_extensions(@names, file.list_names())
     and @content == file.content
     and now.has_checks(@judge.rules)
 }

@@ -1,6 +1,6 @@
 // A report that's right for a file is still right after a rename that keeps the extension.
 import ../checks { Check, Extension, FileType }
-import ../file_name { extension, have_same_extensions }
+import ../file_name { extension, are_alike }
 import ../report_spec { catches, has_extension, is_named_as, is_right, is_right_when_stored }
 import ../screener { Report }
 import ../state { Contents, Piece, is_report_on }
@@ -11,13 +11,13 @@ pub proof fn only_extensions_matter(
   b: [Text],
   content: [Piece],
 ) {
-  claim if have_same_extensions(a, b) {
+  claim if are_alike(a, b) {
     every report: Report {
       is_report_on(report, rules, a, content) == is_report_on(report, rules, b, content)
     }
   }
 
-  if have_same_extensions(a, b) {
+  if are_alike(a, b) {
     prove every report: Report {
       is_report_on(report, rules, a, content) == is_report_on(report, rules, b, content)
     } by {
@@ -33,7 +33,7 @@ proof fn are_reported_alike(
   b: [Text],
   content: [Piece],
 ) {
-  require have_same_extensions(a, b)
+  require are_alike(a, b)
   claim is_report_on(report, rules, a, content) == is_report_on(report, rules, b, content)
 
   prove every contents: Contents {
@@ -51,7 +51,7 @@ proof fn are_stored_alike(
   b: [Text],
   file: [u8],
 ) {
-  require have_same_extensions(a, b)
+  require are_alike(a, b)
   claim is_right_when_stored(report, rules, a, file) == is_right_when_stored(report, rules, b, file)
 
   prove every own: Report {
@@ -62,7 +62,7 @@ proof fn are_stored_alike(
 }
 
 proof fn are_right_alike(report: Report, rules: [(Text, Check)], a: [Text], b: [Text], file: [u8]) {
-  require have_same_extensions(a, b)
+  require are_alike(a, b)
   claim is_right(report, rules, a, file) == is_right(report, rules, b, file)
 
   prove every (_, wanted) in rules { catches(wanted, a, file) == catches(wanted, b, file) } by {
@@ -71,7 +71,7 @@ proof fn are_right_alike(report: Report, rules: [(Text, Check)], a: [Text], b: [
 }
 
 proof fn are_caught_alike(wanted: Check, a: [Text], b: [Text], file: [u8]) {
-  require have_same_extensions(a, b)
+  require are_alike(a, b)
   claim catches(wanted, a, file) == catches(wanted, b, file)
 
   if wanted is :file_type(file_type) {
