@@ -40,7 +40,6 @@ pub fn Verdict.new(judge: Frozen<Judge>, file: File) -> Verdict {
     invariant state.are_bytes_of(file.content[..at], progress.bytes())
 
     feed_piece(judge.screener, edit progress, piece)
-    prove file.content[..at + 1][..at] == file.content[..at]
   }
 
   names = file.list_names()

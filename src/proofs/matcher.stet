@@ -115,6 +115,8 @@ proof fn lowest_are_enough(matches: [Node], nodes: [Node], node: Node) {
     spec earlier_a = positions(matches[..at], nodes)
     spec earlier_b = positions(matches[..at], [node])
     lowest_are_enough(matches[..at], nodes, node)
+
+    // The new offset is higher than any so far, so it comes last in whichever list gets it.
     highest_goes_last(lowest(earlier_a), lowest(earlier_b), at)
     lowest_after(earlier_a, at)
     lowest_after(earlier_b, at)
@@ -261,6 +263,8 @@ proof fn all_totaled(
   } by {
     spec pattern = tables.patterns[index]
     spec nodes = ending_with(tables.paths, done, node)
+
+    // The nodes that end with the pattern are matched just where it appears.
     prove every end, matched in matches {
       nodes.has(matched) == appears_at(bytes, pattern, end - pattern.size)
     } by {
