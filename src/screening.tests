@@ -2,7 +2,7 @@ import server/jobs { Queue }
 import server/scenarios { TestClient, becomes_true, wait }
 import ./screener { Report }
 import ./checks
-import ./state { Piece, Rule }
+import ./state { Charge, Piece, Rule }
 import ./desk { forbid, hire, send, settled_status, try_to_forbid, with_server }
 
 test "an upload that hits a rule is quarantined, and only officers see the offsets" with scenarios {
@@ -158,6 +158,26 @@ test "a sweep takes fewer files at a time if they're full of evidence" {
     expect Rescans {}.count_for(tx, "unknown") == batches
     expect Sweeps {}.count_for(tx, sweep_owner) == batches
   }
+}
+
+// Adds a file, and screens it.
+fn store_file(edit state: State, id: Str, sender: Str) {
+  var tx = saved_state.fake_tx("", Moment.epoch())
+  state.charges.insert(id, Charge { sender, size: 0 })
+  state.files.insert(id, empty_file("a.txt"))
+  queue(edit state, edit tx, id, :new_files)
+  save(edit state, edit tx, id, Verdict(Frozen.of(Judge([])), empty_file("a.txt")))
+}
+
+test "a sweep comes to a small sender's file at once, however many a stranger has" {
+  var state = State {}, tx = saved_state.fake_tx("", Moment.epoch())
+  for number in 0..3 * sweep_batch { store_file(edit state, number.zero_pad(3), "stranger") }
+
+  state.rules_version += each(0, 1)  // An earlier sweep may not have ended.
+  store_file(edit state, each("", "150 and a half", "last"), "another")
+  state.rules_version += 1
+  sweep(edit state, edit tx)
+  expect Rescans {}.count_for(tx, "another") == 1
 }
 
 test "entries weigh on a sweep too, even with no matches" {
