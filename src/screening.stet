@@ -19,6 +19,7 @@ pub fn queue(edit state: State, edit tx: Tx, id: Str, lane: Lane) {
   line = Line { lane, sender: state.sender_of(id, file) }
   line.add_job(edit tx, id)
   file.line = line
+  file.sender_pieces = state.charges.count_by(it => it.sender, line.sender)
   state.files.put(id, file)
 }
 
@@ -45,7 +46,12 @@ pub fn sweep_after_upgrade() {
 }
 
 fn sweep(edit state: State, edit tx: Tx) {
-  stale = state.files.all_by(it => it.idle).before(state.rules_version).limit(sweep_batch).keys()
+  stale = state.files
+    .all_by(it => it.idle)
+    .before(state.rules_version)
+    .reversed()
+    .limit(sweep_batch)
+    .keys()
   var weight = 0
   for id in stale {
     weight += state.files.read(id, weigh) else panic("a file in the index exists")

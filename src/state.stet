@@ -83,6 +83,7 @@ pub data File {
   line: Line? = none,            // where the job to screen it is, if it's queued
   first_name: FileName? = none,  // what it was sent as, once it has been renamed
   kept_names: List<Text> = [],   // those that it was downloaded under, and then renamed from
+  sender_pieces: Size = 0,       // how many its sender had stored when it was last queued
 }
 
 pub File is store.Row { removed = ["is_queued"] }
@@ -161,9 +162,13 @@ pub spec fn File.is_caught_by(self, rule: Str) -> Bool {
 // The version of the rules that it was last screened against.
 fn File.screened_version(self) -> Int { @screening?.rules_version else no_version }
 
+// A sweep takes the highest first, so it comes to a small sender's files before a large one's, even
+// if an earlier sweep hasn't ended.
+fn File.sweep_key(self) -> (Int, Int) { (@screened_version(), -@sender_pieces) }
+
 pub data FileIndexes {
   screened: store.Index<Int>,         // by `screened_version`
-  idle: store.Index<Int>,             // the same, for only the files that aren't queued
+  idle: store.Index<(Int, Int)>,      // by `sweep_key`, for only the files that aren't queued
   queued: store.Index<(Text, Text)>,  // by line
   caught_by: store.Index<Text>,       // by rule
 }
@@ -178,14 +183,13 @@ pub FileIndexes is store.Indexes<Text, File> {
       @screened.has(version) == ((old @screened).has(version) or version == file.screened_version())
     }
 
-    claim every version: Int {
-      @idle.has(version)
-        == ((old @idle).has(version) or (version == file.screened_version() and file.line is none))
+    claim every key: (Int, Int) {
+      @idle.has(key) == ((old @idle).has(key) or (key == file.sweep_key() and file.line is none))
     }
 
     @screened.add(file.screened_version())
     match file.line {
-      none => @idle.add(file.screened_version())
+      none => @idle.add(file.sweep_key())
       some(line) => @queued.add(line.key())
     }
 
