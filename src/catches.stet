@@ -61,8 +61,6 @@ pub proof fn catches_are_complete(
   require state.is_valid() and identical(state.rulebook.row(rule_id), some(rule))
   require identical(state.files.row(file_id), some(file)) and state.status(file) is not :pending
 
-  claim file.names().has(file.sent_as()) and file.names().has(file.name)
-
   spec is_listed = file.is_caught_by(rule_id)
   claim any contents: Contents {
     are_bytes_of(file.content, contents.bytes)

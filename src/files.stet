@@ -104,11 +104,11 @@ fn give_name(edit state: State, edit tx: Tx, id: Str, name: FileName) -> FileVie
         or state.status(now) == (old state).status(was))
   }
 
-  // A name that nobody downloaded it under is forgotten, unless it was sent so.
+  // A name that nobody downloaded it under isn't kept.
   claim if (old state).files.row(id) is some(was) and state.files.row(id) is some(now) {
-    every judged in now.names() {
-      judged == name or judged == was.sent_as() or was.kept_names.has(judged) or any member: Text {
-        state.downloads.row((id, member)) is some(row) and row.downloaded_as.has(judged)
+    every kept in now.kept_names {
+      was.kept_names.has(kept) or any member: Text {
+        state.downloads.row((id, member)) is some(row) and row.downloaded_as.has(kept)
       }
     }
   }

@@ -88,7 +88,7 @@ pub fn add_jobs(edit router: http.Router<Text>) {
   router.background(() => {
     // A file that can't be read is tried for ever, since nothing else would queue it again. One
     // that ran out of time would stay pending too, and the slowest archives take many minutes each.
-    // So no sender may have all of a lane's places.
+    // That's also why no sender may have all of a lane's places.
     options = jobs.Options {
       give_up: :not_ever,
       max_concurrent: 8,
