@@ -15,9 +15,10 @@ None.
 7. Only officers change the rules or the exceptions, and the public can only send files.
 8. Senders are never told how screening went. The one exception is a full quota: deleting a file
    frees its share, so a sender who has filled theirs can tell that an officer deleted something.
-9. Starting on a missing or an older store erases no piece of an accepted file, no other piece before
-   its upload's 24 hours are up, and nothing in `DATA/pieces` that the server didn't write. A file is
-   accepted once its sender gets 202. That leaves out uploads that an earlier build finished.
+9. Starting on a missing or an older store erases no piece of an accepted file, no other piece
+   before its upload's 24 hours are up, and nothing in `DATA/pieces` that the server didn't write. A
+   file is accepted once its sender gets 202. That leaves out uploads that an earlier build
+   finished.
 10. Every upload and file counts against its sender's quota, and so does every byte from when it
     arrives.
 11. Slow senders can't use up the files that the server may open.

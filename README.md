@@ -13,8 +13,9 @@ screened again.
 Those two settings create the first admin. The others are `HOST` (127.0.0.1), `PORT` (8080), `DATA`
 (the folder `data`) and `SENDER_QUOTA` (16G for each address). In public, set `HOSTS` to the server's
 names, and put it behind a TLS proxy with `STET_BEHIND_PROXY=https`. Files' bytes are in
-`DATA/pieces`, beside the store, so a backup needs both. Once there's data, set `DATA_THERE=1`, and
-the server refuses to start without its store.
+`DATA/pieces`, beside the store, so a backup needs both. The empty `.finished` files there keep an
+older store from erasing a finished upload. Once there's data, set `DATA_THERE=1`, and the server
+refuses to start without its store.
 
 On data from a build that had no `unclear_name`, each stored archive is pending until it has been
 screened again. That build can't start on the data afterwards, so take a backup first.
@@ -64,9 +65,9 @@ the file pending until it has been screened again, and may get it quarantined. A
 as it was sent or downloaded stays caught, whatever it's renamed to. Any other name is forgotten, so
 a mistaken rename can be undone.
 
-Each member in `downloaded_by` has `downloaded_as`: the different names that they got the file under,
-oldest first. **Downloads from before the desk kept that list add no name,** so it may be empty, and
-no rule judges the names that those were made under.
+Each member in `downloaded_by` has `downloaded_as`: the different names that they got the file
+under, oldest first. **Downloads from before the desk kept that list add no name,** so it may be
+empty, and no rule judges the names that those were made under.
 
 ## Archives
 
@@ -97,17 +98,19 @@ catches and exceptions like any other, but it isn't listed, and deleting it gets
 | Reason | For |
 |-|-|
 | `encrypted`, `unsupported` | An entry that's encrypted, or else compressed by another method |
-| `damaged` | An entry that doesn't unpack to its recorded size and checksum. Or an archive whose directory is missing, or doesn't list exactly its entries under their own names |
+| `damaged` | An entry that doesn't unpack to its recorded size and checksum, or that other programs would end somewhere else. Or an archive whose directory is missing, could be taken for another, or doesn't list exactly its entries under their own names |
 | `too_deep` | An archive inside three others |
 | `too_large` | The file, once it has over 10,000 entries at all depths, or they unpack to over 512 MiB, or to over 10 MiB plus 100 times its size. What was found until then is kept |
-| `unclear_name` | An entry that isn't a folder, if none of the above applies to it and unpacking programs disagree about its name. The other rules still judge it, and whatever it holds |
+| `unclear_name` | An entry that isn't a folder, if unpacking programs disagree about its name and no other reason applies to it. The other rules still judge it, and whatever it holds |
 
 A name is unclear if:
-- it holds an ASCII control character, except the final carriage return of a Mac's `Icon` or `._Icon`
+- it holds an ASCII control character, except the final carriage return of a Mac's `Icon` or
+  `._Icon`
 - it ends in a dot or a space, or has `:` or `;` in its extension
 - a Unicode path field (0x7075) in either header gives the entry such a name, or another extension
 
-**Other names may still change when they're unpacked,** depending on the program and the file system.
+**Other names may still change when they're unpacked,** depending on the program and the file
+system.
 
 **There's no limit on the time that an archive takes.** The slowest that we could build has 6 MB,
 and takes about 7 minutes of a core. It's pending meanwhile, and costs that again after each change
@@ -144,12 +147,13 @@ A list takes `limit` and `from`, and returns `items` and `next`, which is the fo
 ## What's proved, and what's only tested
 
 Proved, taking the libraries' store, sign-in and SHA-256 on trust. A file's "own bytes" are those
-that were sent, with nothing unpacked.
+that were sent, with nothing unpacked. Its "names" are its `name`, its `sent_as`, and all those in
+its downloaders' `downloaded_as`.
 - A screening finds each pattern's true count and first ten offsets, wherever the file is cut into
   pieces. It reports just the rules that catch the file's own bytes, by a combination or by its
   type, and the file's true hash and leading bytes. src/report_spec.stet says what that means.
 - A saved screening counts as current only if it's right in that way for the rules as they stand,
-  the file's `name` and `sent_as`, and bytes that have its pieces' recorded sizes and hashes.
+  the file's names, and bytes that have its pieces' recorded sizes and hashes.
 - The desk tries to open every file that starts with hex 504b0304. That keeps the findings and
   evidence for its own bytes, and any finding that it adds is `inside` or for `unopened`.
 - Unless `unopened` catches the file, each entry that the desk found, and that isn't empty, was
@@ -160,15 +164,18 @@ that were sent, with nothing unpacked.
   current rule catches, under its `name` or its `sent_as`.
 - A download reads only the file that was asked for, and only once it's allowed. It's given the name
   that the file had then.
-- An allowed download is recorded in the same change, for the member who made it. No record is ever
-  removed, nor its file, and the member's name and first time in it never change.
+- An allowed download is recorded in the same change, for the member who made it and with the name
+  that they got it under. No record is ever removed, nor its file, nor a name from its
+  `downloaded_as`, and the member's name and first time in it never change.
 - When a rule's catches show `pending` as 0, no file is pending. A file that isn't pending has a
-  finding for a rule if that rule catches its own bytes, and otherwise only if it's an archive. A
-  file's list of downloaders leaves out no record.
+  finding for a rule if that rule catches its own bytes under any of its names, and otherwise only
+  if it's an archive. So no rename takes a file off the catches of a rule that catches a name that
+  it was downloaded under. A file's list of downloaders leaves out no record.
 - Every change to the rules gives them a new version. Rules are never edited, and nor are a file's
   pieces, `sent_as` and time of arrival.
 - A rename gives that file the new name, keeps its evidence, and changes no other file. With the
   same extension, its status stays the same. With another, it's never released by the rename alone.
+  The name that it replaces is kept only if someone downloaded it so, or it was sent so.
 - An exception releases no file with another SHA-256, and none that another rule still holds.
 - Only officers and admins change rules or exceptions, or delete files.
 - Finishing an upload gets the same receipt or refusal whatever the files, screenings, rules and
@@ -176,19 +183,19 @@ that were sent, with nothing unpacked.
 
 What those leave out:
 - **It isn't proved that a released archive has nothing forbidden in it.** Finding every entry,
-  naming and unpacking it, going into inner archives, and saving the entries' findings are only
-  tested. REVIEWS.md has archives that get through.
+  naming and unpacking it, telling whether its name is clear, going into inner archives, and saving
+  the entries' findings are only tested. A program that reads zips in a way that we don't know of
+  may still find more in one than the desk does.
 - No other rule judges an entry that can't be opened. So an exception for `unopened` releases the
   archive whatever those entries hold.
-- Only a file's `sent_as` and current `name` are judged. So if a rename got it caught, any member
-  can rename it back, and the next screening releases it and takes it off that rule's catches.
 - It isn't proved that a screening ever ends. A file whose screening fails or panics stays pending.
 - The proof about saved screenings starts from an empty store, and nothing tests it at run time. So
   it takes on trust any that an earlier build saved, until the rules next change.
 
 Checked as the server runs, and not proved:
-- No change may leave an out-of-date file that's neither queued nor has a sweep coming, or leave
-  fewer jobs than queued files. That counts the jobs, and doesn't look at which file each is for.
+- No change may leave an out-of-date file that's neither queued nor has a sweep coming. One that
+  queues a file has to put it in its own sender's line, and leave as many jobs there as files. That
+  counts the jobs, and doesn't look at which file each is for.
 - Only a signed-in member's change may rename a file.
 - No change may add an upload or a file that counts against no quota.
 - A download sends a byte only once its piece has been read through and found to have its recorded
@@ -198,15 +205,21 @@ Checked as the server runs, and not proved:
 Only tested:
 - That the jobs do run, so that every file gets screened again, despite crashes, disk faults and
   races.
+- That one address's slow archives don't hold up another's file, on the built server, and that
+  senders take turns.
 - That the catches route pages through all of a rule's catches, against a plain model of the server.
 - That an archive's entries are found, named, unpacked and limited as described above. That's
   against a plain walk of drawn archives, and against what Python and zlib write.
+- That other programs find no more in a released archive, and no other extension for its entries.
+  That's against plain models of the ways that we know them to differ.
 - That no archive crashes the desk or stays pending, and that unpacking takes under 100 MB. That's
   on changed archives, and on the largest and slowest that we could build.
 - That an earlier build's archives are screened again, on that build's own data and despite crashes.
 - That a rename survives a crash, and that an earlier build's files get their `sent_as`.
 - That a piece's recorded size and hash are those of the bytes that arrived.
-- That a start on a missing or an older store erases nothing that was accepted.
+- That a start on a missing or an older store erases no file whose sender got 202, despite faults,
+  and that an upload that was never finished is erased. An older store can still erase the pieces of
+  an upload that was finished before the desk kept `.finished` files.
 - That a sender's bytes on the disk stay within their quota, against a model. A body isn't counted
   between its end and its save, so several at once can go over for that moment.
 - That stalled senders don't use up the files that the server may open.
