@@ -1,7 +1,7 @@
 // Helpers for the tests that run the real server on a simulated network, disk and clock.
 import codec
 import json
-import server/scenarios { Reply, TestClient, anonymous, as_user, becomes_true }
+import server/scenarios { Call, Reply, TestClient, anonymous, as_user, becomes_true }
 import ./main
 
 const root_settings = ["ADMIN_NAME=root", "ADMIN_PASSWORD=root password"]
@@ -45,6 +45,40 @@ pub fn send(name: Str, contents: [u8]) -> Text {
   reply = anonymous().call_with_bytes("POST", "/files?name={name.percent_encode()}", contents)
   expect reply.status() == 202
   reply.text_at("id")
+}
+
+pub fn piece_path(id: Str, number: Int) -> Text { "/uploads/{id}/pieces/{number}" }
+
+pub fn put_piece(id: Str, number: Int, contents: [u8], sender: TestClient = anonymous()) -> Reply {
+  sender.call_with_bytes("PUT", piece_path(id, number), contents)
+}
+
+// Begins an upload, sends its first pieces, and returns its id.
+pub fn begin_upload(
+  pieces: [[u8]] = [],
+  name: Str = "a.txt",
+  sender: TestClient = anonymous(),
+) -> Text {
+  id = sender.post("/uploads", json.object().put("name", name).finish()).text_at("id")
+  for number, piece in pieces { expect put_piece(id, number, piece, sender).status() == 204 }
+
+  id
+}
+
+// The request that finishes an upload, for a test that sends it later.
+pub fn finish_call(id: Str, size: Int, sender: TestClient = anonymous()) -> Call {
+  sender.new_request("POST", "/uploads/{id}/finish", json.object().put("size", size).finish())
+}
+
+pub fn finish_upload(id: Str, size: Int, sender: TestClient = anonymous()) -> Reply {
+  finish_call(id, size, sender).send()
+}
+
+// Does what `send` does, by an upload in these pieces.
+pub fn send_in_pieces(name: Str, pieces: [[u8]]) -> Text {
+  id = begin_upload(pieces, name)
+  expect finish_upload(id, pieces.sum(piece => piece.size)).status() == 202
+  id
 }
 
 data TextPattern is json.Json { text: Text }

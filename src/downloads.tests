@@ -38,11 +38,9 @@ test "a file isn't served until it's been checked against the current rules" wit
   with_server(() => {
     olga = hire("olga", "officer")
     sam = hire("sam", "staff").with_header("idempotency-key", "always the same")
-    id = anonymous().post("/uploads", `{"name":"a.txt"}`).text_at("id")
-    expect anonymous().put("/uploads/{id}/pieces/0", "hello", :text).status() == 204
+    id = desk.begin_upload(["hello"])
     set_disk_fault(:slow(1s))
-    unscreened =
-      fetch_during(sam, id, () => { _ = anonymous().post("/uploads/{id}/finish", `{"size":5}`) })
+    unscreened = fetch_during(sam, id, () => { _ = desk.finish_upload(id, 5) })
     expect unscreened.text_at("error") == "pending"
     expect settled_status(sam, id) == "released" and fetch(sam, id).status() == 200
 

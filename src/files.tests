@@ -14,8 +14,7 @@ test "an officer deletes a file, unless someone has downloaded it" with scenario
     expect settled_status(sam, letter) == "released" and fetch(sam, letter).status() == 200
     expect olga.delete("/files/{letter}").text_at("error") == "downloaded"
 
-    spam = anonymous().post("/uploads", `{"name":"spam.txt"}`).text_at("id")
-    expect anonymous().put("/uploads/{spam}/pieces/0", "cheap watches", :text).status() == 204
+    spam = desk.begin_upload(["cheap watches"], "spam.txt")
     set_disk_fault(:slow(1s))  // so that the file is deleted while it's pending
     (_, receipt) = tasks.all(
       () => {
@@ -25,7 +24,7 @@ test "an officer deletes a file, unless someone has downloaded it" with scenario
         expect sam.delete("/files/{spam}").status() == 403
         expect olga.delete("/files/{spam}").status() == 204
       },
-      () => anonymous().post("/uploads/{spam}/finish", `{"size":13}`),
+      () => desk.finish_upload(spam, 13),
     )
 
     expect receipt.status() == 202
@@ -104,13 +103,13 @@ test "a rename that's refused changes nothing" with scenarios {
     expect sam.get("/files/{id}").body == before.body
     expect names_in(set_name(sam, id, longest)) == (longest, "scan0001.pdf")
 
-    unfinished = anonymous().post("/uploads", `{"name":"a.txt"}`).text_at("id")
+    unfinished = desk.begin_upload(name: "a.txt")
     expect olga.delete("/files/{id}").status() == 204
     for missing in ["nothing", unfinished, id] {
       expect set_name(sam, missing, "b.pdf").status() == 404
     }
 
-    expect anonymous().post("/uploads/{unfinished}/finish", `{"size":0}`).status() == 202
+    expect desk.finish_upload(unfinished, 0).status() == 202
     expect names_in(sam.get("/files/{unfinished}")) == ("a.txt", "a.txt")
   })
 }

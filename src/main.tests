@@ -16,9 +16,8 @@ fn set_up(name: Str) -> Customer {
   _ = desk.set_name(staff, file, "{name}-renamed.txt")
   _ = send("{name}-spam.txt", "spam")
   for is_finished in [true, false] {
-    upload = staff.post("/uploads", `{"name":"a.txt"}`).text_at("id")
-    _ = staff.put("/uploads/{upload}/pieces/0", "a", :text)
-    if is_finished { _ = staff.post("/uploads/{upload}/finish", `{"size":1}`) }
+    upload = desk.begin_upload(["a"], sender: staff)
+    if is_finished { _ = desk.finish_upload(upload, 1, staff) }
   }
 
   Customer {

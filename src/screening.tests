@@ -191,19 +191,13 @@ test "entries weigh on a sweep too, even with no matches" {
 
 type Arrival = whole | in_pieces | empty
 
-// Returns the method, path and body of the request that will hand a file in.
-fn prepare(sender: TestClient, arrival: Arrival) -> scenarios.Call {
-  if arrival is :whole {
-    return sender.new_request("POST", "/files?name=a.txt", "hello", :text)
+// Returns the request that will hand a file in.
+fn Arrival.last_call(self, sender: TestClient) -> scenarios.Call {
+  match self {
+    :whole => sender.new_request("POST", "/files?name=a.txt", "hello", :text)
+    :in_pieces => desk.finish_call(desk.begin_upload(["hello"], sender: sender), 5, sender)
+    :empty => desk.finish_call(desk.begin_upload(sender: sender), 0, sender)
   }
-
-  path = "/uploads/{sender.post("/uploads", `{"name":"a.txt"}`).text_at("id")}"
-  if arrival is :empty {
-    return sender.new_request("POST", "{path}/finish", `{"size":0}`)
-  }
-
-  expect sender.put("{path}/pieces/0", "hello", :text).status() == 204
-  sender.new_request("POST", "{path}/finish", `{"size":5}`)
 }
 
 // The ways for a file to become pending.
@@ -218,8 +212,8 @@ test "however a stranger's files and another's came to be pending, the other doe
   (arrival, cause) = (each(Arrival.all), each(Cause.all))
   desk.with_proxy(() => {
     root = desk.log_in("root")
-    calls = List.filled_by(backlog, _ => prepare(desk.sender_at("10.0.0.1"), arrival))
-    last_call = prepare(desk.sender_at("10.0.0.2"), arrival)
+    calls = List.filled_by(backlog, _ => arrival.last_call(desk.sender_at("10.0.0.1")))
+    last_call = arrival.last_call(desk.sender_at("10.0.0.2"))
     if cause is :arrived { scenarios.set_disk_fault(:slow(100ms)) }
     ids = tasks.map_index(backlog, at => calls[at].send().text_at("id"))
     letter = last_call.send().text_at("id")

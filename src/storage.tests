@@ -1,19 +1,19 @@
 import system { FakeDisk }
 import server/scenarios { anonymous, count_files_containing, main_host, power_loss, start }
 import ./source
-import ./desk { fetch, log_in, send, settled_status, with_server }
+import ./desk {
+  begin_upload, fetch, finish_upload, log_in, piece_path, put_piece, send, settled_status,
+  with_server,
+}
 
 test "a body that's refused or repeated isn't kept" with scenarios {
   with_server(() => {
     start(["SENDER_QUOTA=30"])
-    upload = anonymous().post("/uploads", `{"name":"a.txt"}`).text_at("id")
-    path = "/uploads/{upload}/pieces/0"
-    for _ in 0..2 {
-      expect anonymous().put(path, "my letter", :text).status() == 204
-    }
+    upload = begin_upload()
+    for _ in 0..2 { expect put_piece(upload, 0, "my letter").status() == 204 }
 
     expect count_files_containing("my letter") == 1
-    expect anonymous().put(path, "other one", :text).status() == 409
+    expect put_piece(upload, 0, "other one").status() == 409
     expect anonymous().post("/files?name=a.txt", "other one".repeat(3), :text).status() == 403
     expect count_files_containing("other one") == 0
   })
@@ -55,9 +55,11 @@ test "a sender may have 100,000 pieces, however small" {
 type Way = whole | next_piece
 
 // Gets ready to send a body, and returns the method and the path for it.
-fn route_for(way: Way) -> (Text, Text) {
-  if way is :whole { return ("POST", "/files?name=a.txt") }
-  ("PUT", "/uploads/{anonymous().post("/uploads", `{"name":"a.txt"}`).text_at("id")}/pieces/0")
+fn Way.route(self) -> (Text, Text) {
+  match self {
+    :whole => ("POST", "/files?name=a.txt")
+    :next_piece => ("PUT", piece_path(begin_upload(), 0))
+  }
 }
 
 type Units = Int where 0 <= it <= 3
@@ -66,7 +68,7 @@ type Stalls = List<Stall> where it.size <= 5
 
 // Sends the start of a longer body, and leaves the connection open.
 fn Stall.begin(self, connection: Str, unit: Str) {
-  (method, path) = route_for(@way)
+  (method, path) = @way.route()
   head = "{method} {path} HTTP/1.1\r\nhost: localhost\r\ncontent-length: 1000000\r\n\r\n"
   scenarios.connect_to(connection, scenarios.port)
   _ = scenarios.write(connection, head + unit.repeat(@sent), 100ms)
@@ -120,7 +122,7 @@ fn Usage.make(edit self, move: Move, connection: Str) {
     }
     :hang_up => if @stalled.pop() is some((name, _)) { scenarios.close(name) }
     :send(way, size) => {
-      (method, path) = route_for(way)
+      (method, path) = way.route()
       body = "x".repeat(size)
       reply = anonymous().call(method, path, body, :text)
       if @total() + size > small_quota {
@@ -170,10 +172,10 @@ test "bodies that arrive at once may fill the quota between them" with scenarios
 // Neither copy is a repeat when it begins, so both are stored, and one has to be erased.
 test "of two copies of a piece that arrive at once, one is kept" with scenarios {
   with_server(() => {
-    (method, path) = route_for(:next_piece)
+    id = begin_upload()
     bodies = ["my letter", each("my letter", "other one")]
     sender = anonymous().with_slow_body(1s)
-    replies = tasks.map_index(2, at => sender.call(method, path, bodies[at], :text).status())
+    replies = tasks.map_index(2, at => put_piece(id, 0, bodies[at], sender).status())
     expect replies.sorted() == [204, if bodies[0] == bodies[1] { 204 } else { 409 }]
     expect bytes_in_vault() == 9
   })
@@ -217,17 +219,6 @@ test "a start without the store erases no file" with scenarios {
   })
 }
 
-// Begins an upload with one piece, and returns its id.
-fn begin_with(text: Str) -> Text {
-  id = anonymous().post("/uploads", `{"name":"a.txt"}`).text_at("id")
-  expect anonymous().put("/uploads/{id}/pieces/0", text, :text).status() == 204
-  id
-}
-
-fn finish(id: Str, size: Int) -> scenarios.Reply {
-  anonymous().post("/uploads/{id}/finish", "\{\"size\":{size}}")
-}
-
 // Runs on the backup for a minute, and then goes back to the newer store.
 fn try_backup(backup: SavedFiles) {
   newer = take_store()
@@ -239,12 +230,12 @@ fn try_backup(backup: SavedFiles) {
 
 test "a backup from between a file's pieces erases none of them, even a day later" with scenarios {
   with_server(() => {
-    id = begin_with("first")
-    _ = begin_with("first")
+    id = begin_upload(["first"])
+    _ = begin_upload(["first"])
     backup = take_store()
     start_on(backup)
-    expect anonymous().put("/uploads/{id}/pieces/1", "second", :text).status() == 204
-    expect finish(id, 11).status() == 202
+    expect put_piece(id, 1, "second").status() == 204
+    expect finish_upload(id, 11).status() == 202
     scenarios.wait(25h, jumps: 10)
     expect bytes_in_vault() == 11
 
@@ -267,13 +258,8 @@ type Events = List<Event> where it.size <= 6
 fn happen(event: Event, number: Int, text: Str) -> Bool {
   match event {
     :whole_file => _ = send("a.txt", text)
-    :file_in_pieces | :unfinished_upload => {
-      path = "/uploads/{anonymous().post("/uploads", `{"name":"a.txt"}`).text_at("id")}"
-      expect anonymous().put("{path}/pieces/0", text, :text).status() == 204
-      if event is :file_in_pieces {
-        expect anonymous().post("{path}/finish", "\{\"size\":{text.size}}").status() == 202
-      }
-    }
+    :file_in_pieces => _ = desk.send_in_pieces("a.txt", [text])
+    :unfinished_upload => _ = begin_upload([text])
     :foreign_file => scenarios.write_file("data/pieces/{number.hex(32)}", text)
     :foreign_folder => scenarios.write_file("data/pieces/lost+found/{number}", text)
     :backup => return false
@@ -322,7 +308,7 @@ test "whichever stores it runs on later, just the uploads that were never finish
   set_time_limit(5m)
   with_server(() => {
     var all = ["a", "b"].map(text => Sent {
-      id: begin_with("start of {text}"),
+      id: begin_upload(["start of {text}"]),
       pieces: ["start of {text}"],
     })
 
@@ -332,13 +318,13 @@ test "whichever stores it runs on later, just the uploads that were never finish
         :piece(is_first) => {
           edit sent = all[if is_first { 0 } else { 1 }]
           text = "contents {number}."
-          reply = anonymous().put("/uploads/{sent.id}/pieces/{sent.pieces.size}", text, :text)
+          reply = put_piece(sent.id, sent.pieces.size, text)
           if reply.status() == 204 { sent.pieces.push(text) }
         }
         :finish(is_first) | :wrong_finish(is_first) => {
           edit sent = all[if is_first { 0 } else { 1 }]
           size = sent.size() + if step is :finish(_) { 0 } else { 1 }
-          if finish(sent.id, size).status() == 202 { sent.is_accepted = true }
+          if finish_upload(sent.id, size).status() == 202 { sent.is_accepted = true }
         }
         :backup => {
           backups.push(take_store())
@@ -368,7 +354,7 @@ test "whatever fails, a file that was accepted outlasts a start on an older stor
   set_time_limit(5m)
   is_whole = each(false, true)
   with_server(() => {
-    id = begin_with("first")
+    id = begin_upload(["first"])
     backup = take_store()
     start_on(backup)
     reply = simulate(() => {
@@ -376,8 +362,8 @@ test "whatever fails, a file that was accepted outlasts a start on an older stor
         return anonymous().post("/files?name=a.txt", "firstsecond", :text)
       }
 
-      _ = anonymous().put("/uploads/{id}/pieces/1", "second", :text)
-      finish(id, 11)
+      _ = put_piece(id, 1, "second")
+      finish_upload(id, 11)
     })
 
     // Only an accepted file has to be safe before the server has run on its own store again.

@@ -3,7 +3,9 @@ import server/scenarios {
   anonymous, becomes_true, checkpoint, count_files_containing, power_loss, start, wait,
 }
 import server/two_worlds
-import ./desk { fetch, forbid, log_in, send, settled_status, with_server }
+import ./desk {
+  begin_upload, fetch, finish_upload, forbid, log_in, put_piece, send, settled_status, with_server,
+}
 
 test "a file that was accepted survives a power loss" with scenarios {
   with_server(() => {
@@ -20,18 +22,6 @@ test "a file needs a plain name" with scenarios {
       expect anonymous().post("/files{query}", "hello", :text).status() == 400
     }
   })
-}
-
-fn begin_upload() -> Text {
-  anonymous().post("/uploads", `{"name":"a.txt"}`).text_at("id")
-}
-
-fn put_piece(id: Str, number: Int, contents: Str) -> scenarios.Reply {
-  anonymous().put("/uploads/{id}/pieces/{number}", contents, :text)
-}
-
-fn finish_upload(id: Str, size: Int) -> scenarios.Reply {
-  anonymous().post("/uploads/{id}/finish", json.encode(Finished { size }))
 }
 
 test "a pattern is found across pieces, even with a power loss between them" with scenarios {
@@ -125,8 +115,7 @@ test "whatever fails, a piece that races the finish is either screened or left o
   with_server(() => {
     root = log_in("root")
     _ = forbid(root, ["EVIL"])
-    id = begin_upload()
-    expect put_piece(id, 0, "EV").status() == 204
+    id = begin_upload(["EV"])
     (late_piece, _) =
       simulate(() => tasks.all(() => put_piece(id, 1, "IL"), () => finish_upload(id, 2)))
 
@@ -141,8 +130,7 @@ test "whatever fails, a piece that races the finish is either screened or left o
 
 test "a finish may be repeated for a day, even if the file has been deleted" with scenarios {
   with_server(() => {
-    id = begin_upload()
-    expect put_piece(id, 0, "spam").status() == 204
+    id = begin_upload(["spam"])
     first = finish_upload(id, 4)
     if each(true, false) { expect log_in("root").delete("/files/{id}").status() == 204 }
 
@@ -164,9 +152,7 @@ test "a sender can't tell what became of their files" with scenarios {
   two_worlds.run(with_server, worlds => {
     root = log_in("root")
     rule = forbid(root, ["EVIL"])
-    in_pieces = begin_upload()
-    expect put_piece(in_pieces, 0, "EVIL WORM").status() == 204
-    expect finish_upload(in_pieces, 9).status() == 202
+    in_pieces = desk.send_in_pieces("a.txt", ["EVIL WORM"])
     ids = [in_pieces, send("b.txt", "EVIL WORM")]
     for id in ids { expect settled_status(root, id) == "quarantined" }
 

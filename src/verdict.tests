@@ -8,17 +8,6 @@ import ./zipping { Item, Style, deflated, zip_of }
 
 const plan = "an EVIL plan"
 
-fn send_byte_by_byte(name: Str, contents: [u8]) -> Text {
-  id = anonymous().post("/uploads", json.object().put("name", name).finish()).text_at("id")
-  for at, byte in contents {
-    expect anonymous().call_with_bytes("PUT", "/uploads/{id}/pieces/{at}", [byte]).status() == 204
-  }
-
-  finished = json.object().put("size", contents.size).finish()
-  expect anonymous().post("/uploads/{id}/finish", finished).status() == 202
-  id
-}
-
 // Waits for a file to be quarantined, and returns its findings as JSON.
 fn findings_for(officer: TestClient, id: Str) -> Text {
   expect settled_status(officer, id) == "quarantined"
@@ -34,7 +23,8 @@ test "a pattern in an entry is found, however the archive was written and cut" w
       + `["word/document.xml"],"reason":"forbidden","matches":[{"pattern":0,"count":1,"offsets":[3]}]}]}`
     expected = finding.replace(`"E"`, "\"{rule}\"")
     for at, style in [Style {}, Style { stream: :signed }, Style { is_zip64: true }] {
-      id = send_byte_by_byte("a.docx", zip_of([deflated("word/document.xml", plan)], style))
+      bytes = zip_of([deflated("word/document.xml", plan)], style)
+      id = desk.send_in_pieces("a.docx", bytes.chunks(1).list())
       expect findings_for(olga, id) == "[{expected}]" and fetch(olga, id).status() == 403
       expect olga.get("/rules/{rule}/catches").json_at("items.{at}.finding") == expected
     }
