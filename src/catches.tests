@@ -69,8 +69,7 @@ test "renaming a file back doesn't hide a download under a name that a rule catc
     for id in [page, early] { expect fetch(sam, id).status() == 200 }
 
     expect set_name(sam, early, "early.txt").status() == 200
-    png = `{"name":"G","looks_for":{"file_type":{"starts_with":["89504e47"],"extensions":["png"]}}}`
-    rule = root.post("/rules", png).text_at("id")
+    rule = desk.require_png(root)
     for id in [page, early, slip] {
       expect settled_status(sam, id) == "quarantined"
       expect root.get("/files/{id}/evidence").text_at("findings.0.reason") == "not_as_named"
@@ -192,7 +191,7 @@ fn Model.act(edit self, root: TestClient, staff: [TestClient], action: Action) {
       (file.stem, file.name) = ("{number}", name)
     }
     :add_type(word) => {
-      @rules.push(ModelRule { id: desk.require_pdf(root, word.name), word, is_type: true })
+      @rules.push(ModelRule { id: desk.require_type(root, "pdf", word.name), word, is_type: true })
     }
     :add_rule(word) => @rules.push(ModelRule { id: forbid(root, [word.name]), word })
     :remove_rule(number) => if pick(@rules, number) is some(index) {

@@ -1,5 +1,6 @@
 // Writes DEFLATE streams for tests, from RFC 1951's own tables. It shares nothing with
 // inflate.stet.
+import random
 import cursor/low_bits { Writer }
 
 pub type Length = Int where 3 <= it <= 258
@@ -115,4 +116,10 @@ pub fn deflate(bytes: [u8]) -> List<u8> {
   }
 
   encode([Block.fixed(tokens)])
+}
+
+// Bytes that don't compress, and are the same each time.
+pub fn noise(size: Int) -> List<u8> {
+  var rng = random.new(1)
+  List.filled_by(size, _ => u8(rng.below(256)))
 }

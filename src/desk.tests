@@ -1,6 +1,7 @@
 // Helpers for the tests that run the real server on a simulated network, disk and clock.
 import codec
 import json
+import sha256
 import server/scenarios { Call, Reply, TestClient, anonymous, as_user, becomes_true }
 import ./main
 
@@ -15,8 +16,8 @@ pub fn with_proxy(scene: fn()) {
 
 pub fn sender_at(address: Str) -> TestClient { anonymous().with_header("x-forwarded-for", address) }
 
-// The scene starts the server, on an earlier build's data folder. It fakes the hashing of
-// passwords, so it has an admin of its own, Olga.
+// The scene starts the server, on one of the folders in old_data/, which earlier builds wrote. It
+// fakes the hashing of passwords, so it has an admin of its own, Olga.
 pub fn with_data(folder: [(Str, [u8])], scene: fn()) {
   named = folder.map(((name, bytes)) => ("data/{name}", bytes))
   files = named.map(file => (file.0[..], file.1))
@@ -81,12 +82,14 @@ pub fn send_in_pieces(name: Str, pieces: [[u8]]) -> Text {
   id
 }
 
+fn try_to_add_rule(by: TestClient, take looks_for: json.Writer) -> Reply {
+  by.post("/rules", json.object().put("name", "a rule").object("looks_for", looks_for).finish())
+}
+
 data TextPattern is json.Json { text: Text }
 
 pub fn try_to_forbid(by: TestClient, texts: [Str]) -> Reply {
-  patterns = texts.map(text => TextPattern { text })
-  looks_for = json.object().put("forbidden", patterns)
-  by.post("/rules", json.object().put("name", "a rule").object("looks_for", looks_for).finish())
+  try_to_add_rule(by, json.object().put("forbidden", texts.map(text => TextPattern { text })))
 }
 
 // Adds a rule against files that have all of the texts, and returns its id.
@@ -96,10 +99,18 @@ pub fn forbid(officer: TestClient, texts: [Str]) -> Text {
   reply.text_at("id")
 }
 
-// Adds a rule that just the files that start with `prefix` are named .pdf, and returns its id.
-pub fn require_pdf(officer: TestClient, prefix: Str = "%PDF") -> Text {
-  rule = `{"name":"pdf","looks_for":{"file_type":{"starts_with":["HEX"],"extensions":["pdf"]}}}`
-  officer.post("/rules", rule.replace("HEX", codec.hex(prefix))).text_at("id")
+// Adds a rule that just the files that start with `prefix` have the extension, and returns its id.
+pub fn require_type(officer: TestClient, extension: Str, prefix: [u8]) -> Text {
+  file_type = json.object().put("starts_with", [codec.hex(prefix)]).put("extensions", [extension])
+  reply = try_to_add_rule(officer, json.object().object("file_type", file_type))
+  expect reply.status() == 201
+  reply.text_at("id")
+}
+
+pub fn require_pdf(officer: TestClient) -> Text { require_type(officer, "pdf", "%PDF") }
+
+pub fn require_png(officer: TestClient) -> Text {
+  require_type(officer, "png", [0x89, 'P', 'N', 'G'])
 }
 
 pub fn status(member: TestClient, id: Str) -> Text { member.get("/files/{id}").text_at("status") }
@@ -116,9 +127,15 @@ pub fn set_name(member: TestClient, id: Str, name: Str) -> Reply {
   member.put("/files/{id}/name", json.object().put("name", name).finish())
 }
 
-// Asks for an exception to a rule, for the bytes of a file that has been screened.
-pub fn excuse(by: TestClient, rule: Str, file: Str) -> Reply {
-  sha256 = by.get("/files/{file}").text_at("sha256")
-  exception = json.object().put("sha256", sha256).put("reason", "It's harmless.")
+// Asks for an exception to a rule, for the bytes that have this SHA-256.
+pub fn excuse_hash(by: TestClient, rule: Str, hash: Str) -> Reply {
+  exception = json.object().put("sha256", hash).put("reason", "It's harmless.")
   by.post("/rules/{rule}/exceptions", exception.finish())
 }
+
+// The same for the bytes of a file that has been screened.
+pub fn excuse(by: TestClient, rule: Str, file: Str) -> Reply {
+  excuse_hash(by, rule, by.get("/files/{file}").text_at("sha256"))
+}
+
+pub fn hash_of(bytes: [u8]) -> Text { codec.hex(sha256.sha256(bytes)) }

@@ -200,7 +200,7 @@ test "whatever fails as members rename and download a file, no rename is lost or
 
 // The data folder of the last build that couldn't rename. It has a rule against EVIL, and has
 // released letter.txt (hello).
-const data_before_renames = embed "data_before_renames/"
+const data_before_renames = embed "old_data/before_renames/"
 
 const old_letter = "0664676574abd00a2b9d12e16b5ef577"
 

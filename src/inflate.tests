@@ -1,6 +1,5 @@
 import codec
-import random
-import ./deflating { Block, Token, deflate, encode }
+import ./deflating { Block, Token, deflate, encode, noise }
 
 // Returns what the stream unpacks to when it's fed in chunks, and whether it ended soundly. Each
 // step is taken by a snapshot of the last.
@@ -51,11 +50,6 @@ fn spell_out(blocks: [Block]) -> (List<u8>, Bool) {
   }
 
   (output, true)
-}
-
-fn noise(size: Int) -> List<u8> {
-  var rng = random.new(1)
-  List.filled_by(size, _ => u8(rng.below(256)))
 }
 
 type ChunkSize = Int where 1 <= it <= 5_000

@@ -1,5 +1,5 @@
 import random
-import ./deflating { Block, Token, encode }
+import ./deflating { Block, Token, encode, noise }
 import ./source { read_up_to }
 import ./zipping { Held, Item, deflated, stored, zip_of }
 
@@ -12,11 +12,6 @@ fn Nest.enter_last(edit self) -> (List<u8>, Bool) {
     if more.is_empty() { return (bytes, @has_ended()) }
     bytes.extend(more)
   }
-}
-
-fn noise(size: Int) -> List<u8> {
-  var rng = random.new(1)
-  List.filled_by(size, _ => u8(rng.below(256)))
 }
 
 // Deflates without compressing, which is quick.

@@ -24,8 +24,7 @@ test "an upload that hits a rule is quarantined, and only officers see the offse
 test "a disguised upload is quarantined" with scenarios {
   with_server(() => {
     olga = hire("olga", "officer")
-    rule = `{"name":"exe","looks_for":{"file_type":{"starts_with":["4d5a"],"extensions":["exe"]}}}`
-    expect olga.post("/rules", rule).status() == 201
+    _ = desk.require_type(olga, "exe", "MZ")
     expect settled_status(olga, send("setup.exe", "MZ!")) == "released"
 
     id = send("photo.jpg", "MZ!")

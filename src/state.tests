@@ -158,7 +158,7 @@ fn may_rewrite_download(now: Downloader) -> Bool {
   tx.broken_rule is none
 }
 
-test "a second download changes only the time of the last one" {
+test "a second download is recorded as it happens, and keeps the member's name and first time" {
   again = Downloader {
     name: "sam",
     first_at: Moment.epoch(),

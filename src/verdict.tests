@@ -1,9 +1,8 @@
 // Archives on the whole server.
-import codec
-import json
-import sha256
-import server/scenarios { TestClient, anonymous, becomes_true, kill, main_host, start, wait }
-import ./desk { excuse, fetch, forbid, hire, log_in, send, settled_status, with_server }
+import server/scenarios { TestClient, becomes_true, kill, main_host, start, wait }
+import ./desk {
+  excuse_hash, fetch, forbid, hash_of, hire, log_in, send, settled_status, with_server,
+}
 import ./zipping { Item, Style, deflated, zip_of }
 
 const plan = "an EVIL plan"
@@ -34,18 +33,12 @@ test "a pattern in an entry is found, however the archive was written and cut" w
   })
 }
 
-fn excuse_bytes(officer: TestClient, rule: Str, bytes: [u8]) {
-  exception = json.object().put("sha256", codec.hex(sha256.sha256(bytes))).put("reason", "Fine.")
-  expect officer.post("/rules/{rule}/exceptions", exception.finish()).status() == 201
-}
-
 test "an archive is released only by exceptions for its own bytes, one for each rule"
     with scenarios {
   with_server(() => {
     olga = hire("olga", "officer")
     rule = forbid(olga, ["EVIL"])
-    pdf = `{"name":"D","looks_for":{"file_type":{"starts_with":["25504446"],"extensions":["pdf"]}}}`
-    expect olga.post("/rules", pdf).status() == 201
+    _ = desk.require_pdf(olga)
     bytes = zip_of([Item { ..deflated("secret.pdf", "?"), flags: 1 }, deflated("a.txt", plan)])
     id = send("a.zip", bytes)
     expect findings_for(olga, id).count(`"rule"`) == 2
@@ -54,11 +47,11 @@ test "an archive is released only by exceptions for its own bytes, one for each 
     expect evidence.json_at("findings.1.entries")
       == `[{"path":["secret.pdf"],"reason":"encrypted","matches":[]}]`
 
-    excuse_bytes(olga, "unopened", bytes)
+    expect excuse_hash(olga, "unopened", hash_of(bytes)).status() == 201
     expect fetch(olga, id).status() == 403
-    excuse_bytes(olga, rule, plan)
+    expect excuse_hash(olga, rule, hash_of(plan)).status() == 201
     expect fetch(olga, id).status() == 403
-    excuse_bytes(olga, rule, bytes)
+    expect excuse_hash(olga, rule, hash_of(bytes)).status() == 201
     expect fetch(olga, id).bytes() == bytes
 
     sha256 = olga.get("/rules/unopened/exceptions").text_at("items.0.sha256")
@@ -73,7 +66,7 @@ test "an exception for an archive releases neither its entry nor an archive arou
     olga = hire("olga", "officer")
     rule = forbid(olga, ["EVIL"])
     bytes = zip_of([deflated("a.txt", plan)])
-    excuse_bytes(olga, rule, bytes)
+    expect excuse_hash(olga, rule, hash_of(bytes)).status() == 201
     expect settled_status(olga, send("a.zip", bytes)) == "released"
     expect settled_status(olga, send("a.txt", plan)) == "quarantined"
     expect settled_status(olga, send("b.zip", zip_of([deflated("a.zip", bytes)]))) == "quarantined"
@@ -132,7 +125,7 @@ test "whatever fails, archives that are screened together are each judged by wha
 
 // The data folder of the last build that didn't open archives. It has a rule against EVIL, and has
 // released a.docx (the plan, zipped), b.zip (hello, zipped) and c.txt. Sam has downloaded a.docx.
-const old_data = embed "old_data/"
+const data_before_archives = embed "old_data/before_archives/"
 
 const old_docx = "06646534f886683753dba9edcdc5bc9e"
 const old_zip = "06646534f89608846d22553579fc6ca9"
@@ -156,9 +149,9 @@ fn expect_old_docx_caught() {
 
 test "an earlier build's archives are pending until they're opened, and no other file is"
     with scenarios {
-  desk.with_data(old_data, () => {
+  desk.with_data(data_before_archives, () => {
     // No archive can be screened while the pieces are away.
-    pieces = old_data.filter(((name, _)) => name.starts_with("pieces/"))
+    pieces = data_before_archives.filter(((name, _)) => name.starts_with("pieces/"))
     for (name, _) in pieces {
       main_host().edit_disk(disk => disk.files["data/{name}"] = [])
     }
@@ -185,7 +178,7 @@ test "an earlier build's archives are pending until they're opened, and no other
 test "whatever fails as it first starts, an earlier build's archive is caught with its downloaders"
     with scenarios {
   set_time_limit(5m)
-  desk.with_data(old_data, () => {
+  desk.with_data(data_before_archives, () => {
     simulate(() => {
       start([])
       wait(1s)
@@ -199,7 +192,7 @@ test "whatever fails as it first starts, an earlier build's archive is caught wi
 // The data folder of the last build that missed hidden entries and unclear names. It has a rule
 // against EVIL, and rules for pdf and exe. It has released these four, which Sam has downloaded,
 // and has a job to screen one more.
-const data_with_hidden_entries = embed "data_with_hidden_entries/"
+const data_with_hidden_entries = embed "old_data/with_hidden_entries/"
 
 const released_letter = "06647619fc08109f136b42aa93f4f1fb"
 const sound_zip = "06647619fc13c8c66ff8adcd790a3558"

@@ -45,6 +45,9 @@ test "an archive that's cut short or doubled is damaged" (style: Style) {
   expect entries_of(bytes + bytes) fails Damaged {}
 }
 
+// An entry's own header and its bytes, with no directory.
+fn hidden_entry() -> List<u8> { copy zip_of([deflated("hidden", "EVIL")])[..42] }
+
 test "an entry that isn't listed makes the archive damaged, wherever it lies" (style: Style) {
   for hidden in 0..3 {
     var items = sample()
@@ -52,13 +55,12 @@ test "an entry that isn't listed makes the archive damaged, wherever it lies" (s
     expect entries_of(zip_of(items, style)) fails Damaged {}
   }
 
-  entry = zip_of([deflated("hidden", "EVIL")])[..42]
-  expect entries_of(zip_of(sample(), style, entry)) fails Damaged {}
-  expect entries_of(zip_of(sample(), style) + entry) fails Damaged {}
+  expect entries_of(zip_of(sample(), style, hidden_entry())) fails Damaged {}
+  expect entries_of(zip_of(sample(), style) + hidden_entry()) fails Damaged {}
 }
 
 test "an unlisted entry is found anywhere in a long gap" {
-  gap = List.filled(each(65_532..=65_537), u8(0)) + zip_of([deflated("hidden", "EVIL")])[..42]
+  gap = List.filled(each(65_532..=65_537), u8(0)) + hidden_entry()
   expect entries_of(zip_of([Item { ..stored("a", ""), gap }])) fails Damaged {}
 }
 
@@ -151,8 +153,6 @@ fn sample_with(spare: [u8], place: Place, style: Style) -> List<u8> {
 
   zip_of(items, style)
 }
-
-fn hidden_entry() -> List<u8> { copy zip_of([deflated("hidden", "EVIL")])[..42] }
 
 test "spare bytes are allowed anywhere, unless they hold an entry" (style: Style) {
   place = each(Place.all)
