@@ -127,6 +127,11 @@ pub fn set_name(member: TestClient, id: Str, name: Str) -> Reply {
   member.put("/files/{id}/name", json.object().put("name", name).finish())
 }
 
+// A file's `name` and `sent_as`, from the place in a reply that `prefix` leads to.
+pub fn names_in(reply: Reply, prefix: Str = "") -> (Text, Text) {
+  (reply.text_at("{prefix}name"), reply.text_at("{prefix}sent_as"))
+}
+
 // Asks for an exception to a rule, for the bytes that have this SHA-256.
 pub fn excuse_hash(by: TestClient, rule: Str, hash: Str) -> Reply {
   exception = json.object().put("sha256", hash).put("reason", "It's harmless.")

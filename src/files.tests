@@ -1,10 +1,9 @@
 import json
 import tasks
 import server/scenarios {
-  Reply, TestClient, kill, power_loss, anonymous, becomes_true, count_files_containing,
-  set_disk_fault, start, wait,
+  kill, power_loss, anonymous, becomes_true, count_files_containing, set_disk_fault, start, wait,
 }
-import ./desk { fetch, forbid, hire, log_in, send, set_name, settled_status, with_server }
+import ./desk { fetch, forbid, hire, log_in, names_in, send, set_name, settled_status, with_server }
 import ./zipping
 
 test "an officer deletes a file, unless someone has downloaded it" with scenarios {
@@ -44,11 +43,6 @@ test "a sender has a quota, which deleting their files frees" with scenarios {
     expect hire("olga", "officer").delete("/files/{first}").status() == 204
     _ = send("b.txt", "123")
   })
-}
-
-// A file's `name` and `sent_as`, from the place in a reply that `prefix` leads to.
-fn names_in(reply: Reply, prefix: Str = "") -> (Text, Text) {
-  (reply.text_at("{prefix}name"), reply.text_at("{prefix}sent_as"))
 }
 
 test "staff rename a file, which keeps all else, even after a crash" with scenarios {
@@ -195,25 +189,5 @@ test "whatever fails as members rename and download a file, no rename is lost or
 
     last = fetch(sam, id)
     expect if name == "b.pdf" { last.status() == 403 } else { last.body == "hello" }
-  })
-}
-
-// The data folder of the last build that couldn't rename. It has a rule against EVIL, and has
-// released letter.txt (hello).
-const data_before_renames = embed "old_data/before_renames/"
-
-const old_letter = "0664676574abd00a2b9d12e16b5ef577"
-
-test "an earlier build's file was sent as the name that it has" with scenarios {
-  desk.with_data(data_before_renames, () => {
-    start([])
-    expect desk.try_to_hire(log_in("olga"), "sam", "staff").status() == 201
-    sam = log_in("sam")
-    expect names_in(sam.get("/files/{old_letter}")) == ("letter.txt", "letter.txt")
-    expect fetch(sam, old_letter).body == "hello"
-    expect names_in(set_name(sam, old_letter, "reply.txt")) == ("reply.txt", "letter.txt")
-    kill()
-    start([])
-    expect names_in(sam.get("/files/{old_letter}")) == ("reply.txt", "letter.txt")
   })
 }
