@@ -1,4 +1,4 @@
-import server/scenarios { anonymous }
+import server/scenarios { anonymous, kill, start }
 import ./desk { hire, try_to_hire, with_server }
 
 test "only officers add members, and never above their own role" with scenarios {
@@ -33,5 +33,18 @@ test "a member replaces the password that they were given" with scenarios {
     expect hire("sam", "staff").put("/me/password", passwords).status() == 200
     expect anonymous().post("/login", `{"name":"sam","password":"sam password"}`).status() == 401
     expect anonymous().post("/login", `{"name":"sam","password":"only mine now"}`).status() == 200
+  })
+}
+
+test "logging out ends just that session, even after a crash" with scenarios {
+  with_server(() => {
+    first = hire("sam", "staff")
+    second = desk.log_in("sam")
+    expect first.post("/logout", "").status() == 204
+    for _ in 0..2 {
+      expect first.get("/files").status() == 401 and second.get("/files").status() == 200
+      kill()
+      start([])
+    }
   })
 }

@@ -42,8 +42,8 @@ pub fn hire(name: Str, role: Str) -> TestClient {
 }
 
 // Sends a file as a member of the public, and returns its id.
-pub fn send(name: Str, contents: [u8]) -> Text {
-  reply = anonymous().call_with_bytes("POST", "/files?name={name.percent_encode()}", contents)
+pub fn send(name: Str, contents: [u8], sender: TestClient = anonymous()) -> Text {
+  reply = sender.call_with_bytes("POST", "/files?name={name.percent_encode()}", contents)
   expect reply.status() == 202
   reply.text_at("id")
 }

@@ -1,5 +1,8 @@
 import server/scenarios
-import ./desk { excuse, fetch, forbid, hire, send, settled_status, with_server }
+import ./desk {
+  excuse, excuse_hash, fetch, forbid, hash_of, hire, send, set_name, settled_status, with_server,
+}
+import ./zipping
 
 test "an exception covers only the named rule" with scenarios {
   with_server(() => {
@@ -46,5 +49,50 @@ test "only officers grant and revoke exceptions, which takes effect at once" wit
     path = "/rules/{rule}/exceptions/{listed.text_at("items.0.sha256")}"
     expect sam.delete(path).status() == 403
     expect olga.delete(path).status() == 204 and fetch(sam, id).status() == 403
+  })
+}
+
+test "a rule's exceptions go with it, and the same rule added again has none" with scenarios {
+  with_server(() => {
+    (olga, sam) = (hire("olga", "officer"), hire("sam", "staff"))
+    id = send("page.txt", "<html>")
+    expect set_name(sam, id, "page.png").status() == 200 and settled_status(sam, id) == "released"
+    expect fetch(sam, id).status() == 200
+    expect set_name(sam, id, "page.txt").status() == 200 and settled_status(sam, id) == "released"
+
+    rule = desk.require_png(olga)
+    expect settled_status(sam, id) == "quarantined"
+    expect excuse(olga, rule, id).status() == 201 and settled_status(sam, id) == "released"
+
+    expect olga.delete("/rules/{rule}").status() == 204 and settled_status(sam, id) == "released"
+    expect olga.get("/files/{id}/evidence").json_at("findings") == "[]"
+    expect olga.get("/rules/{rule}/catches").status() == 404
+
+    again = desk.require_png(olga)
+    expect olga.get("/rules/{again}/exceptions").json_at("items") == "[]"
+    expect settled_status(sam, id) == "quarantined"
+  })
+}
+
+test "an exception for unopened may come before its archive, and outlasts other rules"
+    with scenarios {
+  with_server(() => {
+    olga = hire("olga", "officer")
+    rule = forbid(olga, ["EVIL"])
+    bytes = zipping.zip_of([zipping.deflated("a.txt.", "hello")])
+    expect excuse_hash(olga, "unopened", hash_of(bytes).upper_ascii()).status() == 400
+    expect excuse_hash(olga, "unopened", hash_of(bytes)).status() == 201
+
+    id = send("a.zip", bytes)
+    expect settled_status(olga, id) == "released" and fetch(olga, id).bytes() == bytes
+    expect olga.get("/files/{id}/evidence").json_at("excepted_rules") == `["unopened"]`
+
+    expect olga.delete("/rules/{rule}").status() == 204
+    expect settled_status(olga, id) == "released" and fetch(olga, id).bytes() == bytes
+    catches = olga.get("/rules/unopened/catches")
+    expect catches.text_at("items.0.file.id") == id
+    expect catches.text_at("items.0.file.status") == "released"
+    expect catches.json_at("items.0.finding.entries")
+      == `[{"path":["a.txt."],"reason":"unclear_name","matches":[]}]`
   })
 }

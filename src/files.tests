@@ -191,3 +191,40 @@ test "whatever fails as members rename and download a file, no rename is lost or
     expect if name == "b.pdf" { last.status() == 403 } else { last.body == "hello" }
   })
 }
+
+test "each member's names for a file are listed as they got them, and case counts" with scenarios {
+  with_server(() => {
+    (root, sam, ann) = (log_in("root"), hire("sam", "staff"), hire("ann", "staff"))
+    id = send("a.txt", "hello")
+    expect settled_status(sam, id) == "released" and fetch(sam, id).status() == 200
+    for name in ["a.TXT", "a.txt"] {
+      expect set_name(sam, id, name).text_at("status") == "released"
+      for member in [sam, ann] { expect fetch(member, id).status() == 200 }
+    }
+
+    evidence = root.get("/files/{id}/evidence")
+    for at, (member, names) in [("sam", `["a.txt","a.TXT"]`), ("ann", `["a.TXT","a.txt"]`)] {
+      expect evidence.text_at("downloaded_by.{at}.name") == member
+      expect evidence.json_at("downloaded_by.{at}.downloaded_as") == names
+    }
+  })
+}
+
+test "files are listed 50 at a time, or up to 200" with scenarios {
+  with_server(() => {
+    sam = hire("sam", "staff")
+    ids = List.filled_by(51, number => send("{number}.txt", "hello"))
+    for id in ids { _ = settled_status(sam, id) }
+
+    first = sam.get("/files")
+    rest = sam.get("/files?from={first.text_at("next").percent_encode()}")
+    expect first.int_at("items.size") == 50 and rest.int_at("items.size") == 1
+    expect rest.text_at("items.0.id") == ids[50] and rest.json_at("next") == "null"
+
+    all = sam.get("/files?limit=200")
+    expect all.status() == 200 and all.int_at("items.size") == 51
+    for query in ["limit=0", "limit=201", "status=lost"] {
+      expect sam.get("/files?{query}").status() == 400
+    }
+  })
+}

@@ -1,5 +1,5 @@
-// Archives on the whole server.
-import server/scenarios { TestClient, becomes_true, wait }
+// Archives, and other wrappings, on the whole server.
+import server/scenarios { TestClient, anonymous, becomes_true, wait }
 import ./desk {
   excuse_hash, fetch, forbid, hash_of, hire, log_in, send, settled_status, with_server,
 }
@@ -120,5 +120,39 @@ test "whatever fails, archives that are screened together are each judged by wha
     expect fetch(root, ids[0]).status() == if has_rule { 403 } else { 200 }
     expect fetch(root, ids[1]).status() == 200
     expect root.get("/rules/unopened/catches").int_at("items.size") == 0
+  })
+}
+
+// Sends a file with a header that says how its body is wrapped, and returns its id.
+fn send_wrapped(name: Str, body: [u8], header: Str, value: Str) -> Text {
+  send(name, body, anonymous().with_header(header, value))
+}
+
+fn gzip_of(bytes: [u8]) -> List<u8> {
+  item = deflated("", bytes)
+  var packed = concat([[0x1f, 0x8b, 8, 0, 0, 0, 0, 0, 0, 0xff], item.packed])
+  zipping.put_numbers(edit packed, 4, [item.crc, item.size])
+  packed
+}
+
+test "a form, a gzipped body and a split zip are each judged with their wrapping" with scenarios {
+  with_server(() => {
+    olga = hire("olga", "officer")
+    (_, pdf) = (forbid(olga, ["EVIL"]), desk.require_pdf(olga))
+    form = "--cut\r\ncontent-disposition: form-data; name=\"file\"; filename=\"a.pdf\"\r\n\r\n"
+      + "%PDF-1.7\r\n--cut--\r\n"
+    id = send_wrapped("a.pdf", form, "content-type", "multipart/form-data; boundary=cut")
+    expect findings_for(olga, id)
+      == `[{"rule":"D","reason":"not_as_named","matches":[]}]`.replace(`"D"`, "\"{pdf}\"")
+    expect olga.get("/files/{id}").text_at("sha256") == hash_of(form)
+
+    gzipped = gzip_of(plan)
+    split = concat([[0x50, 0x4b, 7, 8], zip_of([deflated("a.txt", plan)])])
+    for (closed, bytes) in [
+      (send_wrapped("a.txt", gzipped, "content-encoding", "gzip"), gzipped),
+      (send("a.zip", split), split),
+    ] {
+      expect settled_status(olga, closed) == "released" and fetch(olga, closed).bytes() == bytes
+    }
   })
 }
