@@ -1,9 +1,8 @@
 // Reads an entry's unpacked bytes from any offset, even inside archives within archives. An inner
 // archive has its directory at its end, but may be too large for memory and mustn't go to the disk.
 // So a deflated entry is unpacked again for each read, from the nearest of a few saved places.
-import error
-import tasks
 import ./inflate { Inflater }
+import ./interruption { yield_or_fail }
 import ./source { Source }
 import ./zip { Entry }
 
@@ -56,7 +55,7 @@ pub Nest<F: Source> is Source {
 
 // Depth 0 is the file itself.
 fn Nest.read_layer(edit self, depth: Int, at: Int, max_bytes: Int) -> List<u8> {
-  take_turns()
+  yield_or_fail("unpacking")
   if depth == 0 { return @file.read(at, max_bytes) }
   layer = @layers[depth - 1]
   if at < layer.head.size { return copy layer.head[at..].first_items(max_bytes) }
@@ -78,7 +77,7 @@ fn Nest.read_layer(edit self, depth: Int, at: Int, max_bytes: Int) -> List<u8> {
       @stream(depth).inflater.feed(packed)
     }
 
-    take_turns()
+    yield_or_fail("unpacking")
     @steps += 1
     steps = @steps
     @stream(depth).step(steps)
@@ -93,10 +92,6 @@ fn Nest.read_packed(edit self, depth: Int, at: Int, max_bytes: Int) -> List<u8> 
 
 fn Nest.stream(self, depth: Int) -> edit Stream {
   @layers[depth - 1].stream else panic("the entry is deflated")
-}
-
-fn take_turns() {
-  if not tasks.yield_now() { fail error.other("the unpacking was interrupted") }
 }
 
 // A deflated entry. `marks` are places to go on from, which are saved on the first way through it.

@@ -6,6 +6,7 @@ import server/http
 import server/jobs { Queue }
 import server/rules
 import server/saved_state { Tx }
+import ./interruption
 import ./queues { Lane, Line, Rescans, Scans, Sweeps, sweep_owner }
 import ./screener { Finding }
 import ./state { File, Screening, State, database }
@@ -122,7 +123,7 @@ pub fn Cache.put(edit self, rules_version: Int, judge: Frozen<Judge>) {
 fn judge_for(state: State) -> Frozen<Judge> {
   if Compiled.get(state.rules_version) is some(cached) { return cached }
   rules = state.list_checks()
-  judge = cores.compute(() => Frozen.of(Judge(rules))) else fail verdict.interrupted()
+  judge = cores.compute(() => Frozen.of(Judge(rules))) else fail interruption.error_for("screening")
   Compiled.put(state.rules_version, judge)
   judge
 }

@@ -7,13 +7,13 @@ import io
 import json { Json }
 import settings
 import sha256 { Sha256 }
-import tasks
 import unix
 import server/http { Request, Response }
 import server/jobs
 import server/saved_state { Tx }
 import server/slots
 import ./arrivals { Arrival }
+import ./interruption { yield_or_fail }
 import ./source { Source }
 import ./state { Charge, Piece, State, database }
 
@@ -165,7 +165,7 @@ fn Vault.read_piece(self, piece: Piece, block_bytes: Size, add: fn([u8]) fails e
     while not trial.is_verified {
       _ = trial.next(block_bytes)
       hashes.push_back(trial.hash.digest())
-      if not tasks.yield_now() { fail error.other("the read was interrupted") }
+      yield_or_fail("read")
     }
   }
 
@@ -244,7 +244,7 @@ pub fn Vault.open_file(self, pieces: [Piece], block_bytes: Size = 64 << 10) -> F
       hash = sha256.sha256(bytes)
       file.blocks.push(Block { at: file.total, piece, offset, size: bytes.size, hash })
       file.total += bytes.size
-      if not tasks.yield_now() { fail error.other("the read was interrupted") }
+      yield_or_fail("read")
     }
   }
 

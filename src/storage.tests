@@ -1,4 +1,5 @@
 import system { FakeDisk }
+import tasks
 import server/scenarios { anonymous, count_files_containing, main_host, power_loss, start }
 import ./source
 import ./desk {

@@ -1,10 +1,9 @@
 // Screens one stored file. A Verdict can only be made here, and is proved to be right for the file
 // and the rules that it names.
-import error
-import tasks
 import ./archive
 import ./checks { Check }
 import ./file_name
+import ./interruption { yield_or_fail }
 import ./proofs/renaming { only_extensions_matter }
 import ./report_spec
 import ./screener { Progress, Report, Screener }
@@ -69,11 +68,9 @@ fn feed_piece(screener: Screener, edit progress: Progress, piece: Piece) {
     invariant screener.has_made(progress) and progress.bytes() == earlier + reader.bytes
 
     screener.feed(edit progress, reader.next(bytes_per_turn))
-    if not tasks.yield_now() { fail interrupted() }
+    yield_or_fail("screening")
   }
 }
-
-pub fn interrupted() -> error.Error { error.other("the screening was interrupted") }
 
 // Whether it was made from this very file, and from the rules as they now stand. A rename that
 // keeps the extension doesn't waste a scan, which may have taken minutes.
