@@ -120,7 +120,7 @@ fn give_name(edit state: State, edit tx: Tx, id: Str, name: FileName) -> FileVie
   shown = view(state, id, file)
   needs_job = shown.status is :pending and file.line is none
   state.files.put(id, file)
-  if needs_job { screening.queue(edit state, edit tx, id, :new_files) }
+  if needs_job { screening.queue(edit state, edit tx, id, :direct) }
   shown
 }
 

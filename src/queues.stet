@@ -2,21 +2,31 @@
 import system
 import server/jobs
 import server/saved_state { Tx }
+import server/store
 
-// Each lane has a queue of its own, so that new files don't wait for all the old ones, nor the
-// other way round. A job holds a file's id. A file has at most one, so they can't multiply.
-pub type Lane = new_files | old_files
+// A file's lane says what queued it, and nothing about its age. Each lane has a queue of its own,
+// so that neither waits for the other. A job holds a file's id. A file has at most one, so they
+// can't multiply.
+pub type Lane =
+  | direct     // the request that sent or renamed it
+  | follow_up  // a job: either a sweep, or a scan that was out of date by the time that it ended
 
-pub data Scans {}
+// The lanes and their queues are stored under the names that earlier builds gave them.
+pub Lane is store.Row {
+  direct as "new_files"
+  follow_up as "old_files"
+}
 
-pub Scans is jobs.Queue {
+pub data DirectScans {}
+
+pub DirectScans is jobs.Queue {
   name = "scans"
   max_backlog_from_jobs = system.no_limit
 }
 
-pub data Rescans {}
+pub data FollowUpScans {}
 
-pub Rescans is jobs.Queue {
+pub FollowUpScans is jobs.Queue {
   name = "rescans"
   max_backlog_from_jobs = system.no_limit
 }
@@ -29,21 +39,22 @@ pub fn Line.key(self) -> (Text, Text) { (@lane.name, @sender) }
 
 pub fn Line.add_job(self, edit tx: Tx, id: Str) {
   match @lane {
-    :new_files => Scans {}.add(edit tx, @sender, id)
-    :old_files => Rescans {}.add(edit tx, @sender, id)
+    :direct => DirectScans {}.add(edit tx, @sender, id)
+    :follow_up => FollowUpScans {}.add(edit tx, @sender, id)
   }
 }
 
 pub fn Line.count_jobs(self, tx: Tx) -> Int {
   match @lane {
-    :new_files => Scans {}.count_for(tx, @sender)
-    :old_files => Rescans {}.count_for(tx, @sender)
+    :direct => DirectScans {}.count_for(tx, @sender)
+    :follow_up => FollowUpScans {}.count_for(tx, @sender)
   }
 }
 
-// Earlier builds had one queue, whose owners were the lanes. Their files now read as not queued.
+// Earlier builds had just the first queue, with these two owners. Their files now read as not
+// queued.
 pub fn drop_earlier_jobs(edit tx: Tx) {
-  for lane in Lane.all { Scans {}.remove_for(edit tx, lane.name) }
+  for owner in ["new_files", "old_files"] { DirectScans {}.remove_for(edit tx, owner) }
 }
 
 // A sweep queues every file whose screening is out of date, a batch at a time. It keeps no place

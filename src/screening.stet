@@ -7,7 +7,7 @@ import server/jobs { Queue }
 import server/rules
 import server/saved_state { Tx }
 import ./interruption
-import ./queues { Lane, Line, Rescans, Scans, Sweeps, sweep_owner }
+import ./queues { Lane, Line, FollowUpScans, DirectScans, Sweeps, sweep_owner }
 import ./screener { Finding }
 import ./state { File, Screening, State, database }
 import ./verdict { Judge, Verdict }
@@ -20,7 +20,7 @@ pub fn queue(edit state: State, edit tx: Tx, id: Str, lane: Lane) {
   line = Line { lane, sender: state.sender_of(id, file) }
   line.add_job(edit tx, id)
   file.line = line
-  file.sender_pieces = state.charges.count_by(it => it.sender, line.sender)
+  file.sweep_rank = state.charges.count_by(it => it.sender, line.sender)
   state.files.put(id, file)
 }
 
@@ -56,7 +56,7 @@ fn sweep(edit state: State, edit tx: Tx) {
   var weight = 0
   for id in stale {
     weight += state.files.read(id, weigh) else panic("a file in the index exists")
-    queue(edit state, edit tx, id, :old_files)
+    queue(edit state, edit tx, id, :follow_up)
     if weight >= sweep_weight { break }
   }
 
@@ -100,8 +100,8 @@ pub fn add_jobs(edit router: http.Router<Text>) {
 
     with Compiled = Cache {} {
       _ = tasks.all(
-        () => Scans {}.run(database, :exact, screen, save, options),
-        () => Rescans {}.run(database, :exact, screen, save, options),
+        () => DirectScans {}.run(database, :exact, screen, save, options),
+        () => FollowUpScans {}.run(database, :exact, screen, save, options),
       )
     }
   })
@@ -149,6 +149,6 @@ fn save(edit state: State, edit tx: Tx, id: Text, outcome: Verdict?) {
     file.line = none
     state.files.put(id, file)
   } else {
-    queue(edit state, edit tx, id, :old_files)  // The rules or its extension changed.
+    queue(edit state, edit tx, id, :follow_up)  // The rules or its extension changed.
   }
 }

@@ -40,7 +40,7 @@ fn empty_file(name: Str) -> File {
     name,
     content: [],
     received_at: Moment.epoch(),
-    line: Line { lane: :new_files, sender: "unknown" },
+    line: Line { lane: :direct, sender: "unknown" },
   }
 }
 
@@ -93,8 +93,8 @@ test "a scan is saved only for its own file and rules, and otherwise the file is
   save(edit state, edit tx, "a", found)
   expect state.files.get("a") is some(file)
     and file.screening is none
-    and file.line?.lane == some(:old_files)
-  expect Rescans {}.count_for(tx, "unknown") == 1
+    and file.line?.lane == some(:follow_up)
+  expect FollowUpScans {}.count_for(tx, "unknown") == 1
 }
 
 fn count(member: TestClient, status: Str) -> Int {
@@ -154,7 +154,7 @@ test "a sweep takes fewer files at a time if they're full of evidence" {
 
   for batches in 1..=2 {
     sweep(edit state, edit tx)
-    expect Rescans {}.count_for(tx, "unknown") == batches
+    expect FollowUpScans {}.count_for(tx, "unknown") == batches
     expect Sweeps {}.count_for(tx, sweep_owner) == batches
   }
 }
@@ -164,7 +164,7 @@ fn store_file(edit state: State, id: Str, sender: Str) {
   var tx = saved_state.fake_tx("", Moment.epoch())
   state.charges.insert(id, Charge { sender, size: 0 })
   state.files.insert(id, empty_file("a.txt"))
-  queue(edit state, edit tx, id, :new_files)
+  queue(edit state, edit tx, id, :direct)
   save(edit state, edit tx, id, Verdict(Frozen.of(Judge([])), empty_file("a.txt")))
 }
 
@@ -176,7 +176,7 @@ test "a sweep comes to a small sender's file at once, however many a stranger ha
   store_file(edit state, each("", "150 and a half", "last"), "another")
   state.rules_version += 1
   sweep(edit state, edit tx)
-  expect Rescans {}.count_for(tx, "another") == 1
+  expect FollowUpScans {}.count_for(tx, "another") == 1
 }
 
 test "entries weigh on a sweep too, even with no matches" {
@@ -204,7 +204,7 @@ type Cause = arrived | renamed | rule_added
 
 const backlog = 150
 
-// Scans take no simulated time, so here they wait for a slow disk to save them.
+// DirectScans take no simulated time, so here they wait for a slow disk to save them.
 test "however a stranger's files and another's came to be pending, the other doesn't wait for them"
     with scenarios {
   set_time_limit(5m)

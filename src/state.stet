@@ -83,10 +83,16 @@ pub data File {
   line: Line? = none,            // where the job to screen it is, if it's queued
   first_name: FileName? = none,  // what it was sent as, once it has been renamed
   kept_names: List<Text> = [],   // those that it was downloaded under, and then renamed from
-  sender_pieces: Size = 0,       // how many its sender had stored when it was last queued
+
+  // A sweep comes to the lowest rank first, and nothing else reads this. It's how many pieces its
+  // sender had stored when it was last queued, so a small sender doesn't wait behind a large one.
+  sweep_rank: Size = 0,
 }
 
-pub File is store.Row { removed = ["is_queued"] }
+pub File is store.Row {
+  removed = ["is_queued"]
+  sweep_rank as "sender_pieces"
+}
 
 pub fn File.sent_as(self) -> Str { @first_name else @name }
 
@@ -162,9 +168,9 @@ pub spec fn File.is_caught_by(self, rule: Str) -> Bool {
 // The version of the rules that it was last screened against.
 fn File.screened_version(self) -> Int { @screening?.rules_version else no_version }
 
-// A sweep takes the highest first, so it comes to a small sender's files before a large one's, even
-// if an earlier sweep hasn't ended.
-fn File.sweep_key(self) -> (Int, Int) { (@screened_version(), -@sender_pieces) }
+// A sweep takes the highest key first. So a file that was screened since an earlier sweep began
+// doesn't wait for the rest of that one.
+fn File.sweep_key(self) -> (Int, Int) { (@screened_version(), -@sweep_rank) }
 
 pub data FileIndexes {
   screened: store.Index<Int>,         // by `screened_version`

@@ -225,7 +225,7 @@ test "only officers delete files, and never one that was downloaded" {
   expect not is_allowed(:officer, state => state.files.remove("clean"))
 }
 
-const someones_line = Line { lane: :new_files, sender: "someone" }
+const someones_line = Line { lane: :direct, sender: "someone" }
 
 // The same for an officer's change that ends with this many scans in a line, and no sweep.
 fn is_allowed_with_scans(

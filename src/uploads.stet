@@ -246,6 +246,6 @@ fn sender_of(request: Request) -> Text { "sender {request.stable_source()}" }
 
 fn accept(edit state: State, edit tx: Tx, id: Str, file: File) -> Receipt {
   state.files.insert(id, file)
-  screening.queue(edit state, edit tx, id, :new_files)
+  screening.queue(edit state, edit tx, id, :direct)
   Receipt { id, size: file.size() }
 }
