@@ -14,6 +14,7 @@ import ./catches
 import ./downloads
 import ./exceptions
 import ./files
+import ./quota { Quota }
 import ./roles { Role }
 import ./rulebook
 import ./screening
@@ -58,7 +59,7 @@ fn main() {
   port = settings.port("PORT") else 8080
   sender_quota = settings.size("SENDER_QUOTA", :binary, 1, system.no_limit, unit: 1) else (16 << 30)
   data_folder = settings.path("DATA") else "data"
-  vault = storage.Vault { folder: "{data_folder}/pieces", sender_quota }
+  vault = storage.Vault { folder: "{data_folder}/pieces" }
   http_config = http.Config {
     max_body: 65_536,
     staff_role: Role.officer.rank,
@@ -67,7 +68,9 @@ fn main() {
 
   // Check the settings first, since opening the data may upgrade it, and that can't be undone.
   http_config.validate(host)
-  with saved_state.Store = database.open(), settings.Given = settings.give(vault) {
+  with saved_state.Store = database.open(),
+      settings.Given = settings.give(vault),
+      settings.Given = settings.give(Quota { bytes_per_sender: sender_quota }) {
     vault.prepare()
     screening.sweep_after_upgrade()
     members.add_admin_from_env("ADMIN_NAME", "ADMIN_PASSWORD", database, role: Role.admin.rank)

@@ -7,7 +7,8 @@ import server/jobs { Queue }
 import server/rules
 import server/saved_state { Tx }
 import ./interruption
-import ./queues { Lane, Line, FollowUpScans, DirectScans, Sweeps, sweep_owner }
+import ./queues { DirectScans, FollowUpScans, Lane, Line, Sweeps, sweep_owner }
+import ./quota
 import ./screener { Finding }
 import ./state { File, Screening, State, database }
 import ./verdict { Judge, Verdict }
@@ -20,7 +21,7 @@ pub fn queue(edit state: State, edit tx: Tx, id: Str, lane: Lane) {
   line = Line { lane, sender: state.sender_of(id, file) }
   line.add_job(edit tx, id)
   file.line = line
-  file.sweep_rank = state.charges.count_by(it => it.sender, line.sender)
+  file.sweep_rank = quota.count_pieces(state, line.sender)
   state.files.put(id, file)
 }
 

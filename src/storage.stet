@@ -14,15 +14,14 @@ import server/saved_state { Tx }
 import server/slots
 import ./arrivals { Arrival }
 import ./interruption { yield_or_fail }
+import ./quota
 import ./source { Source }
-import ./state { Charge, Piece, State, database }
-
-const max_pieces_per_sender = 100_000
+import ./state { Piece, State, database }
 
 // Uploads leave this much of the disk free, so that the store can go on saving.
 const reserved_bytes = 256 << 20
 
-pub data Vault { folder: Path, sender_quota: Int }
+pub data Vault { folder: Path }
 
 // The vault that main has set up.
 pub fn vault() -> Vault { settings.Given<Vault>.get().value }
@@ -122,7 +121,8 @@ fn Vault.store_body(self, request: Request, edit out: http.Stream, sender: Str) 
   var hash = Sha256()
   out.each_chunk(request, chunk => {
     if @is_nearly_full() { fail error.new(507, "the disk is nearly full", code: "full") }
-    if not arrival.grow(chunk.size, @room_for(database.state(), sender)) { fail over_quota() }
+    room = quota.given().room_for(database.state(), sender)
+    if not arrival.grow(chunk.size, room) { fail quota.exceeded() }
     hash.add(chunk)
     file = io.open_to_write(path, create: false)
     file.add(chunk)
@@ -282,36 +282,13 @@ fn unreadable(failure: io.Error) -> error.Error {
   error.other("a stored piece can't be read: {failure}")
 }
 
-// Keeps a piece, and counts it against its sender.
-pub fn Vault.adopt(self, edit state: State, sender: Str, piece: Piece) {
-  @charge(edit state, piece.id, Charge { sender, size: piece.size })
-}
-
-pub fn Vault.charge(self, edit state: State, id: Str, charge: Charge) {
-  if charge.size > @room_for(state, charge.sender)
-      or state.charges.count_by(it => it.sender, charge.sender) >= max_pieces_per_sender {
-    fail over_quota()
-  }
-
-  state.charges.insert(id, charge)
-}
-
-// How many more bytes may be kept for a sender.
-fn Vault.room_for(self, state: State, sender: Str) -> Int {
-  @sender_quota - state.charges.sum_by(it => it.sender, sender)
-}
-
-fn over_quota() -> error.Error {
-  error.new(403, "You've sent as much as we can keep for you.", code: "over_quota")
-}
-
 // Each job holds the name of a piece or a mark.
 data Erasures {}
 Erasures is jobs.Queue { name = "erasures" }
 
 // Frees all that a file counts for, and has its pieces erased.
 pub fn release_file(edit state: State, edit tx: Tx, id: Str, pieces: [Piece]) {
-  drop_charges(edit state, id, pieces)
+  quota.release(edit state, id, pieces)
   for piece in pieces { Erasures {}.add(edit tx, "vault", piece.id) }
 
   Erasures {}.add(edit tx, "vault", "{id}{finished_suffix}")
@@ -329,15 +306,10 @@ Expiries is jobs.Queue {
 
 // The same for an upload that has expired. Its pieces stay if it was finished in another store.
 pub fn release_upload(edit state: State, edit tx: Tx, upload: Str, pieces: [Piece]) {
-  drop_charges(edit state, upload, pieces)
+  quota.release(edit state, upload, pieces)
   for piece in pieces {
     Expiries {}.add(edit tx, "vault", ExpiredPiece { upload, id: piece.id })
   }
-}
-
-fn drop_charges(edit state: State, id: Str, pieces: [Piece]) {
-  state.charges.remove(id)
-  for piece in pieces { state.charges.remove(piece.id) }
 }
 
 fn Vault.erase_if_unfinished(self, piece: ExpiredPiece) {

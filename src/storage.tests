@@ -38,21 +38,6 @@ test "whatever fails, an accepted file has its bytes, and no others outlast a re
   })
 }
 
-test "a sender may have 100,000 pieces, however small" {
-  var state = State {}
-  vault = Vault { folder: "pieces", sender_quota: 10 }
-  for id in 0..100_000 {
-    vault.charge(edit state, "{id}", Charge { sender: "ann", size: 0 })
-  }
-
-  expect vault.charge(edit state, "more", Charge { sender: "ann", size: 0 }) fails error.Error {
-    status: 403,
-    ..,
-  }
-
-  vault.charge(edit state, "more", Charge { sender: "bo", size: 0 })
-}
-
 type Way = whole | next_piece
 
 // Gets ready to send a body, and returns the method and the path for it.
@@ -397,7 +382,7 @@ fn read_letter(block_bytes: Size, intact_for: Size, replacement: Str) -> (List<u
   io.save("pieces/a", if intact_for == 0 { replacement } else { letter })
   piece = Piece { id: "a", size: letter.size, sha256: codec.hex(sha256.sha256(letter)) }
   var passed = List<u8>()
-  Vault { folder: "pieces", sender_quota: 0 }.read_piece(piece, block_bytes, block => {
+  Vault { folder: "pieces" }.read_piece(piece, block_bytes, block => {
     passed.extend(block)
     if passed.size >= intact_for {
       io.open_to_write("pieces/a").write_at(0, replacement) catch _ { panic("the disk works") }
@@ -441,7 +426,7 @@ test "a file reads the same from any offset, however it divides into pieces and 
     with Fs, Disk, FileInfo, FileControl = FakeDisk.new() {
   first = each(0..=9)
   pieces = store_letter(first, each(first..=9))
-  var file = Vault { folder: "pieces", sender_quota: 0 }.open_file(pieces, each(1, 2, 10))
+  var file = Vault { folder: "pieces" }.open_file(pieces, each(1, 2, 10))
   expect file.size() == letter.size
   for at in reverse 0..=letter.size {
     expect source.read_up_to(edit file, at, 4) == letter.bytes[at..].first_items(4)
@@ -450,7 +435,7 @@ test "a file reads the same from any offset, however it divides into pieces and 
 
 test "a read from an offset fails if its block has changed, before or since the file was opened"
     with Fs, Disk, FileInfo, FileControl = FakeDisk.new() {
-  (vault, pieces) = (Vault { folder: "pieces", sender_quota: 0 }, store_letter(0, 5))
+  (vault, pieces) = (Vault { folder: "pieces" }, store_letter(0, 5))
   var file = vault.open_file(pieces, 2)
   io.save("pieces/2", each("Sir?", "Sir"))
   expect file.read(5, 9) == "Si".bytes

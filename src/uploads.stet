@@ -8,6 +8,7 @@ import server/rules
 import server/saved_state { Tx }
 import server/verbs { Verbs }
 import ./file_name { FileName }
+import ./quota
 import ./screening
 import ./state { Charge, File, Handover, Piece, State, Upload, database }
 import ./storage
@@ -56,32 +57,31 @@ data Receipt is Json { id: Text, size: Int }
 
 fn send_whole(_: Anyone<NewFiles>, edit out: http.Stream, request: Request, named: Named) {
   sender = sender_of(request)
-  vault = storage.vault()
-  vault.receive(
-    request,
-    edit out,
-    sender,
-    piece => database.write(request, rules.no_caller(), (state, tx) => {
-      vault.adopt(edit state, sender, piece)
-      id = tx.new_id()
-      file = File { name: named.name, content: [piece], received_at: tx.now }
-      Accepted(accept(edit state, edit tx, id, file)).respond()
-    }),
-  )
+  storage.vault()
+    .receive(
+      request,
+      edit out,
+      sender,
+      piece => database.write(request, rules.no_caller(), (state, tx) => {
+        quota.given().adopt(edit state, sender, piece)
+        id = tx.new_id()
+        file = File { name: named.name, content: [piece], received_at: tx.now }
+        Accepted(accept(edit state, edit tx, id, file)).respond()
+      }),
+    )
 }
 
 data NewUpload is Json { name: FileName }
 
 fn begin(_: Anyone<NewFiles>, request: Request, new: NewUpload) -> Response {
   sender = sender_of(request)
-  vault = storage.vault()
   database.write(request, rules.no_caller(), (state, tx) => {
     if state.uploads.count_by(it => it.sender, sender) >= max_unfinished_per_sender {
       fail error.new(429, "You have too many unfinished uploads.", code: "too_many")
     }
 
     id = tx.new_id()
-    vault.charge(edit state, id, Charge { sender, size: 0 })
+    quota.given().charge(edit state, id, Charge { sender, size: 0 })
     state.uploads.insert(id, Upload { name: new.name, sender, expires_at: tx.now + time_to_finish })
     tx.mark_response_secret()
     http.json_of(201, Receipt { id, size: 0 })
@@ -106,22 +106,22 @@ fn send_piece(
     return out.send(http.empty(204))
   }
 
-  vault = storage.vault()
-  vault.receive(
-    request,
-    edit out,
-    so_far.sender,
-    piece => database.change(rules.no_caller(), (state, _) => {
-      var unfinished = error.found(state.uploads.get(upload))
-      if add_piece(edit unfinished, number, piece, max_file_bytes) {
-        state.charges.remove(upload)  // Its first piece takes the place of its own charge.
-        vault.adopt(edit state, unfinished.sender, piece)
-        state.uploads.put(upload, unfinished)
-      }
+  storage.vault()
+    .receive(
+      request,
+      edit out,
+      so_far.sender,
+      piece => database.change(rules.no_caller(), (state, _) => {
+        var unfinished = error.found(state.uploads.get(upload))
+        if add_piece(edit unfinished, number, piece, max_file_bytes) {
+          state.charges.remove(upload)  // Its first piece takes the place of its own charge.
+          quota.given().adopt(edit state, unfinished.sender, piece)
+          state.uploads.put(upload, unfinished)
+        }
 
-      http.empty(204)
-    }),
-  )
+        http.empty(204)
+      }),
+    )
 }
 
 // A sender who got no reply may send the same piece again, for which this returns false.
