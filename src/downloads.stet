@@ -5,7 +5,8 @@ import server/saved_state
 import server/verbs { Verbs }
 import ./files
 import ./state { Downloader, File, State, author_name, database }
-import ./storage
+import ./storage/reading
+import ./storage/vault
 
 // It's a POST because it saves who asked.
 pub fn add_routes(edit router: http.Router<Text>) {
@@ -19,12 +20,12 @@ pub fn add_routes(edit router: http.Router<Text>) {
 // This ignores idempotency keys, so that a repeat is checked against the rules like any other.
 fn download(caller: SignedIn<Text>, edit out: http.Stream, id: Str) {
   // Nothing is sent until the change has been saved, and then only the file that it returned.
-  claim before storage.Vault.read(_, sent, _) {
+  claim before reading.read_in_order(_, sent, _) {
     any saved_state.Database<State>.change<File>(_, _) returned allowed { sent == allowed.content }
   }
 
   // The file that was asked for has passed the check, and it's the one that's sent.
-  claim before storage.Vault.read(_, sent, _) {
+  claim before reading.read_in_order(_, sent, _) {
     any hand_out(_, checked, _, _, _) returned allowed { checked == id and sent == allowed.content }
   }
 
@@ -42,7 +43,10 @@ fn download(caller: SignedIn<Text>, edit out: http.Stream, id: Str) {
 
   // No length is sent, so that a client notices if a later piece turns out to be damaged.
   headers = http.download(file.name, []).header("cache-control", "no-store")
-  out.send_with(headers, body => storage.vault().read(file.content, chunk => body.add(chunk)))
+  out.send_with(
+    headers,
+    body => reading.read_in_order(vault.given(), file.content, chunk => body.add(chunk)),
+  )
 }
 
 // Checks the file and records the download in one change, before any byte is sent. So a new rule

@@ -19,22 +19,23 @@ import ./roles { Role }
 import ./rulebook
 import ./screening
 import ./state { database }
-import ./storage
+import ./storage/reading
+import ./storage/vault { Vault }
 import ./uploads
 import ./verdict
 
 // No other route reads a stored file, so none can skip the check that `download` makes.
-claim never uses storage.Vault.read except [downloads.download]
+claim never uses reading.read_in_order except [downloads.download]
 
 // Only a screening gets a piece's bytes before they've been verified.
-claim never uses storage.Vault.open except [
-  storage.Vault.read,
-  storage.Vault.open_file,
+claim never uses reading.PieceReader.new except [
+  reading.read_in_order,
+  reading.FileReader.new,
   verdict.feed_piece,
 ]
 
 // Only a screening reads a file from any offset, which it does to unpack it.
-claim never uses storage.Vault.open_file except [verdict.Verdict.new]
+claim never uses reading.FileReader.new except [verdict.Verdict.new]
 
 fn add_routes(edit router: http.Router<Text>) {
   accounts.add_routes(edit router)
@@ -45,7 +46,7 @@ fn add_routes(edit router: http.Router<Text>) {
   rulebook.add_routes(edit router)
   uploads.add_routes(edit router)
   screening.add_jobs(edit router)
-  storage.add_jobs(edit router)
+  vault.add_jobs(edit router)
   router.health("/healthz", () => true)
 }
 
@@ -59,7 +60,7 @@ fn main() {
   port = settings.port("PORT") else 8080
   sender_quota = settings.size("SENDER_QUOTA", :binary, 1, system.no_limit, unit: 1) else (16 << 30)
   data_folder = settings.path("DATA") else "data"
-  vault = storage.Vault { folder: "{data_folder}/pieces" }
+  vault = Vault { folder: "{data_folder}/pieces" }
   http_config = http.Config {
     max_body: 65_536,
     staff_role: Role.officer.rank,

@@ -8,7 +8,7 @@ import ./report_spec
 import ./roles { Role }
 import ./screener { Finding, Report }
 
-// The body of one request, which storage.stet keeps under `id`.
+// The body of one request, which the vault keeps under `id`.
 pub data Piece { id: Text, size: Size, sha256: Text }
 
 pub spec fn Piece.has_bytes(self, bytes: [u8]) -> Bool {

@@ -11,7 +11,7 @@ import ./file_name { FileName }
 import ./quota
 import ./screening
 import ./state { Charge, File, Handover, Piece, State, Upload, database }
-import ./storage
+import ./storage/vault
 
 const max_file_bytes = 256 << 20
 const max_pieces = 1_000
@@ -57,7 +57,7 @@ data Receipt is Json { id: Text, size: Int }
 
 fn send_whole(_: Anyone<NewFiles>, edit out: http.Stream, request: Request, named: Named) {
   sender = sender_of(request)
-  storage.vault()
+  vault.given()
     .receive(
       request,
       edit out,
@@ -102,11 +102,11 @@ fn send_piece(
 
   // A repeat isn't stored, so it needs no room in the quota.
   if so_far.content.get(number) is some(earlier) {
-    check_repeat(earlier, storage.hash_body(request, edit out))
+    check_repeat(earlier, vault.hash_body(request, edit out))
     return out.send(http.empty(204))
   }
 
-  storage.vault()
+  vault.given()
     .receive(
       request,
       edit out,
@@ -168,12 +168,12 @@ Marks is jobs.Queue { name = "marks" }
 
 fn mark(job: jobs.Job<Text>) {
   content = database.state().files.read(job.value, file => copy file.content) else return
-  storage.vault().mark_finished(job.value, content) catch failure { fail failure.error() }
+  vault.given().mark_finished(job.value, content) catch failure { fail failure.error() }
 }
 
 fn note_mark(edit state: State, edit tx: Tx, id: Text, _: ()) {
   // A file that was deleted meanwhile may have had its mark erased before that was made.
-  if not state.files.has(id) { storage.release_file(edit state, edit tx, id, []) }
+  if not state.files.has(id) { vault.release_file(edit state, edit tx, id, []) }
   _ = state.handovers.update(id, handover => { handover.needs_mark = false })
 }
 
@@ -237,7 +237,7 @@ fn forget_handover(edit state: State, edit _tx: Tx, id: Str) { state.handovers.r
 
 fn expire(edit state: State, edit tx: Tx, id: Str) {
   upload = state.uploads.get(id) else panic("a row that's due is there")
-  storage.release_upload(edit state, edit tx, id, upload.content)
+  vault.release_upload(edit state, edit tx, id, upload.content)
   state.uploads.remove(id)
 }
 

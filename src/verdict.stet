@@ -8,7 +8,8 @@ import ./proofs/renaming { only_extensions_matter }
 import ./report_spec
 import ./screener { Progress, Report, Screener }
 import ./state { Contents, File, Piece, State }
-import ./storage
+import ./storage/reading { FileReader, PieceReader }
+import ./storage/vault
 
 // A screener, with the rules that it was made from.
 pub type Judge { pub readonly rules: List<(Text, Check)>, screener: Screener }
@@ -29,9 +30,7 @@ pub type Verdict {
 pub fn Verdict.new(judge: Frozen<Judge>, file: File) -> Verdict {
   // An archive's report is the one from opening it.
   claim if succeeds and result.report.is_of_archive() {
-    any archive.screen<storage.FileReader>(_, _, _, _) returned opened {
-      identical(result.report, opened)
-    }
+    any archive.screen<FileReader>(_, _, _, _) returned opened { identical(result.report, opened) }
   }
 
   var progress = judge.screener.start()
@@ -45,7 +44,7 @@ pub fn Verdict.new(judge: Frozen<Judge>, file: File) -> Verdict {
   var report = judge.screener.report(progress, names)
   proof screener.report_shows_start(report, judge.rules, names, progress.bytes())
   if report.is_of_archive() {
-    stored = storage.vault().open_file(file.content)
+    stored = FileReader(vault.given(), file.content)
     report = archive.screen(judge.screener, stored, report, archive.allowance_for(file.size()))
   }
 
@@ -63,7 +62,7 @@ fn feed_piece(screener: Screener, edit progress: Progress, piece: Piece) {
       and piece.has_bytes(progress.bytes()[earlier.size..])
   }
 
-  var reader = storage.vault().open(piece)
+  var reader = PieceReader(vault.given(), piece)
   while not reader.is_verified {
     invariant screener.has_made(progress) and progress.bytes() == earlier + reader.bytes
 

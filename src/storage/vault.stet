@@ -12,11 +12,9 @@ import server/http { Request, Response }
 import server/jobs
 import server/saved_state { Tx }
 import server/slots
-import ./arrivals { Arrival }
-import ./interruption { yield_or_fail }
-import ./quota
-import ./source { Source }
-import ./state { Piece, State, database }
+import ../arrivals { Arrival }
+import ../quota
+import ../state { Piece, State, database }
 
 // Uploads leave this much of the disk free, so that the store can go on saving.
 const reserved_bytes = 256 << 20
@@ -24,7 +22,9 @@ const reserved_bytes = 256 << 20
 pub data Vault { folder: Path }
 
 // The vault that main has set up.
-pub fn vault() -> Vault { settings.Given<Vault>.get().value }
+pub fn given() -> Vault { settings.Given<Vault>.get().value }
+
+internal fn Vault.piece_path(self, id: Str) -> Path { "{@folder}/{id}" }
 
 // An empty file with this suffix marks a piece from before its first byte is written until it has
 // been adopted or erased. Having no row isn't enough to erase a piece, since the store may be
@@ -73,7 +73,7 @@ fn Vault.settle(self, id: Str) -> ignorable Bool {
 
 fn Vault.erase_if_stray(self, id: Str) {
   if database.state().charges.has(id) { return }
-  io.remove("{@folder}/{id}", durable: false)
+  io.remove(@piece_path(id), durable: false)
   sync(@folder)
 }
 
@@ -112,7 +112,7 @@ unique type Draft { vault: Vault, id: Text } cleanup vault.settle(id)
 // The file is closed between chunks, or stalled senders could leave none for the server to open.
 fn Vault.store_body(self, request: Request, edit out: http.Stream, sender: Str) -> Piece {
   id = codec.hex(Random.bytes(16))
-  path: Path = "{@folder}/{id}"
+  path = @piece_path(id)
   arrival = Arrival(sender, id)
   draft = Draft { vault: self, id }
   io.open_to_write("{@folder}/{id}{arriving_suffix}", durable: false).close()
@@ -147,139 +147,6 @@ fn Vault.is_nearly_full(self) -> Bool {
   FileInfo.disk_space(@folder) is :ok(space)
     and space.total > 0
     and space.available < reserved_bytes
-}
-
-// Passes the pieces' bytes to `add`, in order. It fails rather than pass on a byte that has changed
-// since it arrived.
-pub fn Vault.read(self, pieces: [Piece], add: fn([u8]) fails error.Error) {
-  for piece in pieces { @read_piece(piece, 1 << 20, add) }
-}
-
-// A piece has just one stored hash, and may be too large to hold in memory. So one that's over a
-// block is read twice: first to check it, noting the hash so far after each block, and then to pass
-// on each block that brings the hash to the same value.
-fn Vault.read_piece(self, piece: Piece, block_bytes: Size, add: fn([u8]) fails error.Error) {
-  var hashes = Deque<[u8; 32]>()
-  if piece.size > block_bytes {
-    var trial = @open(piece)
-    while not trial.is_verified {
-      _ = trial.next(block_bytes)
-      hashes.push_back(trial.hash.digest())
-      yield_or_fail("read")
-    }
-  }
-
-  var reader = @open(piece)
-  while not reader.is_verified {
-    block = reader.next(block_bytes)
-    is_intact = reader.is_verified or hashes.pop_front() == some(reader.hash.digest())
-    if not is_intact { fail damaged(piece) }
-    add(block)
-  }
-}
-
-// Reads one piece. What it has returned can't be trusted until `is_verified`, which is when the
-// piece has been read to its end and has the hash that it arrived with.
-pub type PieceReader {
-  file: io.File,
-  pub readonly piece: Piece,
-  position: Size = 0,
-  hash: Sha256 = Sha256(),
-  pub readonly is_verified: Bool = false,
-  pub readonly bytes: ProofOnly<List<u8>> = proof_only([]),  // all that it has read
-}
-  claim @bytes.size == @position and @position <= @piece.size and @hash.has_input(@bytes)
-  claim not @is_verified or @piece.has_bytes(@bytes)
-
-pub fn Vault.open(self, piece: Piece) -> PieceReader {
-  claim if succeeds { identical(result.piece, piece) and result.bytes.is_empty() }
-
-  {
-    file = io.open("{@folder}/{piece.id}")
-    if file.size() != piece.size { fail damaged(piece) }
-    PieceReader { file, piece }
-  } catch io.Error(failure) {
-    fail unreadable(failure)
-  }
-}
-
-pub fn PieceReader.next(edit self, max_bytes: Size) -> List<u8> {
-  claim identical(@piece, old @piece)
-  claim if succeeds { @bytes == old @bytes + result }
-
-  size = min(max_bytes, @piece.size - @position)
-  found = @file.read_exact(@position, size) catch failure { fail unreadable(failure) }
-  block = found else fail damaged(@piece)
-  @hash.add(block)
-  @position += size
-  @bytes = proof_only(@bytes + block)
-  if @position == @piece.size {
-    @is_verified = codec.hex(@hash.digest()) == @piece.sha256
-    if not @is_verified { fail damaged(@piece) }
-  }
-
-  block
-}
-
-// Reads a file from any offset. Like `Vault.read`, it fails rather than return a changed byte.
-pub type FileReader {
-  vault: Vault,
-  blocks: List<Block> = [],
-  total: Int = 0,
-  held_at: Int = 0,
-  held: List<u8> = [],  // the block that was read last
-}
-
-// Part of a piece, which begins at `at` in the file and at `offset` in the piece.
-data Block { at: Int, piece: Piece, offset: Size, size: Size, hash: [u8; 32] }
-
-// Reads each piece through to check it, and notes its blocks' hashes for the reads that follow.
-pub fn Vault.open_file(self, pieces: [Piece], block_bytes: Size = 64 << 10) -> FileReader {
-  var file = FileReader { vault: self }
-  for piece in pieces {
-    var reader = @open(piece)
-    while not reader.is_verified {
-      offset = reader.position
-      bytes = reader.next(block_bytes)
-      hash = sha256.sha256(bytes)
-      file.blocks.push(Block { at: file.total, piece, offset, size: bytes.size, hash })
-      file.total += bytes.size
-      yield_or_fail("read")
-    }
-  }
-
-  file
-}
-
-pub FileReader is Source {
-  fn size(self) -> Int { @total }
-
-  fn read(edit self, at: Int, max_bytes: Int) -> List<u8> {
-    if at >= @total { return [] }
-    if not (@held_at <= at < @held_at + @held.size) {
-      block = @blocks[@blocks.partition_point(block => block.at <= at) - 1]
-      @held = @vault.read_block(block)
-      @held_at = block.at
-    }
-
-    copy @held[at - @held_at..].first_items(max_bytes)
-  }
-}
-
-fn Vault.read_block(self, block: Block) -> List<u8> {
-  found = io.open("{@folder}/{block.piece.id}").read_exact(block.offset, block.size) catch failure {
-    fail unreadable(failure)
-  }
-
-  bytes = found else fail damaged(block.piece)
-  if sha256.sha256(bytes) != block.hash { fail damaged(block.piece) }
-  bytes
-}
-
-fn damaged(piece: Piece) -> error.Error { error.other("piece {piece.id} is damaged") }
-
-fn unreadable(failure: io.Error) -> error.Error {
-  error.other("a stored piece can't be read: {failure}")
 }
 
 // Each job holds the name of a piece or a mark.
@@ -322,7 +189,7 @@ pub fn add_jobs(edit router: http.Router<Text>) {
     () => Erasures {}.run_calls(
       database,
       :exact,
-      job => vault().erase_if_stray(job.value) catch failure { fail failure.error() },
+      job => given().erase_if_stray(job.value) catch failure { fail failure.error() },
       jobs.Options { give_up: :not_ever },
     )
   )
@@ -331,7 +198,7 @@ pub fn add_jobs(edit router: http.Router<Text>) {
     () => Expiries {}.run_calls(
       database,
       :exact,
-      job => vault().erase_if_unfinished(job.value) catch failure { fail failure.error() },
+      job => given().erase_if_unfinished(job.value) catch failure { fail failure.error() },
       jobs.Options { give_up: :not_ever },
     )
   )
