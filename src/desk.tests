@@ -2,7 +2,7 @@
 import codec
 import json
 import sha256
-import server/scenarios { Call, Reply, TestClient, anonymous, as_user, becomes_true }
+import server/scenarios { Call, Reply, TestClient, anonymous, as_user, becomes_true, main_host }
 import ./main
 
 const root_settings = ["ADMIN_NAME=root", "ADMIN_PASSWORD=root password"]
@@ -144,3 +144,11 @@ pub fn excuse(by: TestClient, rule: Str, file: Str) -> Reply {
 }
 
 pub fn hash_of(bytes: [u8]) -> Text { codec.hex(sha256.sha256(bytes)) }
+
+pub fn bytes_in_vault() -> Int {
+  main_host().edit_disk(disk => {
+    disk.files
+      .map((path, bytes) => if path.contains("data/pieces/") { bytes.size } else { 0 })
+      .sum()
+  })
+}

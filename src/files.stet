@@ -11,7 +11,7 @@ import ./roles { Officer }
 import ./screener { Finding }
 import ./screening
 import ./state { Downloader, File, State, Status, database }
-import ./storage/vault
+import ./storage/erasing
 
 pub fn add_routes(edit router: http.Router<Text>) {
   router.read("GET /files", list)
@@ -184,7 +184,7 @@ fn delete(officer: Officer, request: Request, id: Str) -> Response {
     }
 
     state.files.remove(id)
-    vault.release_file(edit state, edit tx, id, file.content)
+    erasing.release_file(edit state, edit tx, id, file.content)
     http.empty(204)
   })
 }

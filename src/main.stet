@@ -19,6 +19,8 @@ import ./roles { Role }
 import ./rulebook
 import ./screening
 import ./state { database }
+import ./storage/erasing
+import ./storage/marks
 import ./storage/reading
 import ./storage/vault { Vault }
 import ./uploads
@@ -45,8 +47,9 @@ fn add_routes(edit router: http.Router<Text>) {
   files.add_routes(edit router)
   rulebook.add_routes(edit router)
   uploads.add_routes(edit router)
+  marks.add_jobs(edit router)
   screening.add_jobs(edit router)
-  vault.add_jobs(edit router)
+  erasing.add_jobs(edit router)
   router.health("/healthz", () => true)
 }
 
@@ -72,7 +75,8 @@ fn main() {
   with saved_state.Store = database.open(),
       settings.Given = settings.give(vault),
       settings.Given = settings.give(Quota { bytes_per_sender: sender_quota }) {
-    vault.prepare()
+    vault.make_folder()
+    marks.settle_all(vault)
     screening.sweep_after_upgrade()
     members.add_admin_from_env("ADMIN_NAME", "ADMIN_PASSWORD", database, role: Role.admin.rank)
     cores.each(config.core_count(port), _ => {

@@ -65,8 +65,8 @@ pub UploadIndexes is store.Indexes<Text, Upload> {
 }
 
 // An upload that has been finished. A repeat of that request is answered from this and not from the
-// file, or its sender could tell that an officer had deleted it. It `needs_mark` until the vault
-// has marked it as finished.
+// file, or its sender could tell that an officer had deleted it. It `needs_mark` until
+// storage/marks.stet has marked it as finished.
 pub data Handover { size: Int, expires_at: Moment, needs_mark: Bool = false }
 pub data HandoverIndexes { expiry: store.Due }
 

@@ -2,7 +2,7 @@
 import error
 import json { Json }
 import server/http { Accepted, Anyone, Reply, Request, Response }
-import server/jobs { Queue }
+import server/jobs
 import server/rate
 import server/rules
 import server/saved_state { Tx }
@@ -11,6 +11,9 @@ import ./file_name { FileName }
 import ./quota
 import ./screening
 import ./state { Charge, File, Handover, Piece, State, Upload, database }
+import ./storage/erasing
+import ./storage/marks
+import ./storage/receiving
 import ./storage/vault
 
 const max_file_bytes = 256 << 20
@@ -36,14 +39,6 @@ pub fn add_routes(edit router: http.Router<Text>) {
   router.background(() => {
     jobs.when_due(database, state => state.handovers.times(it => it.expiry), forget_handover)
   })
-
-  // A sender is waiting for each of these, so it's soon tried again.
-  router.background(() => {
-    Marks {}.run(database, :exact, mark, note_mark, jobs.Options {
-      waits: [1s],
-      give_up: :not_ever,
-    })
-  })
 }
 
 type NewFiles {}
@@ -57,18 +52,18 @@ data Receipt is Json { id: Text, size: Int }
 
 fn send_whole(_: Anyone<NewFiles>, edit out: http.Stream, request: Request, named: Named) {
   sender = sender_of(request)
-  vault.given()
-    .receive(
-      request,
-      edit out,
-      sender,
-      piece => database.write(request, rules.no_caller(), (state, tx) => {
-        quota.given().adopt(edit state, sender, piece)
-        id = tx.new_id()
-        file = File { name: named.name, content: [piece], received_at: tx.now }
-        Accepted(accept(edit state, edit tx, id, file)).respond()
-      }),
-    )
+  receiving.receive(
+    vault.given(),
+    request,
+    edit out,
+    sender,
+    piece => database.write(request, rules.no_caller(), (state, tx) => {
+      quota.given().adopt(edit state, sender, piece)
+      id = tx.new_id()
+      file = File { name: named.name, content: [piece], received_at: tx.now }
+      Accepted(accept(edit state, edit tx, id, file)).respond()
+    }),
+  )
 }
 
 data NewUpload is Json { name: FileName }
@@ -102,26 +97,26 @@ fn send_piece(
 
   // A repeat isn't stored, so it needs no room in the quota.
   if so_far.content.get(number) is some(earlier) {
-    check_repeat(earlier, vault.hash_body(request, edit out))
+    check_repeat(earlier, receiving.hash_body(request, edit out))
     return out.send(http.empty(204))
   }
 
-  vault.given()
-    .receive(
-      request,
-      edit out,
-      so_far.sender,
-      piece => database.change(rules.no_caller(), (state, _) => {
-        var unfinished = error.found(state.uploads.get(upload))
-        if add_piece(edit unfinished, number, piece, max_file_bytes) {
-          state.charges.remove(upload)  // Its first piece takes the place of its own charge.
-          quota.given().adopt(edit state, unfinished.sender, piece)
-          state.uploads.put(upload, unfinished)
-        }
+  receiving.receive(
+    vault.given(),
+    request,
+    edit out,
+    so_far.sender,
+    piece => database.change(rules.no_caller(), (state, _) => {
+      var unfinished = error.found(state.uploads.get(upload))
+      if add_piece(edit unfinished, number, piece, max_file_bytes) {
+        state.charges.remove(upload)  // Its first piece takes the place of its own charge.
+        quota.given().adopt(edit state, unfinished.sender, piece)
+        state.uploads.put(upload, unfinished)
+      }
 
-        http.empty(204)
-      }),
-    )
+      http.empty(204)
+    }),
+  )
 }
 
 // A sender who got no reply may send the same piece again, for which this returns false.
@@ -157,35 +152,8 @@ fn finish(_: Anyone<Pieces>, request: Request, upload: Str, finished: Finished) 
     Accepted(hand_in(edit state, edit tx, upload, finished.size)).respond()
   })
 
-  if response.status == 202 { wait_for_mark(upload) }
+  if response.status == 202 { marks.wait_until_marked(upload) }
   response
-}
-
-// Each job holds a finished upload's id. The mark follows the change, so that an upload whose
-// finish was refused or lost is still erased. The receipt waits for the mark.
-data Marks {}
-Marks is jobs.Queue { name = "marks" }
-
-fn mark(job: jobs.Job<Text>) {
-  content = database.state().files.read(job.value, file => copy file.content) else return
-  vault.given().mark_finished(job.value, content) catch failure { fail failure.error() }
-}
-
-fn note_mark(edit state: State, edit tx: Tx, id: Text, _: ()) {
-  // A file that was deleted meanwhile may have had its mark erased before that was made.
-  if not state.files.has(id) { vault.release_file(edit state, edit tx, id, []) }
-  _ = state.handovers.update(id, handover => { handover.needs_mark = false })
-}
-
-fn is_marked(state: State, id: Str) -> Bool { state.handovers.get(id)?.needs_mark != some(true) }
-
-fn wait_for_mark(id: Str) {
-  while not is_marked(database.state(), id) {
-    news = database.watch(state => is_marked(state, id))
-    if not news.key.wait_until(forever, () => news.is_due()) {
-      fail error.other("the upload isn't marked as finished yet")
-    }
-  }
 }
 
 // The file keeps the upload's id. A repeat gets the same receipt.
@@ -204,7 +172,7 @@ fn hand_in(edit state: State, edit tx: Tx, id: Str, size: Int) -> Receipt {
     needs_mark: true,
   })
 
-  Marks {}.add(edit tx, unfinished.sender, id)
+  marks.mark_finished_later(edit tx, id, unfinished.sender)
   file = File { name: unfinished.name, content: unfinished.content, received_at: tx.now }
   accept(edit state, edit tx, id, file)
 }
@@ -237,7 +205,7 @@ fn forget_handover(edit state: State, edit _tx: Tx, id: Str) { state.handovers.r
 
 fn expire(edit state: State, edit tx: Tx, id: Str) {
   upload = state.uploads.get(id) else panic("a row that's due is there")
-  vault.release_upload(edit state, edit tx, id, upload.content)
+  erasing.release_upload(edit state, edit tx, id, upload.content)
   state.uploads.remove(id)
 }
 
