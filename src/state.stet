@@ -1,4 +1,6 @@
-// The stored data, and the rules that every change to it has to follow.
+// The stored tables, and what can be asked of them.
+part state/rows, state/upgrades, proofs/state
+
 import server/saved_state { Tx }
 import server/store
 import ./checks { Check }
@@ -7,216 +9,6 @@ import ./queues { Line }
 import ./report_spec
 import ./roles { Role }
 import ./screener { Finding, Report }
-
-// The body of one request, which the vault keeps under `id`.
-pub data Piece { id: Text, size: Size, sha256: Text }
-
-pub spec fn Piece.has_bytes(self, bytes: [u8]) -> Bool {
-  bytes.size == @size and report_spec.hash_of(bytes) == @sha256
-}
-
-// `bytes` divide into these pieces, each with the size and the SHA-256 that it arrived with.
-pub spec fn are_bytes_of(content: [Piece], bytes: [u8]) -> Bool {
-  last = content.last() else return bytes.is_empty()
-  cut = bytes.size - last.size
-  cut >= 0
-    and last.has_bytes(bytes[cut..])
-    and are_bytes_of(content[..content.size - 1], bytes[..cut])
-}
-
-pub spec data Contents { bytes: List<u8> }
-
-// The report is the right one for these rules, and for a file with these names and pieces.
-pub spec fn is_report_on(
-  report: Report,
-  rules: [(Text, Check)],
-  names: [Text],
-  content: [Piece],
-) -> Bool {
-  opaque
-  any contents: Contents {
-    are_bytes_of(content, contents.bytes)
-      and report_spec.is_right_when_stored(report, rules, names, contents.bytes)
-  }
-}
-
-// Whose quota a stored piece counts against. The vault never erases a piece that has a charge.
-pub data Charge { sender: Text, size: Size }
-pub data ChargeIndexes { sender: store.Index<Text> }
-
-pub ChargeIndexes is store.Indexes<Text, Charge> {
-  fn add_keys(edit self, _id: Text, charge: Charge) {
-    @sender.add_amount(charge.sender, charge.size)
-  }
-}
-
-// A file whose pieces are still arriving. Staff can't see it, and it's dropped at `expires_at`.
-pub data Upload { name: FileName, content: List<Piece> = [], sender: Text, expires_at: Moment }
-
-pub fn Upload.size(self) -> Int { @content.sum(piece => piece.size) }
-
-pub data UploadIndexes { sender: store.Index<Text>, expiry: store.Due }
-
-pub UploadIndexes is store.Indexes<Text, Upload> {
-  fn add_keys(edit self, _id: Text, upload: Upload) {
-    @sender.add(upload.sender)
-    @expiry.add(upload.expires_at)
-  }
-}
-
-// An upload that has been finished. A repeat of that request is answered from this and not from the
-// file, or its sender could tell that an officer had deleted it. It `needs_mark` until
-// storage/marks.stet has marked it as finished.
-pub data Handover { size: Int, expires_at: Moment, needs_mark: Bool = false }
-pub data HandoverIndexes { expiry: store.Due }
-
-pub HandoverIndexes is store.Indexes<Text, Handover> {
-  fn add_keys(edit self, _id: Text, handover: Handover) { @expiry.add(handover.expires_at) }
-}
-
-// A file that has arrived in full. `content` has its pieces, in order.
-pub data File {
-  name: FileName,
-  content: List<Piece>,
-  received_at: Moment,
-  screening: Screening? = none,  // the latest, which may be out of date
-  line: Line? = none,            // where the job to screen it is, if it's queued
-  first_name: FileName? = none,  // what it was sent as, once it has been renamed
-  kept_names: List<Text> = [],   // those that it was downloaded under, and then renamed from
-
-  // A sweep comes to the lowest rank first, and nothing else reads this. It's how many pieces its
-  // sender had stored when it was last queued, so a small sender doesn't wait behind a large one.
-  sweep_rank: Size = 0,
-}
-
-pub File is store.Row {
-  removed = ["is_queued"]
-  sweep_rank as "sender_pieces"
-}
-
-pub fn File.sent_as(self) -> Str { @first_name else @name }
-
-// The names that the rules judge it under. A rename mustn't hide how it was disguised as it
-// arrived or was downloaded, nor have it served under a name that a rule catches.
-pub spec fn File.names(self) -> [Text] {
-  opaque
-
-  claim every name: Text {
-    result.has(name) == (name == @sent_as() or name == @name or @kept_names.has(name))
-  }
-
-  [@first_name else @name, @name] + @kept_names
-}
-
-pub fn File.list_names(self) -> List<Text> {
-  claim identical(result, @names())
-
-  first_and_last: List<Text> = [@sent_as(), @name]
-  first_and_last + @kept_names
-}
-
-pub data Screening { rules_version: Int, report: Report }
-
-// Version 2 missed hidden entries and unclear names, and version 1 didn't look inside archives. So
-// an archive's is out of date whatever the rules are.
-pub Screening is store.Row {
-  version = 3
-  fn upgrade(take old: ScreeningV2) -> Screening {
-    rules_version = if old.report.is_of_archive() { no_version } else { old.rules_version }
-    Screening { rules_version, report: old.report }
-  }
-}
-
-data ScreeningV2 { rules_version: Int, report: Report }
-
-pub ScreeningV2 is store.Row {
-  version = 2
-  fn upgrade(take old: ScreeningV1) -> ScreeningV2 {
-    rules_version = if old.report.is_of_archive() { no_version } else { old.rules_version }
-    ScreeningV2 { rules_version, report: old.report }
-  }
-}
-
-data ScreeningV1 { rules_version: Int, report: Report }
-pub ScreeningV1 is store.Row
-
-// One before the first version of the rules.
-const no_version = -1
-
-// Another extension puts its screening out of date, though the report stays on show until the next.
-// `was_downloaded` says whether anyone has it under the name that it's losing.
-pub fn File.rename(edit self, name: FileName, was_downloaded: Bool) {
-  keeps_extension = file_name.extension(name) == file_name.extension(@name)
-  if was_downloaded { @kept_names.push_unique(@name) }
-  @first_name = @first_name else @name
-  @name = name
-  if keeps_extension { return }
-  if edit @screening is some(screening) { screening.rules_version = no_version }
-}
-
-pub fn File.size(self) -> Int { @content.sum(piece => piece.size) }
-
-pub fn File.findings(self) -> [Finding] {
-  if @screening is some(screening) { screening.report.findings } else { [] }
-}
-
-pub spec fn File.is_caught_by(self, rule: Str) -> Bool {
-  @screening is some(screening)
-    and any finding in screening.report.findings { finding.rule == rule }
-}
-
-// The version of the rules that it was last screened against.
-fn File.screened_version(self) -> Int { @screening?.rules_version else no_version }
-
-// A sweep takes the highest key first. So a file that was screened since an earlier sweep began
-// doesn't wait for the rest of that one.
-fn File.sweep_key(self) -> (Int, Int) { (@screened_version(), -@sweep_rank) }
-
-pub data FileIndexes {
-  screened: store.Index<Int>,         // by `screened_version`
-  idle: store.Index<(Int, Int)>,      // by `sweep_key`, for only the files that aren't queued
-  queued: store.Index<(Text, Text)>,  // by line
-  caught_by: store.Index<Text>,       // by rule
-}
-
-pub FileIndexes is store.Indexes<Text, File> {
-  fn add_keys(edit self, _id: Text, file: File) {
-    claim every rule: Text {
-      @caught_by.has(rule) == ((old @caught_by).has(rule) or file.is_caught_by(rule))
-    }
-
-    claim every version: Int {
-      @screened.has(version) == ((old @screened).has(version) or version == file.screened_version())
-    }
-
-    claim every key: (Int, Int) {
-      @idle.has(key) == ((old @idle).has(key) or (key == file.sweep_key() and file.line is none))
-    }
-
-    @screened.add(file.screened_version())
-    match file.line {
-      none => @idle.add(file.sweep_key())
-      some(line) => @queued.add(line.key())
-    }
-
-    for finding in file.findings() { @caught_by.add(finding.rule) }
-  }
-}
-
-pub type RuleName = Text where 1 <= it.size <= 200
-pub data Rule { name: RuleName, looks_for: Check, added_by: Text, added_at: Moment }
-
-pub type Justification = Text where 1 <= it.size <= 2_000
-pub data Exception { reason: Justification, granted_by: Text, granted_at: Moment }
-
-// `downloaded_as` has the different names that they got the file under, oldest first. Earlier
-// builds didn't record those.
-pub data Downloader {
-  name: Text,
-  first_at: Moment,
-  last_at: Moment,
-  downloaded_as: List<Text> = [],
-}
 
 pub type State {
   // by piece, or by its own id for an upload or a file that has no pieces
@@ -285,8 +77,9 @@ spec fn State.judges_downloaded_names(self) -> Bool {
   }
 }
 
-// No screening has a later version than the rules, and one of their version is right for its file
-// and for those rules.
+// Every name that a file was downloaded under is one of its `names`. No screening has a later
+// version than the rules, and one of their version is right for those rules, and for its file's
+// bytes under all of those names.
 pub spec fn State.is_valid(self) -> Bool {
   @rules_version >= 0 and @judges_downloaded_names() and every id: Text {
     if @files.row(id) is some(file) and file.screening is some(screening) {
@@ -297,8 +90,6 @@ pub spec fn State.is_valid(self) -> Bool {
   }
 }
 
-pub proof fn new_state_is_valid() { claim State {}.is_valid() }
-
 pub type Status = pending | quarantined | released
 
 // The file has been screened against the current rules, and each rule that caught it has an
@@ -308,40 +99,6 @@ pub spec fn State.may_serve(self, file: File) -> Bool {
     and screening.rules_version == @rules_version
     and every finding in screening.report.findings {
       @exceptions.row((finding.rule, screening.report.sha256)) is not none
-    }
-}
-
-// The harm that the desk is for: whatever the stored reports say, a file that may be served has
-// bytes that no current rule catches under the name that it was sent or is served as, unless that
-// rule has an exception for those bytes.
-pub proof fn served_files_are_clear(state: State, id: Text) {
-  require state.is_valid()
-  claim if state.files.row(id) is some(file) and state.may_serve(file) {
-    any contents: Contents {
-      are_bytes_of(file.content, contents.bytes) and every (rule, wanted) in state.checks() {
-        not report_spec.catches(wanted, [file.sent_as(), file.name], contents.bytes)
-          or state.exceptions.row((rule, report_spec.hash_of(contents.bytes))) is not none
-      }
-    }
-  }
-}
-
-// Granting an exception never lets out a file with other bytes, or one that another rule holds.
-pub proof fn exception_is_narrow(
-  before: State,
-  after: State,
-  rule: Text,
-  sha256: Text,
-  file: File,
-) {
-  require after.rules_version == before.rules_version
-  require after.exceptions.differs_only_at(before.exceptions, (rule, sha256))
-  require before.status(file) is not :released and after.status(file) is :released
-
-  claim file.screening is some(screening)
-    and screening.report.sha256 == sha256
-    and every finding in screening.report.findings {
-      finding.rule == rule or before.exceptions.row((finding.rule, sha256)) is not none
     }
 }
 
@@ -362,11 +119,6 @@ pub fn State.needs_sweep(self) -> Bool {
   @files.all_by(it => it.idle).before(@rules_version).count() > 0
 }
 
-// Whether an upload or a file counts against a quota, by its pieces or else by its own id.
-fn State.is_charged(self, id: Str, content: [Piece]) -> Bool {
-  @charges.has(content.last()?.id else id)
-}
-
 pub fn State.was_downloaded_as(self, id: Str, name: Str) -> Bool {
   claim result == any member: Text {
     @downloads.row((id, member)) is some(row) and row.downloaded_as.has(name)
@@ -380,9 +132,19 @@ pub fn State.was_downloaded_as(self, id: Str, name: Str) -> Bool {
   false
 }
 
+// Where to find a charge for an upload or a file. Its pieces are each charged as they arrive, all
+// to the same sender, so the last stands for them all. With no pieces, it's charged under its own
+// id.
+fn charge_key(id: Str, content: [Piece]) -> Str { content.last()?.id else id }
+
+// Whether an upload or a file counts against a quota.
+fn State.is_charged(self, id: Str, content: [Piece]) -> Bool {
+  @charges.has(charge_key(id, content))
+}
+
 // Who sent a file. Any that an early build didn't charge for count as one sender's.
 pub fn State.sender_of(self, id: Str, file: File) -> Text {
-  @charges.get(file.content.last()?.id else id)?.sender else "unknown"
+  @charges.get(charge_key(id, file.content))?.sender else "unknown"
 }
 
 // The name of the member who is making a change. Rows keep it, since accounts can be removed.
