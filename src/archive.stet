@@ -40,46 +40,60 @@ pub fn screen<F: Source>(
 
   // A walk that stopped early is caught.
   claim if succeeds and not (any finding in result.findings { finding.rule == unopened }) {
-    Walk<F>.open(path: Frozen.of(List<Text>())) returned _
+    any Walk<F>.list(_, _, at) returned some(listed) {
+      at.is_empty() and Walk<F>.screen_entries(path: at, entries: listed) returned _
+    }
   }
 
   var found = Findings(own.findings)
   var walk = Walk { nest: Nest(file), max_entries: allowance.entries, left: allowance }
   path = Frozen.of(List<Text>())
-  walk.open(screener, edit found, path, has_clear_name: true) catch TooLarge(_) {
-    found.add_unopened(path, :too_large)
+  if walk.list(edit found, path) is some(entries) {
+    walk.screen_entries(screener, edit found, path, entries) catch TooLarge(_) {
+      found.add_unopened(path, :too_large)
+    }
   }
 
   Report { ..own, findings: found.finish() }
 }
 
-// Screens the entries of the innermost archive, which is at `path`.
-fn Walk.open(
+// Returns the entries of the innermost archive, which is at `path`. If it can't be opened, this
+// catches it and returns none.
+fn Walk.list(edit self, edit found: Findings, path: EntryPath) -> List<Entry>? {
+  claim found.keeps(old found)
+  claim if succeeds {
+    match result {
+      none => found.has(unopened)
+      some(entries) => any zip.read_entries<Nest<F>>(_, _) returned listed { listed == entries }
+    }
+  }
+
+  if path.size >= max_depth_opened {
+    found.add_unopened(path, :too_deep)
+    return none
+  }
+
+  // One entry too many is enough to end the walk, so a longer directory needn't fit in memory.
+  zip.read_entries(edit @nest, @max_entries + 1) catch zip.Damaged(_) {
+    found.add_unopened(path, :damaged)
+    return none
+  }
+}
+
+fn Walk.screen_entries(
   edit self,
   screener: Screener,
   edit found: Findings,
   path: EntryPath,
-  has_clear_name: Bool,
+  entries: [Entry],
 ) {
   claim found.keeps(old found)
-  claim if succeeds and not has_clear_name { found.has(unopened) }
 
-  // Unless something is caught as unopened, each entry in the directory has had its turn.
-  claim if succeeds and not found.has(unopened) {
-    any zip.read_entries<Nest<F>>(_, _) returned listed {
-      every one in listed { Walk<F>.screen_entry(entry: one) returned _ }
-    }
+  // Each entry has had its turn.
+  claim if succeeds {
+    every one in entries { Walk<F>.screen_entry(entry: one) returned _ }
   }
 
-  if path.size >= max_depth_opened { return found.add_unopened(path, :too_deep) }
-
-  // One entry too many is enough to end the walk, so a longer directory needn't fit in memory.
-  entries = zip.read_entries(edit @nest, @max_entries + 1) catch zip.Damaged(_) {
-    return found.add_unopened(path, :damaged)
-  }
-
-  // This comes after any other reason to catch it, and before what it holds.
-  if not has_clear_name { found.add_unopened(path, :unclear_name) }
   for at, entry in entries {
     invariant every done in entries[..at] { Walk<F>.screen_entry(entry: done) returned _ }
 
@@ -110,6 +124,17 @@ fn Walk.screen_entry(
     }
   }
 
+  // If it's an archive, its own entries have their turns too.
+  claim if succeeds and entry.totals.size > 0 and not found.has(unopened) {
+    any judge(_, _, judged_at, _, _) returned is_archive {
+      judged_at.size == outer_path.size + 1
+        and (not is_archive
+          or any Walk<F>.list(_, _, at) returned some(listed) {
+            at == judged_at and Walk<F>.screen_entries(path: at, entries: listed) returned _
+          })
+    }
+  }
+
   full_name = read_up_to(edit @nest, entry.name_at, entry.name_size).into_text_lossy()
   path = Frozen.of(outer_path.value + [copy full_name.last_bytes(max_name_bytes)])
   is_folder = full_name.ends_with("/") and entry.totals.size == 0
@@ -124,10 +149,12 @@ fn Walk.screen_entry(
     none => found.add_unopened(path, :damaged)
     some(progress) => if not is_folder {
       is_archive = judge(screener, edit found, path, last_part(full_name), progress)
-      if is_archive {
-        @open(screener, edit found, path, entry.has_clear_name)
-      } else if not entry.has_clear_name {
-        found.add_unopened(path, :unclear_name)
+      held = if is_archive { @list(edit found, path) } else { some(List<Entry>()) }
+
+      // An unclear name comes after any other reason to catch it, and before what it holds.
+      if held is some(entries) {
+        if not entry.has_clear_name { found.add_unopened(path, :unclear_name) }
+        @screen_entries(screener, edit found, path, entries)
       }
     }
   }
