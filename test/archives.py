@@ -1,76 +1,45 @@
 #!/usr/bin/env python3
 """Tries the built server on archives that Python and zlib wrote, and on the largest ones."""
-import http.client
 import io
-import json
 import os
 import pathlib
 import random
 import struct
-import subprocess
 import time
 import zipfile
 import zlib
 
-PORT = int(os.environ["PORT"])
+import desk
+from desk import call, forbid, kill_and_restart, send, status_of
+
 IS_FULL_SIZE = "FULL_SIZE" in os.environ  # See slow/archives.sh.
-LOGIN = {"name": "root", "password": "a long password"}
 PLAN = b"an EVIL plan"
 MIB = 1 << 20
-headers = {}
+evil = None  # the id of the rule against the plan
 
 
-def start():
-    settings = {"ADMIN_NAME": LOGIN["name"], "ADMIN_PASSWORD": LOGIN["password"], "DATA": "data"}
-    server = subprocess.Popen(
-        [os.environ["PROGRAM"]], env=os.environ | settings, stdout=subprocess.PIPE
-    )
-    assert server.stdout.readline(), "the server didn't start"
-    return server
-
-
-def restart():
-    global server
-    server.kill()
-    server.wait()
-    server = start()
-
-
-def call(method, path, body=None, status=200, address="127.0.0.1"):
-    connection = http.client.HTTPConnection("127.0.0.1", PORT, 120, (address, 0))
-    if isinstance(body, dict):
-        as_json = {"content-type": "application/json"}
-        connection.request(method, path, json.dumps(body), headers | as_json)
-    else:
-        connection.request(method, path, body, headers)
-    reply = connection.getresponse()
-    content = reply.read()
-    connection.close()
-    assert reply.status == status, (method, path, reply.status, content[:200])
-    return json.loads(content) if "json" in reply.getheader("content-type", "") else content
-
-
-def forbid(patterns):
-    looks_for = {"forbidden": [{"hex": pattern.hex()} for pattern in patterns]}
-    return call("POST", "/rules", {"name": "rule", "looks_for": looks_for}, 201)["id"]
+def forbid_evil():
+    global evil
+    evil = forbid([b"EVIL"])
 
 
 def wait_for_screening():
-    deadline = time.monotonic() + (3600 if IS_FULL_SIZE else 240)
-    while call("GET", "/rules/unopened/catches?limit=1")["pending"]:
-        assert time.monotonic() < deadline, "a file was never screened"
-        time.sleep(0.02)
+    desk.wait_until(
+        lambda: call("GET", "/rules/unopened/catches?limit=1")["pending"] == 0,
+        "a file was never screened",
+        3600 if IS_FULL_SIZE else 240,
+    )
 
 
-def send(content):
-    file = call("POST", "/files?name=a.zip", content, 202)["id"]
+def send_and_wait(content):
+    file = send(content, "a.zip")
     wait_for_screening()
     return file
 
 
 def screen(content):
     """Returns the file's findings by rule, and deletes it."""
-    file = send(content)
+    file = send_and_wait(content)
     findings = call("GET", f"/files/{file}/evidence")["findings"]
     call("DELETE", f"/files/{file}", status=204)
     return {finding["rule"]: finding for finding in findings}
@@ -154,7 +123,7 @@ def try_the_limits():
 
 
 def megabytes(field):
-    status = pathlib.Path(f"/proc/{server.pid}/status").read_text()
+    status = pathlib.Path(f"/proc/{desk.server.pid}/status").read_text()
     return int(status.split(field + ":")[1].split()[0]) / 1000
 
 
@@ -199,15 +168,14 @@ def try_a_stranger():
 
     def send_archives():
         for _ in range(10):
-            archives.append(call("POST", "/files?name=a.zip", slow, 202, "127.0.0.2")["id"])
+            archives.append(send(slow, "a.zip", "127.0.0.2"))
 
     def expect_letter_released(since):
-        while call("GET", f"/files/{letter}")["status"] != "released":
-            assert time.monotonic() - since < 10, "the letter was held up"
-            time.sleep(0.02)
+        seconds = since + 10 - time.monotonic()
+        desk.wait_until(lambda: status_of(letter) == "released", "the letter was held up", seconds)
 
     send_archives()
-    letter = call("POST", "/files?name=letter.txt", b"hello", 202)["id"]
+    letter = send(b"hello", "letter.txt")
     expect_letter_released(time.monotonic())
 
     rules.append(forbid([b"WORSE"]))
@@ -215,11 +183,11 @@ def try_a_stranger():
     send_archives()
     expect_letter_released(since)
 
-    restart()
+    kill_and_restart()
     rules.append(forbid([b"WORST"]))
     expect_letter_released(time.monotonic())
 
-    assert all(call("GET", f"/files/{file}")["status"] == "pending" for file in archives)
+    assert all(status_of(file) == "pending" for file in archives)
     for path in [f"/files/{file}" for file in archives + [letter]] + [f"/rules/{id}" for id in rules]:
         call("DELETE", path, status=204)
 
@@ -227,20 +195,22 @@ def try_a_stranger():
 def try_the_most_evidence():
     """Every pattern of the largest rulebook is all over entries that have the longest paths."""
     rules = [forbid([b"!!"] * 16) for _ in range(1_999)]
-    name = "\1" * 255
+    name = "\1" * 255  # Control characters take the most room in JSON.
     far_in = bytes(3 * MIB) + b"!" * 11
     entries = [(name + str(number), far_in) for number in range(10)]
     entries += [(str(number), b"!!") for number in range(9_980 if IS_FULL_SIZE else 100)]
     inner = zip_of([(name, zip_of(entries))])
     padding = random.Random(1).randbytes(MIB)
-    files = [send(zip_of([(name, inner), ("padding", padding)])) for _ in range(3)]
+    files = [send_and_wait(zip_of([(name, inner), ("padding", padding)])) for _ in range(3)]
 
     call("DELETE", f"/rules/{evil}", status=204)  # All of them are screened and saved again.
-    restart()
+    kill_and_restart()
     wait_for_screening()
-    findings = call("GET", f"/files/{files[0]}/evidence")["findings"]
-    *findings, unclear = findings
-    assert unclear["rule"] == "unopened" and unclear["entry_count"] == 12
+
+    # Control characters also make a name unclear, so `unopened` catches the two inner archives and
+    # the ten entries that have them. Findings are in order of their rules' ids, so that's last.
+    *findings, unclear = call("GET", f"/files/{files[0]}/evidence")["findings"]
+    assert unclear["rule"] == "unopened" and unclear["entry_count"] == 2 + 10
     assert [finding["rule"] for finding in findings] == rules
     assert all(len(finding["entries"]) == 10 for finding in findings)
     assert findings[0]["entry_count"] >= len(entries)
@@ -248,7 +218,7 @@ def try_the_most_evidence():
     assert len(call("GET", "/files?status=quarantined")["items"]) == len(files)
     for new_name, status in (("b.zip", "quarantined"), ("b" * 250 + ".docx", "pending")):
         assert call("PUT", f"/files/{files[0]}/name", {"name": new_name})["status"] == status
-    restart()
+    kill_and_restart()
     wait_for_screening()
     renamed = call("GET", f"/files/{files[0]}")
     assert (renamed["name"], renamed["sent_as"]) == (new_name, "a.zip")
@@ -256,24 +226,15 @@ def try_the_most_evidence():
     call("DELETE", f"/files/{files[0]}", status=204)
 
 
-server = start()
-try:
-    headers["authorization"] = "Bearer " + call("POST", "/login", LOGIN)["token"]
-    evil = forbid([b"EVIL"])
-    for trial in (
-        try_large_inner_archives,  # This is first, since it measures the server's peak memory.
+desk.run(
+    [
+        forbid_evil,
+        try_large_inner_archives,  # This is the first trial, since it measures the peak memory.
         try_other_writers,
         try_every_way_to_deflate,
         try_the_limits,
         try_the_slowest_stream,
         try_a_stranger,
         try_the_most_evidence,
-    ):
-        began = time.monotonic()
-        trial()
-        print(f"{trial.__name__}: {time.monotonic() - began:.1f} s", flush=True)
-
-    server.terminate()
-    assert server.wait(30) == 0
-finally:
-    server.kill()
+    ]
+)

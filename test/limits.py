@@ -3,59 +3,28 @@
 kill, a sender who hangs up, and a stored file that's damaged."""
 import hashlib
 import http.client
-import json
 import os
 import pathlib
 import random
 import socket
-import subprocess
 import time
 
-PORT = int(os.environ["PORT"])
+import desk
+from desk import PORT, call, forbid, send, settled_status
+
 MAX_FILE = 256 << 20
 NEAR_MISS_BYTES = int(os.environ.get("NEAR_MISS_MIB", 16)) << 20  # See slow/near_misses.sh.
-LOGIN = {"name": "root", "password": "a long password"}
-headers = {}
+LONG_PATTERNS = [random.Random(seed).randbytes(512) for seed in range(127)]
 
 
-def start():
-    settings = {"ADMIN_NAME": LOGIN["name"], "ADMIN_PASSWORD": LOGIN["password"], "DATA": "data"}
-    server = subprocess.Popen(
-        [os.environ["PROGRAM"]], env=os.environ | settings, stdout=subprocess.PIPE
-    )
-    assert server.stdout.readline(), "the server didn't start"
-    return server
-
-
-def call(method, path, body=None, status=200):
-    connection = http.client.HTTPConnection("127.0.0.1", PORT, timeout=120)
-    if isinstance(body, dict):
-        as_json = {"content-type": "application/json"}
-        connection.request(method, path, json.dumps(body), headers | as_json)
-    else:
-        connection.request(method, path, body, headers)
-    reply = connection.getresponse()
-    content = reply.read()
-    connection.close()
-    assert reply.status == status, (method, path, reply.status, content[:200])
-    return json.loads(content) if "json" in reply.getheader("content-type", "") else content
-
-
-def forbid(patterns, status=201):
-    looks_for = {"forbidden": [{"hex": pattern.hex()} for pattern in patterns]}
-    return call("POST", "/rules", {"name": "rule", "looks_for": looks_for}, status).get("id")
-
-
-def send(content):
-    return call("POST", "/files?name=a.bin", content, 202)["id"]
-
-
-def settled_status(file):
-    deadline = time.monotonic() + 240
-    while (status := call("GET", f"/files/{file}")["status"]) == "pending":
-        assert time.monotonic() < deadline, "the file was never screened"
-        time.sleep(0.05)
-    return status
+def send_in_pieces(content, piece_size):
+    upload = call("POST", "/uploads", {"name": "a.bin"}, 201)["id"]
+    for number, at in enumerate(range(0, len(content), piece_size)):
+        path, piece = f"/uploads/{upload}/pieces/{number}", content[at : at + piece_size]
+        if at + len(piece) == MAX_FILE:
+            call("PUT", path, piece + b"!", 413)
+        call("PUT", path, piece, 204)
+    return call("POST", f"/uploads/{upload}/finish", {"size": len(content)}, 202)["id"]
 
 
 def try_hanging_up():
@@ -94,13 +63,6 @@ def try_damage_after_release():
     assert call("POST", f"/files/{file}/download") == first + second
 
 
-def try_the_largest_piece():
-    content = random.Random("harmless").randbytes(1 << 20) * (MAX_FILE >> 20)
-    file = send(content)
-    assert settled_status(file) == "released"
-    assert call("POST", f"/files/{file}/download") == content
-
-
 def try_a_damaged_file():
     """A file whose bytes have changed on disk stays pending, and holds up no other."""
     content = b"this ends in a WORM"
@@ -119,15 +81,12 @@ def try_a_damaged_file():
     call("DELETE", f"/rules/{rule}", status=204)
 
 
-def fill_the_rulebook():
-    """Returns the long patterns. The short ones all end at each byte of a run of zeros."""
-    nested = [bytes(size) for size in range(1, 16)] + [bytes(391)]
-    patterns = [random.Random(seed).randbytes(512) for seed in range(127)]
-    forbid(nested)
-    for pattern in patterns:
+def try_the_largest_rulebook():
+    """The later trials run under it. Its short patterns all end at each byte of a run of zeros."""
+    forbid([bytes(size) for size in range(1, 16)] + [bytes(391)])
+    for pattern in LONG_PATTERNS:
         forbid([pattern])
     forbid([b"x"], status=409)
-    return patterns
 
 
 def try_a_match_at_every_byte():
@@ -138,38 +97,18 @@ def try_a_match_at_every_byte():
     assert finding["matches"][15]["count"] == MAX_FILE - 390
 
 
-def send_in_pieces(content, piece_size):
-    upload = call("POST", "/uploads", {"name": "a.bin"}, 201)["id"]
-    for number, at in enumerate(range(0, len(content), piece_size)):
-        path, piece = f"/uploads/{upload}/pieces/{number}", content[at : at + piece_size]
-        if at + len(piece) == MAX_FILE:
-            call("PUT", path, piece + b"!", 413)
-        call("PUT", path, piece, 204)
-    return call("POST", f"/uploads/{upload}/finish", {"size": len(content)}, 202)["id"]
-
-
-server = start()
-try:
-    headers["authorization"] = "Bearer " + call("POST", "/login", LOGIN)["token"]
-    try_hanging_up()
-    try_a_damaged_file()
-    try_damage_after_release()
-    patterns = fill_the_rulebook()
-    try_a_match_at_every_byte()
-
-    # Near misses take the matcher all over its table. The one hit straddles the last two of 1,000
-    # pieces, and the server is killed while it's looking for it.
-    near_misses = b"".join(pattern[:-1] + bytes([pattern[-1] % 255 + 1]) for pattern in patterns)
+def try_one_hit_among_near_misses():
+    """Near misses take the matcher all over its table. The one hit straddles the last two of 1,000
+    pieces, and the server is killed while it's looking for it."""
+    near_misses = b"".join(long[:-1] + bytes([long[-1] % 255 + 1]) for long in LONG_PATTERNS)
     content = bytearray(near_misses * (NEAR_MISS_BYTES // len(near_misses) + 1))
     del content[NEAR_MISS_BYTES:]
     content = content.rjust(MAX_FILE, b"\xff")
     piece_size = MAX_FILE // 1000 + 1
     hit = 999 * piece_size - 100
-    content[hit : hit + 512] = patterns[0]
+    content[hit : hit + 512] = LONG_PATTERNS[0]
     file = send_in_pieces(content, piece_size)
-    server.kill()
-    server.wait()
-    server = start()
+    desk.kill_and_restart()
 
     assert settled_status(file) == "quarantined"
     [finding] = call("GET", f"/files/{file}/evidence")["findings"]
@@ -178,9 +117,22 @@ try:
     call("POST", f"/rules/{finding['rule']}/exceptions", exception, 201)
     assert call("POST", f"/files/{file}/download") == content
 
-    try_the_largest_piece()
 
-    server.terminate()
-    assert server.wait(30) == 0
-finally:
-    server.kill()
+def try_the_largest_piece():
+    content = random.Random("harmless").randbytes(1 << 20) * (MAX_FILE >> 20)
+    file = send(content)
+    assert settled_status(file) == "released"
+    assert call("POST", f"/files/{file}/download") == content
+
+
+desk.run(
+    [
+        try_hanging_up,  # This is first, since it expects there to be no files.
+        try_a_damaged_file,
+        try_damage_after_release,
+        try_the_largest_rulebook,
+        try_a_match_at_every_byte,
+        try_one_hit_among_near_misses,
+        try_the_largest_piece,
+    ]
+)
