@@ -40,8 +40,8 @@ None.
 ## Other rules
 
 ### Rules and exceptions
-- Patterns match exact bytes, so case matters. A combination's patterns have to be in one file or
-  one entry, anywhere and in any order.
+- Patterns match exact bytes, so case matters and no text is decoded. A combination's patterns have
+  to be in one file or one entry, anywhere and in any order.
 - A file passes itself off as the last extension of each name that it's judged under, ignoring ASCII
   case. One with a type's leading bytes and no extension is disguised. The sender's Content-Type is
   ignored, and never passed on to staff.
@@ -67,10 +67,6 @@ None.
   has it.
 - A stored file that can't be read stays pending, and is tried again until it can be. If it was
   damaged after its release, its download fails or breaks off before the first damaged byte.
-- After an older store is restored, the pieces that arrived since stay on disk, and so do all those
-  of an upload that was finished since. Nothing lists or erases them.
-- A file whose sender got a 5xx or no reply may still have been stored. An older store can erase its
-  pieces, until the server has started again on the store that has it.
 
 ### Uploads
 - A body gets 403 as soon as it would pass the quota, along with the sender's others that are still
@@ -96,8 +92,8 @@ None.
   version and checksum are. An empty one is ignored.
 - A folder isn't judged, but one that has packed bytes which can't be unpacked is caught, since it
   may not be empty. A Mac's companion entry is never `not_as_named`.
-- No other rule judges a damaged archive's entries. An archive that's damaged or too deep is still
-  judged by its own bytes.
+- No other rule judges an entry that was only partly unpacked, or a damaged archive's entries. An
+  archive that's damaged or too deep is still judged by its own bytes.
 - Folders and entries that can't be opened count towards `too_large`, and an inner archive's bytes
   count as well as those of its entries. Only bytes that are really unpacked count. A directory of
   over 10,000 entries isn't checked for unlisted ones.

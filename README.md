@@ -1,26 +1,23 @@
 # Upload Quarantine Desk
 
-An HTTP service that takes files from the public, and screens them for disguised types and forbidden
-byte patterns before staff can download them, also inside zip archives. A file is `pending`,
-`quarantined` or `released`. Adding or removing a rule makes every file pending until it has been
-screened again.
+The desk is an HTTP service for a company that takes files from the public, and wants them screened
+before its staff open them. Security officers write rules against forbidden byte patterns, and
+against files that are disguised as another type. The desk checks every file against those rules,
+also inside zip archives, and staff can download only the files that pass.
+
+A file is `pending` until it has been screened, and then it's either `released` or `quarantined`.
+Adding or removing a rule makes every file pending until it has been screened again. If a new rule
+catches an old file, the desk lists everyone who has already downloaded it.
 
 ## Running it
+
+Build the desk and start it. The two settings create the first admin.
 
     stet build
     ADMIN_NAME=root ADMIN_PASSWORD='a long password' tmp/main
 
-Those two settings create the first admin. The others are `HOST` (127.0.0.1), `PORT` (8080), `DATA`
-(the folder `data`) and `SENDER_QUOTA` (16G for each address). In public, set `HOSTS` to the server's
-names, and put it behind a TLS proxy with `STET_BEHIND_PROXY=https`. Files' bytes are in
-`DATA/pieces`, beside the store, so a backup needs both. The empty `.finished` files there keep an
-older store from erasing a finished upload. Once there's data, set `DATA_THERE=1`, and the server
-refuses to start without its store.
-
-On data from a build that had no `unclear_name`, each stored archive is pending until it has been
-screened again. That build can't start on the data afterwards, so take a backup first.
-
-This sends a file in two pieces, downloads it, and then adds a rule that catches it:
+Then run this in another shell. It sends a file in two pieces and downloads it. Next it adds a rule
+that catches the file, and last it releases the file with an exception.
 
 ```sh
 URL=http://127.0.0.1:8080
@@ -43,7 +40,47 @@ officer $URL/rules/$RULE/exceptions --json '{"sha256":"'$SHA'","reason":"It is a
 officer -X POST $URL/files/$FILE/download    # an EVIL plan
 ```
 
+## Backups and upgrades
+
+The store is in the folder `DATA`, and files' bytes are beside it in `DATA/pieces`, so a backup
+needs both. Keep the empty `.finished` files that are among the pieces, since they stop an older
+store from erasing a finished upload. Once there's data, set `DATA_THERE=1`, and the server refuses
+to start without its store.
+
+**Restoring an older store forgets later downloads, and brings back members who were removed
+since.** Nothing shows that this has happened. A rule's catches leave those downloads out, and those
+members' tokens work again, so remove them again after a restore.
+
+- After a restore, the pieces that arrived since the backup stay on disk, and so do all those of an
+  upload that was finished since. Nothing lists or erases them.
+- A file whose sender got a 5xx or no reply may still have been stored. An older store can erase its
+  pieces, until the server has started again on the store that has it.
+
+The desk opens the data that earlier builds wrote. Take a backup before you upgrade, since an
+earlier build may not be able to start on the data afterwards. Old data differs in these ways:
+
+- If the build had no `unclear_name` (see Archives), each stored archive is pending until it has
+  been screened again.
+- If it kept no `.finished` files, an older store can still erase the pieces of an upload that it
+  finished.
+- If it kept no `downloaded_as` (see Renaming), its downloads add no name to that list. So the list
+  may be empty, and no rule judges the names that those downloads were made under.
+
+## Settings
+
+| Setting | Default | What it's for |
+|-|-|-|
+| `ADMIN_NAME`, `ADMIN_PASSWORD` | | They create the first admin |
+| `HOST`, `PORT` | 127.0.0.1, 8080 | The server listens there |
+| `DATA` | `data` | This folder holds all that the server saves |
+| `SENDER_QUOTA` | 16G | The desk keeps this many bytes for each address that sends files |
+
+In public, also set `HOSTS` to the server's names, and put it behind a TLS proxy with
+`STET_BEHIND_PROXY=https`.
+
 ## Rules
+
+An officer adds a rule with a `name` and a `looks_for`, which takes one of these forms.
 
 | A rule's `looks_for` | Catches a file that |
 |-|-|
@@ -52,7 +89,13 @@ officer -X POST $URL/files/$FILE/download    # an EVIL plan
 | `{"file_type":{"starts_with":["????????66747970"],"extensions":["mp4","mov"]}}` | starts that way under another name (`disguised`), or has such a name and doesn't start that way (`not_as_named`). `??` is any byte |
 | `{"file_type":{"starts_with":["4d5a","7f454c46"],"extensions":[]}}` | starts either way, whatever its name |
 
-Evidence gives each pattern's position in its rule, its count, and its first ten offsets from 0.
+A rule that catches a file gives it a finding. As evidence, that has each pattern's position in its
+rule, its count, and its first ten offsets from 0. An officer can release the file with an
+exception, which covers one rule for the bytes that have one SHA-256.
+
+**A form upload or a gzip-encoded body is stored and judged with its wrapping,** so a zip inside it
+stays closed. Send a file's own bytes as the body, as `curl --data-binary` does and `curl -F`
+doesn't.
 
 ## Renaming
 
@@ -66,8 +109,7 @@ as it was sent or downloaded stays caught, whatever it's renamed to. Any other n
 a mistaken rename can be undone.
 
 Each member in `downloaded_by` has `downloaded_as`: the different names that they got the file
-under, oldest first. **Downloads from before the desk kept that list add no name,** so it may be
-empty, and no rule judges the names that those were made under.
+under, oldest first.
 
 ## Archives
 
@@ -79,6 +121,11 @@ bytes.
 **These stay closed,** and are judged only by their own bytes: 7z, rar, tar, gzip, bzip2, xz, zstd,
 cab, disk images, PDF streams, the older Office formats, mail attachments, and a zip that has
 anything before its first entry, such as a self-extracting program. A `file_type` rule can ban them.
+**`zip -s` can write a single zip that stays closed,** since it puts hex 504b0708 before the first
+entry.
+
+**A link in a zip is judged as if its target's name were its bytes.** So a link named `invoice.pdf`
+passes for a PDF if it leads to a program named `%PDF.exe`.
 
 A rule has one finding for a file. If it catches entries, the finding has their `entry_count`, and
 the first ten as `entries`. Its own `reason` is `inside` if it catches only entries.
@@ -117,12 +164,20 @@ and takes about 7 minutes of a core. It's pending meanwhile, and costs that agai
 to the rules or to its extension. As a guard against a bug, a scan starts over after 3 hours of CPU
 or 24 hours in all.
 
-**One address can't hold up another's files, but two together can.** Addresses take turns. Eight new
-or renamed files are screened at once, and eight more after a change to the rules, and one address
-may have six of each eight. So six slow archives hold up their own address's other files, and eight
-from two addresses hold up everyone's.
+**Archives can stay pending once evidence fills the memory.** Evidence counts against no quota, and
+a small archive that many rules catch can have tens of megabytes of it. No rule's `pending` then
+reaches 0, even after a restart. Other files are still screened, and deleting those archives clears
+it.
+
+**One address can't hold up another's files, but two together can.** Addresses take turns. The desk
+screens up to eight files that were just sent or renamed, and eight more that it has queued again
+itself, as after a change to the rules. One address may have six of each eight. So six slow archives
+hold up their own address's other files, and eight from two addresses hold up everyone's.
 
 ## Routes
+
+Members send their token as `Authorization: Bearer`. Officers and admins may also use the staff's
+routes.
 
 | Who | Route | |
 |-|-|-|
@@ -142,13 +197,18 @@ from two addresses hold up everyone's.
 | | `GET /files/:id/evidence`, `DELETE /files/:id` | |
 | | `GET /members`, `POST /members` `{name, password, role}`, `DELETE /members/:id` | Roles are `staff`, `officer` and `admin`. You may add up to your own, and remove below it |
 
-A list takes `limit` and `from`, and returns `items` and `next`, which is the following page's `from`.
+A list takes `limit` and `from`, and returns `items` and `next`, which is the following page's
+`from`.
 
 ## What's proved, and what's only tested
 
-Proved, taking the libraries' store, sign-in and SHA-256 on trust. A file's "own bytes" are those
-that were sent, with nothing unpacked. Its "names" are its `name`, its `sent_as`, and all those in
-its downloaders' `downloaded_as`.
+`stet prove --thorough` checks the proofs, and `stet test --thorough --scripts` runs the tests.
+
+### Proved
+
+These hold for every input, taking the libraries' store, sign-in and SHA-256 on trust. A file's "own
+bytes" are those that were sent, with nothing unpacked. Its "names" are its `name`, its `sent_as`,
+and all those in its downloaders' `downloaded_as`.
 - A screening finds each pattern's true count and first ten offsets, wherever the file is cut into
   pieces. It reports just the rules that catch the file's own bytes, by a combination or by its
   type, and the file's true hash and leading bytes. src/report_spec.stet says what that means.
@@ -161,7 +221,7 @@ its downloaders' `downloaded_as`.
   rule is blamed for it. The counts and offsets that are given for it are true.
 - A download is allowed exactly when the file's screening is current, and each rule that caught it
   has an exception for its SHA-256. So without an exception, nobody gets a file whose own bytes a
-  current rule catches, under its `name` or its `sent_as`.
+  current rule catches, under any of its names.
 - A download reads only the file that was asked for, and only once it's allowed. It's given the name
   that the file had then.
 - An allowed download is recorded in the same change, for the member who made it and with the name
@@ -181,7 +241,8 @@ its downloaders' `downloaded_as`.
 - Finishing an upload gets the same receipt or refusal whatever the files, screenings, rules and
   exceptions are.
 
-What those leave out:
+### What the proofs leave out
+
 - **It isn't proved that a released archive has nothing forbidden in it.** Finding every entry,
   naming and unpacking it, telling whether its name is clear, going into inner archives, and saving
   the entries' findings are only tested. A program that reads zips in a way that we don't know of
@@ -192,7 +253,9 @@ What those leave out:
 - The proof about saved screenings starts from an empty store, and nothing tests it at run time. So
   it takes on trust any that an earlier build saved, until the rules next change.
 
-Checked as the server runs, and not proved:
+### Checked as the server runs
+
+These aren't proved, but the server refuses a change or a read that would break one.
 - No change may leave an out-of-date file that's neither queued nor has a sweep coming. One that
   queues a file has to put it in its own sender's line, and leave as many jobs there as files. That
   counts the jobs, and doesn't look at which file each is for.
@@ -202,29 +265,33 @@ Checked as the server runs, and not proved:
   hash. So a piece of over 1 MiB is read twice, and the second reading is checked against the first.
   An archive is unpacked only from bytes that were checked in the same way.
 
-Only tested:
-- That the jobs do run, so that every file gets screened again, despite crashes, disk faults and
-  races.
-- That one address's slow archives don't hold up another's file, on the built server, and that
-  senders take turns.
-- That the catches route pages through all of a rule's catches, against a plain model of the server.
-- That an archive's entries are found, named, unpacked and limited as described above. That's
-  against a plain walk of drawn archives, and against what Python and zlib write.
-- That other programs find no more in a released archive, and no other extension for its entries.
-  That's against plain models of the ways that we know them to differ.
-- That no archive crashes the desk or stays pending, and that unpacking takes under 100 MB. That's
-  on changed archives, and on the largest and slowest that we could build.
-- That an earlier build's archives are screened again, on that build's own data and despite crashes.
-- That a rename survives a crash, and that an earlier build's files get their `sent_as`.
-- That a piece's recorded size and hash are those of the bytes that arrived.
-- That a start on a missing or an older store erases no file whose sender got 202, despite faults,
-  and that an upload that was never finished is erased. An older store can still erase the pieces of
-  an upload that was finished before the desk kept `.finished` files.
-- That a sender's bytes on the disk stay within their quota, against a model. A body isn't counted
-  between its end and its save, so several at once can go over for that moment.
-- That stalled senders don't use up the files that the server may open.
-- That no other reply tells a sender what became of their file, by comparing two worlds. That leaves
-  out timing, and a full quota, which does show that a file was deleted (see NOTES.md).
-- Who may read what, and that replies show what's stored.
-- The largest files and patterns, and damaged ones, on the built server. The scripts in test/ need
-  Python. Those in slow/, which the gate doesn't run, try the slowest inputs.
+### Only tested
+
+Tests try each of these on some inputs, and nothing proves them.
+- The jobs do run, so every file gets screened again, despite crashes, disk faults and races.
+- Senders take turns, and on the built server one address's slow archives don't hold up another's
+  file.
+- The catches route pages through all of a rule's catches. It's compared with a plain model of the
+  server.
+- An archive's entries are found, named, unpacked and limited as described above. That's compared
+  with a plain walk of drawn archives, and tried on what Python and zlib write.
+- Other programs find no more in a released archive, and no other extension for its entries. That's
+  tried on plain models of the ways that we know them to differ.
+- No archive crashes the desk or stays pending while there's memory for its evidence, and unpacking
+  takes under 100 MB. That's tried on changed archives, and on the largest and slowest that we could
+  build.
+- Earlier builds' own data opens. Their files get a `sent_as`, their waiting jobs are done, and any
+  archive that has to be screened again is, despite crashes.
+- A rename survives a crash.
+- A piece's recorded size and hash are those of the bytes that arrived.
+- A start on a missing or an older store erases no file whose sender got 202, despite faults, and an
+  upload that was never finished is erased. See Backups and upgrades for the one exception.
+- A sender's bytes on the disk stay within their quota, which is compared with a model. A body isn't
+  counted between its end and its save, so several at once can go over for that moment.
+- Stalled senders don't use up the files that the server may open.
+- No reply tells a sender what became of their file. Beyond the proof about finishing, that's tested
+  by comparing two worlds. It leaves out timing, and a full quota, which does show that a file was
+  deleted (see NOTES.md).
+- Each caller can read only what their role allows, and replies show what's stored.
+- The built server copes with the largest files and patterns, and with damaged files. The scripts in
+  test/ try those, and need Python. Those in slow/ try the slowest inputs, and are run by hand.
