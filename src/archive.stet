@@ -94,9 +94,7 @@ fn Walk.screen_entries(
     every one in entries { Walk<F>.screen_entry(entry: one) returned _ }
   }
 
-  for at, entry in entries {
-    invariant every done in entries[..at] { Walk<F>.screen_entry(entry: done) returned _ }
-
+  for entry in entries {
     @left.entries -= 1
     if @left.entries < 0 { fail TooLarge {} }
 
